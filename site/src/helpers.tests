@@ -17,3 +17,18 @@ pub fn floor_with(left: Str = "", right: Str = "", dock: Str = "", picking: Str 
   for name in right.words() { built = moved(built, name, :load(:right)) }
   built
 }
+
+// There are few pallets to choose from, so that generated attempts often name the same one.
+pub const small_manifest = pallets_named("1A 2A 2B 3A 3B 4A 5A 6A")
+pub type Choice = Int where 0 <= it < 8
+pub data Attempt { choice: Choice, lane: Lane }
+
+// Moves the chosen pallet on from wherever it is. Taking it off may not be possible.
+pub fn Attempt.move_on(self, from: Floor) -> (Pallet, Move) {
+  chosen = small_manifest[@choice]
+  match from.places.get(chosen) {
+    some(:picking) => (chosen, :pick)
+    some(:dock) => (chosen, :load(@lane))
+    else => (chosen, :take_off)
+  }
+}

@@ -1,0 +1,67 @@
+// The blocking rule, and what blockages cost the driver.
+import ./floor { Floor, Lane }
+import ./pallets { Pallet, Stop, stops }
+
+pub data Blockage { blocker: Pallet, buried: Pallet }
+
+// At this stop, the driver has to pull this pallet off and put it back.
+pub data ExtraMove { pallet: Pallet, stop: Stop }
+
+// A pallet blocks those that are deeper in its lane and must come off sooner.
+pub fn blocks(floor: Floor, blocker: Pallet, buried: Pallet) -> Bool {
+  outer = floor.spot_of(blocker) else return false
+  inner = floor.spot_of(buried) else return false
+  outer.lane == inner.lane and outer.row > inner.row and blocker.stop > buried.stop
+}
+
+pub fn blockers_of(floor: Floor, buried: Pallet) -> List<Pallet> {
+  claim every pallet: Pallet { result.has(pallet) == blocks(floor, pallet, buried) }
+
+  floor.places.keys().filter(pallet => blocks(floor, pallet, buried))
+}
+
+pub fn buried_by(floor: Floor, blocker: Pallet) -> List<Pallet> {
+  claim every pallet: Pallet { result.has(pallet) == blocks(floor, blocker, pallet) }
+
+  floor.places.keys().filter(pallet => blocks(floor, blocker, pallet))
+}
+
+// The pallets that the driver has to move at a stop. One that blocks several is moved only once.
+pub fn in_the_way(floor: Floor, stop: Stop) -> List<Pallet> {
+  claim every pallet: Pallet {
+    result.has(pallet)
+      == any buried: Pallet { buried.stop == stop and blocks(floor, pallet, buried) }
+  }
+
+  // The driver is never charged for freight that isn't aboard, or that he has delivered by then.
+  claim every pallet in result { floor.spot_of(pallet) is not none and pallet.stop > stop }
+
+  manifest = floor.places.keys()
+  manifest.filter(
+    pallet => manifest.any(buried => buried.stop == stop and blocks(floor, pallet, buried))
+  )
+}
+
+pub fn extra_moves(floor: Floor) -> List<ExtraMove> {
+  stops.flat_map(stop => in_the_way(floor, stop).map(pallet => ExtraMove { pallet, stop }))
+}
+
+// Taking a pallet off clears all the blockages that it caused, and leaves every other as it was.
+pub proof fn taking_off_clears_only_its_own(floor: Floor, taken: Pallet, a: Pallet, b: Pallet) {
+  claim if floor.after(taken, :take_off) is some(next) {
+    blocks(next, a, b) == (blocks(floor, a, b) and a != taken)
+  }
+}
+
+// Loading a pallet clears nothing, and any blockage that it makes is its own.
+pub proof fn loading_adds_only_its_own(
+  floor: Floor,
+  loaded: Pallet,
+  lane: Lane,
+  a: Pallet,
+  b: Pallet,
+) {
+  claim if floor.after(loaded, :load(lane)) is some(next) and a != loaded {
+    blocks(next, a, b) == blocks(floor, a, b)
+  }
+}
