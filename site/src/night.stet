@@ -1,0 +1,52 @@
+// A night's scans, and the floor that each one leaves.
+import ./clock { Time }
+import ./floor { Floor, Move }
+import ./pallets { Pallet }
+
+pub data Scan { time: Time, pallet: Pallet, move: Move }
+
+// A step is a number of scans that have happened. So scan i leads from floor i to floor i + 1.
+pub type Night { pub readonly scans: List<Scan>, pub readonly floors: List<Floor> }
+  claim @floors.size == @scans.size + 1
+  claim every i in 0..@scans.size {
+    identical(@floors[i].after(@scans[i].pallet, @scans[i].move), some(@floors[i + 1]))
+  }
+  // No two scans share a time, so the replay can stop between any two.
+  claim every later in 0..@scans.size {
+    every earlier in 0..later { @scans[earlier].time < @scans[later].time }
+  }
+
+pub fn Night.new(manifest: [Pallet]) -> Night { Night { scans: [], floors: [Floor(manifest)] } }
+
+// Returns false if the scan is out of order, or if no forklift could have made its move.
+pub fn Night.record(edit self, scan: Scan) -> Bool {
+  claim if result { @scans == old @scans + [scan] } else { identical(self, old self) }
+
+  if @scans.any(earlier => earlier.time >= scan.time) { return false }
+  next = @floors[@scans.size].after(scan.pallet, scan.move) else return false
+  @scans.push(scan)
+  @floors.push(next)
+  true
+}
+
+pub fn Night.step_at(self, time: Time) -> Int {
+  claim 0 <= result <= @scans.size
+  claim every i in 0..@scans.size { (i < result) == (@scans[i].time <= time) }
+
+  @scans.find_where(scan => scan.time > time) else @scans.size
+}
+
+// What someone would see who played the first scans one by one, from the start of the night.
+spec fn played(night: Night, steps: Int) -> Floor? {
+  if steps <= 0 or steps > night.scans.size { return night.floors[0] }
+  scan = night.scans[steps - 1]
+  (try played(night, steps - 1)).after(scan.pallet, scan.move)
+}
+
+// Jumping straight to a step gives the floor that playing up to it would.
+pub proof fn scrubbing_matches_playing(night: Night, step: Int) {
+  require 0 <= step <= night.scans.size
+  claim identical(played(night, step), some(night.floors[step]))
+
+  if step > 0 { scrubbing_matches_playing(night, step - 1) }
+}

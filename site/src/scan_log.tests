@@ -1,0 +1,14 @@
+import ./helpers { pallet }
+
+test "a scan takes effect at its own time, and not a second sooner" {
+  parsed = parse("# A comment\n22:01 6A picked\n\n22:05 6A right\n22:09 6A off")
+  expect [0, 59, 60, 299, 300, 14400].map(time => parsed.step_at(time)) == [0, 0, 1, 1, 2, 3]
+  expect parsed.floors.map(one => one.spot_of(pallet("6A"))?.lane) == [none, none, :right, none]
+}
+
+test "a scan that's garbled, impossible or out of order is refused" {
+  line = each("22:09 6A sideways", "22:09 6A", "22:09 5A left", "22:05 6A left", "22:04 6A left")
+  expect parse("22:05 6A picked\n{line}") fails BadScan { .. }
+}
+
+expect parse("").step_at(0) == 0
