@@ -2,8 +2,6 @@
 import ./floor { Floor, Lane }
 import ./pallets { Pallet, Stop, stops }
 
-pub data Blockage { blocker: Pallet, buried: Pallet }
-
 // At this stop, the driver has to pull this pallet off and put it back.
 pub data ExtraMove { pallet: Pallet, stop: Stop }
 

@@ -35,6 +35,8 @@ pub fn Floor.spot_of(self, pallet: Pallet) -> Spot? {
   if @places.get(pallet) is some(:aboard(spot)) { spot } else { none }
 }
 
+pub fn Floor.is_on_dock(self, pallet: Pallet) -> Bool { @places.get(pallet) == Place.dock }
+
 // The number of rows from the nose that a forklift can no longer drive into.
 fn Floor.rows_filled(self, lane: Lane) -> Int {
   claim 0 <= result <= lane_length
