@@ -36,6 +36,13 @@ pub fn Night.step_at(self, time: Time) -> Int {
   @scans.find_where(scan => scan.time > time) else @scans.size
 }
 
+pub fn Night.floor_at(self, time: Time) -> read Floor { @floors[@step_at(time)] }
+
+// The latest scan before this step that put the pallet aboard.
+pub fn Night.last_load(self, pallet: Pallet, step: Int) -> Int? {
+  @scans[..step].find_last_where(scan => scan.pallet == pallet and scan.move is :load(_))
+}
+
 // What someone would see who played the first scans one by one, from the start of the night.
 spec fn played(night: Night, steps: Int) -> Floor? {
   if steps <= 0 or steps > night.scans.size { return night.floors[0] }

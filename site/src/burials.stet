@@ -1,0 +1,83 @@
+// Finds each moment when a pallet got buried, and shares out the extra moves by their causes.
+import ./blocking { ExtraMove }
+import ./causes { Blame, Cause }
+import ./clock { Time }
+import ./floor { Floor }
+import ./night { Night }
+import ./pallets { Pallet }
+
+pub data Burial {
+  pallet: Pallet,
+  blocker: Pallet,  // This is the first one. Others may have followed it.
+  loaded_at: Time,
+  buried_at: Time,
+  freed_at: Time?,
+  cause: Cause,
+}
+
+pub type Status = upcoming | buried | freed
+
+pub fn Burial.status(self, time: Time) -> Status {
+  if time < @buried_at { return :upcoming }
+  if @freed_at is some(freed_at) and time >= freed_at { :freed } else { :buried }
+}
+
+fn load_of(night: Night, pallet: Pallet, step: Int) -> Int {
+  night.last_load(pallet, step) else panic("a pallet that's aboard has been loaded")
+}
+
+fn cause_at(night: Night, step: Int, blocker: Pallet, buried: Pallet) -> Cause {
+  first = night.floors[load_of(night, buried, step)]
+  second = night.floors[load_of(night, blocker, step)]
+  causes.judge(first, second, blocker)
+}
+
+fn is_free(floor: Floor, pallet: Pallet) -> Bool { blocking.blockers_of(floor, pallet).is_empty() }
+
+fn burial_by_scan(night: Night, index: Int, pallet: Pallet) -> Burial {
+  scan = night.scans[index]
+  freeing = night.scans[index..].first_where(later => is_free(night.floor_at(later.time), pallet))
+  Burial {
+    pallet,
+    blocker: scan.pallet,
+    loaded_at: night.scans[load_of(night, pallet, index)].time,
+    buried_at: scan.time,
+    freed_at: freeing?.time,
+    cause: cause_at(night, index + 1, scan.pallet, pallet),
+  }
+}
+
+// They're in the order that they happened. A pallet that's freed and buried again has two.
+pub fn find_all(night: Night) -> List<Burial> {
+  var found = List<Burial>()
+  for index, scan in night.scans {
+    for pallet in blocking.buried_by(night.floors[index + 1], scan.pallet) {
+      if is_free(night.floors[index], pallet) { found.push(burial_by_scan(night, index, pallet)) }
+    }
+  }
+
+  found
+}
+
+// One move can uncover several pallets. If late picking buried any of them, then better loading
+// of the others wouldn't have saved the move.
+fn blame_for(night: Night, step: Int, move: ExtraMove) -> Blame {
+  uncovered =
+    blocking.buried_by(night.floors[step], move.pallet).filter(one => one.stop == move.stop)
+  was_late = uncovered.any(buried => cause_at(night, step, move.pallet, buried) is :late_pick)
+  if was_late { :picking } else { :loading }
+}
+
+pub data Tally { loading: Int, picking: Int }
+
+pub fn Tally.total(self) -> Int { @loading + @picking }
+
+pub fn tally(night: Night, step: Int) -> Tally {
+  // Each extra move is put down to exactly one side.
+  claim result.loading >= 0 and result.picking >= 0
+  claim result.loading + result.picking == blocking.extra_moves(night.floors[step]).size
+
+  moves = blocking.extra_moves(night.floors[step])
+  picking = moves.count(move => blame_for(night, step, move) == :picking)
+  Tally { loading: moves.size - picking, picking }
+}

@@ -1,0 +1,71 @@
+import ./helpers { Attempt, pallet, small_manifest }
+import ./night { Scan }
+import ./scan_log
+
+const twice_buried = """
+  22:01 3A picked
+  22:02 3B picked
+  22:03 3A left
+  22:04 3B right
+  22:05 5A picked
+  22:06 5A left
+  22:07 5A off
+  22:08 3A off
+  22:09 3A left
+  22:10 5A left
+  """
+
+test "a pallet that's loaded again is judged by its latest load" {
+  logged = scan_log.parse(twice_buried)
+  (buried, blocker) = (pallet("3A"), pallet("5A"))
+  late = Burial {
+    pallet: buried,
+    blocker,
+    loaded_at: 180,
+    buried_at: 360,
+    freed_at: 420,
+    cause: :late_pick,
+  }
+
+  again = Burial {
+    ..late,
+    loaded_at: 540,
+    buried_at: 600,
+    freed_at: none,
+    cause: :passed_over([blocker]),
+  }
+
+  expect find_all(logged) == [late, again]
+  expect [359, 360, 419, 420].map(time => late.status(time))
+    == [:upcoming, :buried, :buried, :freed]
+  expect tally(logged, 6) == Tally { loading: 0, picking: 1 }
+  expect tally(logged, 7) == Tally { loading: 0, picking: 0 }
+  expect tally(logged, 10) == Tally { loading: 1, picking: 0 }
+}
+
+test "a move that late picking made necessary isn't charged to the loader too" {
+  start = twice_buried.lines()[..5].join("\n")
+  logged = scan_log.parse("{start}\n22:06 3C picked\n22:07 3C left\n22:08 5A left")
+  expect find_all(logged).map(burial => burial.cause.blame()) == [:picking, :loading]
+  expect tally(logged, 8) == Tally { loading: 0, picking: 1 }
+}
+
+test "a pallet has an open burial just while something blocks it" (attempts: List<Attempt>) {
+  var made = Night(small_manifest)
+  for index, one in small_manifest {
+    expect made.record(Scan { time: index, pallet: one, move: :pick })
+  }
+
+  for attempt in attempts {
+    (chosen, move) = attempt.move_on(made.floors[made.scans.size])
+    _ = made.record(Scan { time: made.scans.size, pallet: chosen, move })
+  }
+
+  found = find_all(made)
+  for scan in made.scans {
+    for one in small_manifest {
+      open = found.count(burial => burial.pallet == one and burial.status(scan.time) == :buried)
+      expect open == min(1, blocking.blockers_of(made.floor_at(scan.time), one).size)
+    }
+  }
+}
