@@ -2,7 +2,7 @@
 
 pub const minute = 60
 pub const hour = 60 * minute
-pub const shift_length = 4 * hour
+pub const shift_length = 3 * hour
 
 const first_hour = 22
 
@@ -21,6 +21,6 @@ pub fn parse(text: Str) -> Time? {
   Time.of((hours - first_hour).floor_mod(24) * hour + minutes * minute)
 }
 
-expect show(0) == "22:00" and show(2 * hour - 1) == "23:59" and show(shift_length) == "02:00"
+expect show(0) == "22:00" and show(2 * hour - 1) == "23:59" and show(shift_length) == "01:00"
 expect parse("00:05") == 125 * minute
-expect parse(each("21:59", "02:01", "22:60", "24:00", "2200")) is none
+expect parse(each("21:59", "01:01", "22:60", "24:00", "2200")) is none

@@ -20,3 +20,12 @@ pub fn Pallet.from_name(name: Str) -> Pallet? {
 
 expect Pallet.from_name("5B")?.name() == "5B"
 expect Pallet.from_name(each("", "5", "0A", "7A", "5b", "5BB")) is none
+
+pub table customer(stop: Stop) -> Str {
+  1    => "Alder Street"
+  2    => "Brookside"
+  3    => "Canal Road"
+  4    => "Dunmore"
+  5    => "Eastgate"
+  else => "Fairview"
+}

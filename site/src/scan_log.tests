@@ -2,7 +2,7 @@ import ./helpers { pallet }
 
 test "a scan takes effect at its own time, and not a second sooner" {
   parsed = parse("# A comment\n22:01 6A picked\n\n22:05 6A right\n22:09 6A off")
-  expect [0, 59, 60, 299, 300, 14400].map(time => parsed.step_at(time)) == [0, 0, 1, 1, 2, 3]
+  expect [0, 59, 60, 299, 300, 10800].map(time => parsed.step_at(time)) == [0, 0, 1, 1, 2, 3]
   expect parsed.floors.map(one => one.spot_of(pallet("6A"))?.lane) == [none, none, :right, none]
 }
 
