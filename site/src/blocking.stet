@@ -24,6 +24,8 @@ pub fn buried_by(floor: Floor, blocker: Pallet) -> List<Pallet> {
   floor.places.keys().filter(pallet => blocks(floor, blocker, pallet))
 }
 
+pub fn is_buried(floor: Floor, pallet: Pallet) -> Bool { not blockers_of(floor, pallet).is_empty() }
+
 // The pallets that the driver has to move at a stop. One that blocks several is moved only once.
 pub fn in_the_way(floor: Floor, stop: Stop) -> List<Pallet> {
   claim every pallet: Pallet {

@@ -1,8 +1,7 @@
 // Finds each moment when a pallet got buried, and shares out the extra moves by their causes.
-import ./blocking { ExtraMove }
+import ./blocking { ExtraMove, is_buried }
 import ./causes { Blame, Cause }
 import ./clock { Time }
-import ./floor { Floor }
 import ./night { Night }
 import ./pallets { Pallet }
 
@@ -32,11 +31,10 @@ fn cause_at(night: Night, step: Int, blocker: Pallet, buried: Pallet) -> Cause {
   causes.judge(first, second, blocker)
 }
 
-fn is_free(floor: Floor, pallet: Pallet) -> Bool { blocking.blockers_of(floor, pallet).is_empty() }
-
 fn burial_by_scan(night: Night, index: Int, pallet: Pallet) -> Burial {
   scan = night.scans[index]
-  freeing = night.scans[index..].first_where(later => is_free(night.floor_at(later.time), pallet))
+  freeing =
+    night.scans[index..].first_where(later => not is_buried(night.floor_at(later.time), pallet))
   Burial {
     pallet,
     blocker: scan.pallet,
@@ -52,7 +50,9 @@ pub fn find_all(night: Night) -> List<Burial> {
   var found = List<Burial>()
   for index, scan in night.scans {
     for pallet in blocking.buried_by(night.floors[index + 1], scan.pallet) {
-      if is_free(night.floors[index], pallet) { found.push(burial_by_scan(night, index, pallet)) }
+      if not is_buried(night.floors[index], pallet) {
+        found.push(burial_by_scan(night, index, pallet))
+      }
     }
   }
 

@@ -1,0 +1,14 @@
+main {
+  display: grid;
+  grid-template-columns: minmax(0, 1fr) 23rem;
+  gap: 12px;
+  max-width: 108rem;
+  margin: 0 auto;
+  padding: 12px 16px;
+}
+
+header { display: flex; flex-wrap: wrap; grid-column: 1 / -1; align-items: center; gap: 8px; }
+h1 { display: flex; align-items: center; gap: 10px; margin: 0 auto 0 0; font-size: 1.25rem; }
+h1 :global(svg) { width: 26px; height: 26px; color: var(--hazard); }
+
+.stage { overflow: hidden; }

@@ -1,0 +1,13 @@
+// Reads back what the page shows, for the page tests.
+import test_tabs { BrowserTab, css }
+
+// The clock, the pallets buried, the extra moves, and those from loading and from picking.
+pub fn figures(tab: BrowserTab) -> Text { tab.texts(css(".figures dd")).join(" ") }
+
+pub fn drawn(tab: BrowserTab, kind: Str) -> Text {
+  tab.texts(css(".pallet.{kind}")).sorted().join(" ")
+}
+
+pub fn position(tab: BrowserTab, name: Str) -> Text? {
+  tab.attribute(css("[data-pallet='{name}']"), "transform")
+}

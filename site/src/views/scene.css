@@ -1,0 +1,23 @@
+.scene { background: #0c121b; }
+svg { display: block; width: 100%; user-select: none; }
+
+.load {
+  fill: color-mix(in srgb, var(--stop) 22%, var(--night));
+  stroke: var(--stop);
+  stroke-width: 2;
+  transition: fill 0.25s;
+}
+.boards { stroke: var(--night); stroke-width: 1.5; opacity: 0.16; }
+text { fill: var(--stop); font-size: 29px; font-weight: 700; }
+tspan { font-size: 18px; font-weight: 500; }
+
+.unpicked .load { fill: transparent; stroke-dasharray: 7 6; stroke-opacity: 0.55; }
+.unpicked text { opacity: 0.75; }
+
+.buried .load, .blocking .load { fill: var(--stop); }
+.buried text, .blocking text { fill: var(--night); }
+.blocking .load { filter: drop-shadow(0 0 5px var(--stop)); }
+.buried .load { stroke: var(--night); }
+.alarm { fill: none; stroke: var(--alarm); stroke-width: 4; filter: drop-shadow(0 0 7px red); }
+.barrier { stroke: var(--hazard); stroke-width: 10; }
+.stripes { stroke: var(--night); stroke-width: 10; stroke-dasharray: 6.44; stroke-dashoffset: 6.44; }

@@ -1,0 +1,28 @@
+// What the page says about pallets and scans.
+import ./blocking
+import ./floor { Floor, Place }
+import ./pallets { Pallet }
+
+// As in "5A, 5B and 6C".
+pub fn names(listed: [Pallet]) -> Text {
+  var all = listed.map(pallet => pallet.name()).sorted()
+  last = all.pop() else return ""
+  if all.is_empty() { last } else { "{all.join(", ")} and {last}" }
+}
+
+fn describe_place(place: Place) -> Text {
+  match place {
+    :picking => "still being picked"
+    :dock => "waiting on the dock"
+    :aboard(spot) => "in row {spot.row + 1} of the {spot.lane.name} lane"
+  }
+}
+
+pub fn describe_pallet(floor: Floor, pallet: Pallet) -> Text {
+  place = floor.places.get(pallet) else panic("the pallet is on this night's manifest")
+  (blockers, buried) = (blocking.blockers_of(floor, pallet), blocking.buried_by(floor, pallet))
+  var text = "{pallet.name()} is {describe_place(place)}."
+  if not blockers.is_empty() { text.add(" It's buried behind {names(blockers)}.") }
+  if not buried.is_empty() { text.add(" It blocks {names(buried)}.") }
+  text
+}
