@@ -1,15 +1,32 @@
 import icons { Icon }
+import ./replay
+import ./shifts { Shift }
+import ./views/controls { Controls }
 import ./views/figures { Figures }
 import ./views/scene { Scene }
+import ./views/timeline { Timeline }
 
 view Page() {
   <main>
     <header>
       <h1><Icon name={icons.forklift}/>"Trailer Loading Replay"</h1>
+      <ShiftPicker/>
     </header>
     <section class="panel stage" aria-label="Replay">
       <Figures/>
       <Scene/>
+      <Controls/>
+      <Timeline/>
     </section>
   </main>
+}
+
+view ShiftPicker() {
+  <div class="segmented" role="group" aria-label="Night">
+    for shift in Shift.all {
+      <button aria-pressed={shift == replay.shift} on.click={replay.choose_shift(shift)}>
+        {shift.title}
+      </button>
+    }
+  </div>
 }

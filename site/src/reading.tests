@@ -1,5 +1,6 @@
 // Reads back what the page shows, for the page tests.
 import test_tabs { BrowserTab, css }
+import ./clock
 
 // The clock, the pallets buried, the extra moves, and those from loading and from picking.
 pub fn figures(tab: BrowserTab) -> Text { tab.texts(css(".figures dd")).join(" ") }
@@ -10,4 +11,9 @@ pub fn drawn(tab: BrowserTab, kind: Str) -> Text {
 
 pub fn position(tab: BrowserTab, name: Str) -> Text? {
   tab.attribute(css("[data-pallet='{name}']"), "transform")
+}
+
+pub fn scrub(tab: BrowserTab, to: Str) {
+  time = clock.parse(to) else panic("not a time during the shift")
+  tab.type("Time", "{time}")
 }

@@ -4,13 +4,61 @@ import ./burials
 import ./clock { Time }
 import ./shifts { Shift }
 
+// At normal speed, this many seconds of the night pass in one of ours.
+const pace = 90.0
+
 pub var shift = Shift.complaint
 
 // The page opens on the trailer as the driver got it.
 pub var time: Time = clock.shift_length
+pub var is_playing = false
+pub var speed = 1
 
 pub live night = @shift.night()
 pub live manifest = @night.floors[0].places.keys()
 pub live step = @night.step_at(@time)
 pub live floor = @night.floors[@step]
 pub live tally = burials.tally(@night, @step)
+pub live is_over = @time == clock.shift_length
+
+pub fn seek(to: Int) {
+  @is_playing = false
+  @time = to.clamp(0, clock.shift_length)
+}
+
+pub fn step_back() {
+  seek(@night.scans.last_where(scan => scan.time < @time)?.time else 0)
+}
+
+pub fn step_forward() { seek(@night.scans.get(@step)?.time else clock.shift_length) }
+
+pub fn toggle_play() {
+  if @is_over { @time = 0 }
+  @is_playing = not @is_playing
+}
+
+pub fn set_speed(chosen: Int) { @speed = chosen }
+
+pub fn choose_shift(chosen: Shift) {
+  if chosen == @shift { return }
+  seek(clock.shift_length)
+  @shift = chosen
+}
+
+task play {
+  run while @is_playing
+
+  var last_frame = await Window.next_frame()
+  var seconds_owed = 0.0
+  loop {
+    now = await Window.next_frame()
+
+    // A hidden tab gets no frames, and the night shouldn't leap ahead when it comes back.
+    seconds_owed += min(now - last_frame, 250.0) / 1000.0 * pace * F64(@speed)
+    last_frame = now
+    seconds = seconds_owed.floor().to_int_clamped(0, clock.shift_length - @time)
+    seconds_owed -= F64(seconds)
+    @time += seconds
+    if @is_over { @is_playing = false }
+  }
+}

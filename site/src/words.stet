@@ -1,6 +1,7 @@
 // What the page says about pallets and scans.
 import ./blocking
 import ./floor { Floor, Place }
+import ./night { Night }
 import ./pallets { Pallet }
 
 // As in "5A, 5B and 6C".
@@ -25,4 +26,18 @@ pub fn describe_pallet(floor: Floor, pallet: Pallet) -> Text {
   if not blockers.is_empty() { text.add(" It's buried behind {names(blockers)}.") }
   if not buried.is_empty() { text.add(" It blocks {names(buried)}.") }
   text
+}
+
+pub fn describe_scan(night: Night, index: Int) -> Text {
+  scan = night.scans[index]
+  name = scan.pallet.name()
+  cleared = names(blocking.buried_by(night.floors[index], scan.pallet))
+  blocked = names(blocking.buried_by(night.floors[index + 1], scan.pallet))
+  match scan.move {
+    :pick => "{name} reached the dock"
+    :load(lane) if blocked.is_empty() => "{name} went into the {lane.name} lane"
+    :load(lane) => "{name} went into the {lane.name} lane, and blocks {blocked}"
+    :take_off if cleared.is_empty() => "{name} came back off"
+    :take_off => "{name} came back off, and no longer blocks {cleared}"
+  }
 }

@@ -1,0 +1,97 @@
+import test_tabs { BrowserTab, css, open_tab, wait }
+import ./reading { drawn, figures, position, scrub }
+import ./shifts { Shift }
+
+with test_tabs
+
+fn picture(tab: BrowserTab) -> List<Text?> {
+  var seen = Shift.complaint.night().floors[0].places.keys().map(one => position(tab, one.name()))
+  seen.extend([figures(tab), drawn(tab, "buried"), drawn(tab, "blocking"), tab.screen()])
+  seen
+}
+
+test "the replay runs from an empty trailer to the end, and stops" {
+  tab = open_tab("/")
+  tab.set_frame_rate(4)
+  tab.click("4×")
+  tab.click("Replay the night")
+  expect figures(tab) == "22:00 0 0 0 0"
+  wait(29s)
+  expect tab.is_visible("Pause")
+  wait(2s)
+  expect figures(tab) == "01:00 5 11 9 2" and tab.is_visible("Replay the night")
+}
+
+test "scrubbing back gives the same picture and counts as playing" {
+  tab = open_tab("/")
+  tab.set_frame_rate(4)
+  tab.click("4×")
+  tab.click("Replay the night")
+  var played = List<(Text, List<Text?>)>()
+  for _ in 0..10 {
+    wait(2900ms)
+    tab.click("Pause")
+    played.push((tab.value("Time"), picture(tab)))
+    tab.click("Play")
+  }
+
+  wait(2s)
+  for (time, seen) in played.reversed() {
+    tab.type("Time", time)
+    wait(1s)
+    expect picture(tab) == seen
+  }
+}
+
+test "both pallets light up at the scan that makes a blockage" {
+  tab = open_tab("/")
+  scrub(tab, "22:57")
+  expect figures(tab) == "22:57 0 0 0 0" and drawn(tab, "buried") == ""
+  tab.click("Next scan")
+  expect figures(tab) == "22:58 1 1 1 0"
+  expect drawn(tab, "buried") == "2A" and drawn(tab, "blocking") == "5B"
+  expect tab.texts(css(".latest")) == ["22:58 5B went into the left lane, and blocks 2A"]
+  expect tab.texts(css(".headcount")) == ["3", "14"]
+  expect tab.is_visible("Trailer 4817 · 7 of 24 aboard")
+}
+
+test "taking 5E off frees 4B, and leaves 2A buried" {
+  tab = open_tab("/")
+  scrub(tab, "23:50")
+  expect figures(tab) == "23:50 1 3 3 0" and drawn(tab, "buried") == "2A"
+  expect tab.texts(css(".latest")) == ["23:50 5E came back off, and no longer blocks 2A and 4B"]
+  tab.click("Previous scan")
+  expect figures(tab) == "23:46 2 5 4 1" and drawn(tab, "buried") == "2A 4B"
+}
+
+test "stepping stops at each end of the night" {
+  tab = open_tab("/")
+  tab.click("Next scan")
+  expect figures(tab) == "01:00 5 11 9 2"
+  scrub(tab, "22:02")
+  for _ in 0..2 { tab.click("Previous scan") }
+  expect figures(tab) == "22:00 0 0 0 0" and tab.count(css(".pallet.unpicked")) == 24
+}
+
+test "choosing another night stops the replay and shows how that one ended" {
+  tab = open_tab("/")
+  tab.click("Replay the night")
+  tab.click("Short of pickers")
+  wait(1s)
+  expect figures(tab) == "01:00 10 6 0 6"
+  tab.click("A clean load")
+  expect figures(tab) == "01:00 0 0 0 0" and tab.is_visible("No extra moves all night")
+}
+
+fn bar(tab: BrowserTab, selector: Str) -> List<Text?> {
+  ["y", "height", "width"].map(name => tab.attribute(css(selector), name))
+}
+
+test "the chart stacks late picking on top of loading mistakes" {
+  tab = open_tab("/")
+  expect tab.is_visible("Extra moves, from 0 to 11")
+
+  // These are the three minutes from 23:43.
+  expect bar(tab, "rect.blame-loading[x='6180']") == ["7", "4", "180"]
+  expect bar(tab, "rect.blame-picking[x='6180']") == ["6", "1", "180"]
+}

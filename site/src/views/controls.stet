@@ -1,0 +1,44 @@
+// The buttons that play the night, and a caption for the latest scan.
+import icons { Icon }
+import ../clock
+import ../replay
+import ../words
+
+pub view Controls() {
+  <div class="controls">
+    <button class="primary play" on.click={replay.toggle_play()}>
+      if replay.is_playing {
+        <Icon name={icons.pause}/>"Pause"
+      } else if replay.is_over {
+        <Icon name={icons.play}/>"Replay the night"
+      } else {
+        <Icon name={icons.play}/>"Play"
+      }
+    </button>
+    <button class="icon" aria-label="Previous scan" on.click={replay.step_back()}>
+      <Icon name={icons.skip_back}/>
+    </button>
+    <button class="icon" aria-label="Next scan" on.click={replay.step_forward()}>
+      <Icon name={icons.skip_forward}/>
+    </button>
+    <LatestScan/>
+    <div class="segmented" role="group" aria-label="Speed">
+      for speed in [1, 2, 4] {
+        <button aria-pressed={speed == replay.speed} on.click={replay.set_speed(speed)}>
+          "{speed}×"
+        </button>
+      }
+    </div>
+  </div>
+}
+
+view LatestScan() {
+  <p class="latest">
+    if replay.night.scans.get(replay.step - 1) is some(scan) {
+      <time>{clock.show(scan.time)}</time>
+      " {words.describe_scan(replay.night, replay.step - 1)}"
+    } else {
+      "The trailer is empty, and picking has begun."
+    }
+  </p>
+}

@@ -1,0 +1,30 @@
+.timeline { padding: 0 18px 8px; }
+.track { position: relative; height: 78px; border-bottom: 1px solid var(--steel); background: #0c121b; }
+.track:has(:focus-visible) { outline: 2px solid var(--ring); outline-offset: 2px; }
+.eyebrow { position: absolute; top: 6px; left: 10px; }
+
+svg { position: absolute; bottom: 0; width: 100%; height: calc(100% - 6px); }
+rect { fill: color-mix(in srgb, var(--blame) 72%, var(--night)); shape-rendering: crispEdges; }
+
+.future { position: absolute; inset: 0; background: #0c121bc0; box-shadow: -2px 0 var(--ink); }
+.future::after {
+  content: "";
+  position: absolute;
+  bottom: -7px;
+  left: -8px;
+  width: 14px;
+  height: 14px;
+  border-radius: 50%;
+  background: var(--ink);
+}
+
+/* The browser's slider lies unseen over the chart. Its thumb is thin, so that the two line up. */
+input { position: absolute; inset: 0; width: 100%; height: calc(100% + 20px); margin: 0; padding: 0; }
+input { appearance: none; opacity: 0; cursor: ew-resize; }
+input::-webkit-slider-thumb { appearance: none; width: 2px; height: 98px; }
+input::-moz-range-thumb { width: 2px; height: 98px; border: 0; }
+
+.ticks { position: relative; height: 24px; color: var(--dim); font-size: 0.75rem; pointer-events: none; }
+.ticks span { position: absolute; top: 7px; translate: -50%; }
+.ticks span:first-child { translate: 0; }
+.ticks span:last-child { translate: -100%; }

@@ -1,0 +1,66 @@
+// A chart of the extra moves through the night, which is also the slider that scrubs it.
+import ../burials
+import ../clock
+import ../replay
+
+const tick_gap = 30 * clock.minute
+
+live tallies = List.filled_by(replay.night.floors.size, step => burials.tally(replay.night, step))
+live peak = @tallies.map(tally => tally.total()).max() else 0
+
+fn percent(time: Int) -> F64 { F64(time) * 100.0 / F64(clock.shift_length) }
+
+pub view Timeline() {
+  <div class="timeline">
+    <div class="track">
+      <Chart/>
+      <div class="future" style.left="{percent(replay.time)}%"></div>
+      <p class="eyebrow">
+        if @peak == 0 { "No extra moves all night" } else { "Extra moves, from 0 to {@peak}" }
+      </p>
+      <input
+        type="range"
+        aria-label="Time"
+        aria-valuetext={clock.show(replay.time)}
+        min="0"
+        max={clock.shift_length}
+        value={replay.time}
+        on.pointerdown={replay.seek(replay.time)}
+        on.input={replay.seek(value)}
+      />
+    </div>
+    <div class="ticks" aria-hidden="true">
+      for time in 0..=clock.shift_length by tick_gap {
+        <span style.left="{percent(time)}%">{clock.show(time)}</span>
+      }
+    </div>
+  </div>
+}
+
+// One unit across is a second, and one unit up is a move.
+view Chart() {
+  <svg
+    viewBox="0 0 {clock.shift_length} {max(@peak, 1)}"
+    preserveAspectRatio="none"
+    aria-hidden="true"
+  >
+    for index, scan in replay.night.scans key index {
+      tally = @tallies[index + 1]
+      width = (replay.night.scans.get(index + 1)?.time else clock.shift_length) - scan.time
+      <rect
+        class="blame-loading"
+        x={scan.time}
+        y={@peak - tally.loading}
+        width={width}
+        height={tally.loading}
+      />
+      <rect
+        class="blame-picking"
+        x={scan.time}
+        y={@peak - tally.total()}
+        width={width}
+        height={tally.picking}
+      />
+    }
+  </svg>
+}
