@@ -21,3 +21,9 @@ tspan { font-size: 18px; font-weight: 500; }
 .alarm { fill: none; stroke: var(--alarm); stroke-width: 4; filter: drop-shadow(0 0 7px red); }
 .barrier { stroke: var(--hazard); stroke-width: 10; }
 .stripes { stroke: var(--night); stroke-width: 10; stroke-dasharray: 6.44; stroke-dashoffset: 6.44; }
+
+.forks { stroke: #aab6c8; stroke-width: 5; stroke-linecap: round; }
+.wheels { stroke: var(--steel); stroke-width: 7; stroke-linecap: round; }
+.truck { fill: #e9a91c; }
+.cage { fill: var(--raised); stroke: var(--night); stroke-width: 3; }
+.helmet { fill: var(--ink); }

@@ -1,6 +1,7 @@
 // The trailer, the dock and the picking area, seen from above.
 import ../blocking
 import ../floor { Place }
+import ../motion
 import ../pallets { Pallet }
 import ../plan
 import ../replay
@@ -16,6 +17,7 @@ pub view Scene() {
     >
       <Warehouse/>
       <Trailer/>
+      <Forklift/>
       for pallet, place in replay.floor.places key pallet.name() {
         <PalletTop pallet={pallet} place={place}/>
       }
@@ -23,10 +25,26 @@ pub view Scene() {
   </div>
 }
 
+// It's drawn facing right, with the middle of its forks at the origin.
+view Forklift() {
+  live pose = motion.forklift_pose(replay.night, replay.time)
+
+  <g
+    class="forklift"
+    transform="translate({@pose.x} {@pose.y}) scale({@pose.scale}) rotate({@pose.heading})"
+  >
+    <path class="forks" d="M-34 -13 H20 M-34 13 H20 M-35 -24 V24"/>
+    <path class="wheels" d="M-54 -24 h12 M-54 24 h12 M-88 -22 h10 M-88 22 h10"/>
+    <rect class="truck" x="-98" y="-21" width="60" height="42" rx="10"/>
+    <rect class="cage" x="-79" y="-17" width="35" height="34" rx="4"/>
+    <circle class="helmet" cx="-63" r="7"/>
+  </g>
+}
+
 view PalletTop(pallet: Pallet, place: Place) {
   live is_buried = blocking.is_buried(replay.floor, pallet)
   live is_blocking = not blocking.buried_by(replay.floor, pallet).is_empty()
-  live pose = plan.pose(replay.manifest, pallet, place)
+  live pose = motion.pallet_pose(replay.night, replay.time, pallet)
   live description = words.describe_pallet(replay.floor, pallet)
 
   <g

@@ -1,0 +1,30 @@
+import ./helpers { pallet }
+import ./shifts { Shift }
+
+test "at each scan, every pallet is drawn where the log has it" {
+  shown = each(Shift.complaint, Shift.short_handed, Shift.clean).night()
+  for scan in shown.scans {
+    places = shown.floor_at(scan.time).places
+    for one, place in places {
+      expect pallet_pose(shown, scan.time, one) == plan.pose(places.keys(), one, place)
+    }
+  }
+}
+
+test "the forklift never jumps, and ends the night parked" {
+  shown = each(Shift.complaint, Shift.short_handed, Shift.clean).night()
+  var last = parked
+  for time in 0..=clock.shift_length {
+    now = forklift_pose(shown, time)
+    expect (now.x - last.x).hypot(now.y - last.y) < 20.0
+    last = now
+  }
+
+  expect last == parked
+}
+
+test "a pallet on its way in rides on the forklift" {
+  (shown, time) = (Shift.complaint.night(), 50 * clock.minute + 15)
+  carried = pallet_pose(shown, time, pallet("2A"))
+  expect carried == forklift_pose(shown, time) and carried.y < plan.dock_y
+}
