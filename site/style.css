@@ -14,6 +14,15 @@
   --alarm: #ff6262;
   --hazard: #ffc233;
   --better: #56e39f;
+
+  /* These give the look's own controls the same blue cast. */
+  --background: #111823;
+  --card: #111823;
+  --popover: #1a2433;
+  --secondary: #222e41;
+  --muted: #222e41;
+  --accent: #222e41;
+  --border: #273346;
 }
 
 html, body { background: var(--night); color: var(--ink); font-variant-numeric: tabular-nums; }

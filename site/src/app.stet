@@ -1,9 +1,11 @@
 import icons { Icon }
 import ./replay
+import ./selection
 import ./shifts { Shift }
 import ./views/controls { Controls }
 import ./views/figures { Figures }
 import ./views/scene { Scene }
+import ./views/sidebar { Sidebar }
 import ./views/timeline { Timeline }
 
 view Page() {
@@ -18,15 +20,20 @@ view Page() {
       <Controls/>
       <Timeline/>
     </section>
+    <Sidebar/>
   </main>
 }
 
 view ShiftPicker() {
+  fn choose(shift: Shift) {
+    if shift == replay.shift { return }
+    selection.clear()
+    replay.choose_shift(shift)
+  }
+
   <div class="segmented" role="group" aria-label="Night">
     for shift in Shift.all {
-      <button aria-pressed={shift == replay.shift} on.click={replay.choose_shift(shift)}>
-        {shift.title}
-      </button>
+      <button aria-pressed={shift == replay.shift} on.click={choose(shift)}>{shift.title}</button>
     }
   </div>
 }

@@ -14,6 +14,10 @@ pub fn Cause.blame(self) -> Blame {
   if self is :late_pick { :picking } else { :loading }
 }
 
+pub fn Cause.prefers(self, pallet: Pallet) -> Bool {
+  self is :passed_over(better) and better.has(pallet)
+}
+
 // The pallets on the dock that could stand deeper than the blocker without being blocked by it.
 fn better_choices(floor: Floor, blocker: Pallet) -> List<Pallet> {
   floor.places.keys().filter(pallet => floor.is_on_dock(pallet) and pallet.stop >= blocker.stop)

@@ -16,6 +16,7 @@ pub var speed = 1
 
 pub live night = @shift.night()
 pub live manifest = @night.floors[0].places.keys()
+pub live all_burials = burials.find_all(@night)
 pub live step = @night.step_at(@time)
 pub live floor = @night.floors[@step]
 pub live tally = burials.tally(@night, @step)
@@ -40,7 +41,6 @@ pub fn toggle_play() {
 pub fn set_speed(chosen: Int) { @speed = chosen }
 
 pub fn choose_shift(chosen: Shift) {
-  if chosen == @shift { return }
   seek(clock.shift_length)
   @shift = chosen
 }

@@ -1,6 +1,9 @@
 .scene { background: #0c121b; }
 svg { display: block; width: 100%; user-select: none; }
 
+.pallet { cursor: pointer; }
+.pallet:hover .load { stroke: white; }
+
 .load {
   fill: color-mix(in srgb, var(--stop) 22%, var(--night));
   stroke: var(--stop);

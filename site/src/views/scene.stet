@@ -5,6 +5,7 @@ import ../motion
 import ../pallets { Pallet }
 import ../plan
 import ../replay
+import ../selection
 import ../words
 import ./backdrop { Trailer, Warehouse }
 
@@ -54,7 +55,12 @@ view PalletTop(pallet: Pallet, place: Place) {
     class.blocking={@is_blocking}
     transform="translate({@pose.x} {@pose.y}) scale({@pose.scale})"
     data-pallet={pallet.name()}
+    role="button"
+    tabindex="0"
     aria-label={@description}
+    on.click={selection.open_pallet(pallet)}
+    on.keydown.enter={selection.open_pallet(pallet)}
+    on.keydown.space.prevent={selection.open_pallet(pallet)}
   >
     <rect class="load" x="-29" y="-29" width="58" height="58" rx="6"/>
     <path class="boards" d="M-27 -17 H27 M-27 -6 H27 M-27 6 H27 M-27 17 H27"/>

@@ -1,0 +1,86 @@
+import test_tabs { BrowserTab, css, open_tab, wait }
+import ./reading { drawn, figures, scrub }
+
+with test_tabs
+
+fn select(tab: BrowserTab, name: Str) { tab.click(css("[data-pallet='{name}']")) }
+fn verdict(tab: BrowserTab) -> List<Text> { tab.texts(css(".verdict > *")) }
+
+test "selecting 2A jumps to its burial, and shows the better pallets that were waiting" {
+  tab = open_tab("/")
+  select(tab, "2A")
+  expect figures(tab) == "22:58 1 1 1 0"
+  expect tab.texts(css("hgroup > *"))
+    == ["Buried at 22:58 by 5B", "For Brookside · Shipped behind 8 pallets"]
+  expect verdict(tab) == [
+    "Loading mistake",
+    "A better choice was waiting on the dock.",
+    "5B, 5C and 5D were ready when 2A went in, and should have gone in first.",
+  ]
+  expect tab.texts(css(".waiting .tag")) == ["5B", "5C", "5D", "4A"]
+  expect tab.texts(css(".waiting .better .tag")) == ["5B", "5C", "5D"]
+  expect tab.texts(css(".beats time")) == ["22:33", "22:52", "22:58"]
+  tab.click("22:52 2A went in")
+  expect figures(tab) == "22:52 0 0 0 0" and tab.texts(css(".headcount")) == ["4", "14"]
+}
+
+test "4A was buried by late picking" {
+  tab = open_tab("/")
+  tab.press_in(css("[data-pallet='4A']"), "enter")
+  expect figures(tab) == "23:56 4 5 3 2"
+  expect verdict(tab) == [
+    "Late picking",
+    "No better choice was waiting on the dock.",
+    "5E reached the dock 23 minutes after 4A went in, and neither lane was clear for it.",
+  ]
+  expect tab.texts(css(".waiting li")) == ["4B", "4C"]
+  expect tab.texts(css(".beats time")) == ["23:16", "23:39", "23:56"]
+}
+
+test "a burial that was put right can still be opened from the list" {
+  tab = open_tab("/")
+  tab.click(css("[data-burial='5A']"))
+  expect verdict(tab)[2] == "6D would have blocked nothing in the left lane."
+  expect drawn(tab, "buried") == "5A"
+  tab.click("22:38 6D came back off")
+  expect figures(tab) == "22:38 0 0 0 0" and tab.is_visible("For Eastgate · Freed at 22:38")
+}
+
+test "the list has the whole night's burials, and follows the clock" {
+  tab = open_tab("/")
+  scrub(tab, "23:45")
+  expect tab.texts(css(".burials .freed .tag")) == ["5A"]
+  expect tab.texts(css(".burials .buried strong")) == ["22:58 by 5B", "23:43 by 5E"]
+  expect tab.texts(css(".burials .upcoming .tag")) == ["4A", "4C", "3A", "1A"]
+  (mistake, late) = ("Loading mistake", "Late picking")
+  expect tab.texts(css(".burials .blame")) == [mistake, mistake, late, late, late, late, mistake]
+}
+
+test "selecting a buried pallet stops the replay" {
+  tab = open_tab("/")
+  scrub(tab, "23:30")
+  tab.click("Play")
+  wait(100ms)
+  select(tab, "2A")
+  wait(2s)
+  expect figures(tab) == "22:58 1 1 1 0"
+}
+
+test "the arrows go round the burials" {
+  tab = open_tab("/")
+  select(tab, "1A")
+  expect tab.is_visible("7 of 7")
+  tab.click("Next burial")
+  expect tab.is_visible("1 of 7") and figures(tab) == "22:31 1 1 1 0"
+  for _ in 0..2 { tab.click("Previous burial") }
+  expect tab.is_visible("6 of 7") and tab.is_visible("Nothing else was waiting.")
+}
+
+test "a burial stays open until another night is chosen" {
+  tab = open_tab("/")
+  select(tab, "2A")
+  tab.click("The complaint")
+  expect figures(tab) == "22:58 1 1 1 0" and verdict(tab).size == 3
+  tab.click("A clean load")
+  expect verdict(tab).is_empty() and tab.has_text(css("aside"), "Nothing was buried.")
+}

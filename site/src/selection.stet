@@ -1,0 +1,28 @@
+// What the supervisor is looking into.
+import ./burials { Burial }
+import ./pallets { Pallet }
+import ./replay
+
+pub type Subject = nothing | burial(Burial)
+
+pub var subject = Subject.nothing
+
+pub fn clear() { @subject = :nothing }
+
+pub fn open_burial(burial: Burial) {
+  @subject = :burial(burial)
+  replay.seek(burial.buried_at)
+}
+
+// Goes forward or back through the night's burials, and round again at the ends.
+pub fn open_neighbor(offset: Int) {
+  index = replay.all_burials.find_where(burial => @subject == :burial(burial)) else return
+  open_burial(replay.all_burials[(index + offset).floor_mod(replay.all_burials.size)])
+}
+
+pub fn open_pallet(pallet: Pallet) {
+  current = replay.all_burials.first_where(
+    one => one.pallet == pallet and one.status(replay.time) == :buried
+  )
+  if current is some(burial) { open_burial(burial) }
+}

@@ -1,0 +1,59 @@
+// Tells the story of one burial.
+import ./blocking
+import ./burials { Burial }
+import ./causes { Cause }
+import ./clock { Time }
+import ./night { Night }
+import ./pallets { Pallet }
+import ./words
+
+pub data Beat { key time: Time, text: Text }
+
+fn picked_at(night: Night, pallet: Pallet) -> Time {
+  night.scans.first_where(scan => scan.pallet == pallet)?.time
+    else panic("a blocker has been picked")
+}
+
+pub table headline(cause: Cause) -> Str {
+  :passed_over(_) => "A better choice was waiting on the dock."
+  :wrong_lane(_)  => "No better pallet was waiting, but the other lane was clear."
+  :reloaded       => "No better pallet was waiting, but the blocker had already been loaded."
+  :late_pick      => "No better choice was waiting on the dock."
+}
+
+pub fn explanation(night: Night, burial: Burial) -> Text {
+  (buried, blocker) = (burial.pallet.name(), burial.blocker.name())
+  match burial.cause {
+    :passed_over(better) => {
+      verb = if better.size == 1 { "was" } else { "were" }
+      "{words.names(better)} {verb} ready when {buried} went in, and should have gone in first."
+    }
+    :wrong_lane(clear) => "{blocker} would have blocked nothing in the {clear.lane.name} lane."
+    :reloaded => "{blocker} was taken off, and then put back in the way of {buried}."
+    :late_pick => {
+      delay = ((picked_at(night, burial.blocker) - burial.loaded_at) / clock.minute).with_noun(
+        "minute",
+        "minutes",
+      )
+      "{blocker} reached the dock {delay} after {buried} went in, and neither lane was clear for it."
+    }
+  }
+}
+
+// The order of these is the evidence: did the blocker arrive before the pallet went in, or after?
+pub fn beats(night: Night, burial: Burial) -> List<Beat> {
+  (buried, blocker) = (burial.pallet.name(), burial.blocker.name())
+  var told: List<Beat> = [
+    Beat { time: picked_at(night, burial.blocker), text: "{blocker} reached the dock" },
+    Beat { time: burial.loaded_at, text: "{buried} went in" },
+    Beat { time: burial.buried_at, text: "{blocker} buried {buried}" },
+  ]
+  if burial.freed_at is some(time) { told.push(Beat { time, text: "{blocker} came back off" }) }
+  told.sorted_by(beat => beat.time)
+}
+
+pub fn outcome(night: Night, burial: Burial) -> Text {
+  if burial.freed_at is some(time) { return "Freed at {clock.show(time)}" }
+  blockers = blocking.blockers_of(night.floor_at(clock.shift_length), burial.pallet)
+  "Shipped behind {blockers.size.with_noun("pallet", "pallets")}"
+}

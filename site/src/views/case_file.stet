@@ -1,0 +1,66 @@
+// One burial: whose fault it was, and the evidence.
+import icons { Icon }
+import ../burials { Burial }
+import ../clock
+import ../pallets
+import ../replay
+import ../story { Beat }
+import ./tags { BlameTag, PalletTag }
+
+pub view CaseFile(burial: Burial) {
+  <header>
+    <PalletTag pallet={burial.pallet}/>
+    <hgroup>
+      <h2>"Buried at {clock.show(burial.buried_at)} by {burial.blocker.name()}"</h2>
+      <p>"For {pallets.customer(burial.pallet.stop)} · {story.outcome(replay.night, burial)}"</p>
+    </hgroup>
+  </header>
+  <div class="verdict blame-{burial.cause.blame().name}" role="status">
+    <h3><BlameTag blame={burial.cause.blame()}/></h3>
+    <p><strong>{story.headline(burial.cause)}</strong></p>
+    <p>{story.explanation(replay.night, burial)}</p>
+  </div>
+  <DockThen burial={burial}/>
+  <Beats title="How it happened" beats={story.beats(replay.night, burial)}/>
+}
+
+view DockThen(burial: Burial) {
+  live floor = replay.night.floor_at(burial.loaded_at)
+  live waiting = replay.manifest.filter(pallet => @floor.is_on_dock(pallet))
+
+  <section>
+    <h3 class="eyebrow">"Left on the dock when {burial.pallet.name()} went in"</h3>
+    if @waiting.is_empty() {
+      <p class="bare">"Nothing else was waiting."</p>
+    } else {
+      <ul class="waiting">
+        for pallet in @waiting key pallet.name() {
+          is_better = burial.cause.prefers(pallet)
+          <li class.better={is_better}>
+            <PalletTag pallet={pallet}/>
+            if is_better { <small>"Better"</small> }
+          </li>
+        }
+      </ul>
+    }
+  </section>
+}
+
+view Beats(title: Str, beats: [Beat]) {
+  <section>
+    <h3 class="eyebrow">{title}</h3>
+    <ol class="beats">
+      for beat in beats {
+        <li>
+          <button
+            class="plain"
+            aria-pressed={beat.time == replay.time}
+            on.click={replay.seek(beat.time)}
+          >
+            <time>{clock.show(beat.time)}</time>" {beat.text}"<Icon name={icons.chevron_right}/>
+          </button>
+        </li>
+      }
+    </ol>
+  </section>
+}

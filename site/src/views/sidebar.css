@@ -1,0 +1,10 @@
+/* Its size is contained, so that it scrolls instead of growing taller than the replay. */
+aside { display: grid; align-content: start; gap: 18px; padding: 16px 18px; overflow-y: auto; contain: size; }
+aside > :global(*) { min-width: 0; }
+
+nav { display: flex; align-items: center; gap: 6px; }
+.back { margin: 0 auto 0 -8px; }
+
+figure { display: grid; gap: 6px; margin: 0; }
+blockquote { margin: 0; padding: 0; border: 0; color: var(--ink); font-size: 1.1rem; line-height: 1.4; }
+figcaption { margin: 0; color: var(--dim); font-size: 0.8rem; }

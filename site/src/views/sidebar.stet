@@ -1,0 +1,46 @@
+// The panel beside the replay, which has either the whole night or the thing that's selected.
+import icons { Icon }
+import ../burials { Burial }
+import ../replay
+import ../selection
+import ../shifts
+import ./burial_list { BurialList }
+import ./case_file { CaseFile }
+
+pub view Sidebar() {
+  <aside class="panel" aria-label="Findings" tabindex="-1">
+    match selection.subject {
+      :nothing => <Overview/>
+      :burial(burial) => {
+        <nav><Back/><Pager burial={burial}/></nav>
+        <CaseFile burial={burial}/>
+      }
+    }
+  </aside>
+}
+
+view Overview() {
+  <figure>
+    <blockquote>"“{shifts.drivers_note(replay.shift)}”"</blockquote>
+    <figcaption>"{replay.shift.driver}, driver of trailer {replay.shift.trailer}"</figcaption>
+  </figure>
+  <BurialList/>
+}
+
+view Back() {
+  <button class="ghost small back" on.click={selection.clear()}>
+    <Icon name={icons.arrow_left}/>"Whole night"
+  </button>
+}
+
+view Pager(burial: Burial) {
+  <span class="muted">
+    "{(replay.all_burials.find(burial) else 0) + 1} of {replay.all_burials.size}"
+  </span>
+  <button class="icon small" aria-label="Previous burial" on.click={selection.open_neighbor(-1)}>
+    <Icon name={icons.chevron_left}/>
+  </button>
+  <button class="icon small" aria-label="Next burial" on.click={selection.open_neighbor(1)}>
+    <Icon name={icons.chevron_right}/>
+  </button>
+}
