@@ -13,6 +13,8 @@
   --ink: #eaf0f9;
   --alarm: #ff6262;
   --hazard: #ffc233;
+  --mistake: #ff9457;
+  --late: #a8dcff;
   --better: #56e39f;
 
   /* These give the look's own controls the same blue cast. */
@@ -34,8 +36,8 @@ html, body { background: var(--night); color: var(--ink); font-variant-numeric: 
 .stop-5 { --stop: #74a5ff; }
 .stop-6 { --stop: #c29bff; }
 
-.blame-loading { --blame: #ff9457; }
-.blame-picking { --blame: #a8dcff; }
+.blame-loading { --blame: var(--mistake); }
+.blame-picking { --blame: var(--late); }
 
 .panel { background: var(--panel); border: 1px solid var(--line); border-radius: 12px; }
 

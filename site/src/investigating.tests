@@ -84,3 +84,39 @@ test "a burial stays open until another night is chosen" {
   tab.click("A clean load")
   expect verdict(tab).is_empty() and tab.has_text(css("aside"), "Nothing was buried.")
 }
+
+test "the scene points out the evidence, but only while the choice was being made" {
+  tab = open_tab("/")
+  select(tab, "2A")
+  expect tab.count(css(".ring")) == 2 and tab.is_visible("Already waiting")
+  expect tab.is_visible("In that spot, 4A would have been buried too.")
+  tab.click("22:52 2A went in")
+  expect tab.count(css(".ring")) == 3
+  scrub(tab, "23:00")
+  expect tab.count(css(".ring")) == 0
+
+  tab.click("5A buried at 22:31")
+  expect tab.attribute(css(".evidence > g"), "transform") == "translate(326 159)"
+
+  tab.click("3A, 4A and 4C buried at 23:56")
+  expect not tab.is_visible("Not picked yet")
+  tab.click("23:16 4A went in")
+  expect tab.is_visible("Not picked yet")
+}
+
+test "watching a burial stops at its moment, and Play goes on from there" {
+  tab = open_tab("/")
+  tab.set_frame_rate(4)
+  select(tab, "2A")
+  for _ in 0..2 {
+    tab.click("Watch it happen")
+    expect figures(tab) == "22:49 0 0 0 0"
+    wait(4s)
+  }
+
+  wait(5s)
+  expect figures(tab) == "22:58 1 1 1 0"
+  tab.click("Play")
+  wait(10s)
+  expect drawn(tab, "blocking") == "5B 5D" and tab.is_visible("Pause")
+}

@@ -13,6 +13,7 @@ pub var shift = Shift.complaint
 pub var time: Time = clock.shift_length
 pub var is_playing = false
 pub var speed = 1
+var stop_at: Time = clock.shift_length
 
 pub live night = @shift.night()
 pub live manifest = @night.floors[0].places.keys()
@@ -34,8 +35,14 @@ pub fn step_back() {
 pub fn step_forward() { seek(@night.scans.get(@step)?.time else clock.shift_length) }
 
 pub fn toggle_play() {
-  if @is_over { @time = 0 }
-  @is_playing = not @is_playing
+  if @is_playing { return seek(@time) }
+  play_between(if @is_over { 0 } else { @time }, clock.shift_length)
+}
+
+pub fn play_between(from: Int, to: Time) {
+  seek(min(from, to))
+  @stop_at = to
+  @is_playing = true
 }
 
 pub fn set_speed(chosen: Int) { @speed = chosen }
@@ -56,9 +63,9 @@ task play {
     // A hidden tab gets no frames, and the night shouldn't leap ahead when it comes back.
     seconds_owed += min(now - last_frame, 250.0) / 1000.0 * pace * F64(@speed)
     last_frame = now
-    seconds = seconds_owed.floor().to_int_clamped(0, clock.shift_length - @time)
+    seconds = seconds_owed.floor().to_int_clamped(0, @stop_at - @time)
     seconds_owed -= F64(seconds)
     @time += seconds
-    if @is_over { @is_playing = false }
+    if @time == @stop_at { @is_playing = false }
   }
 }

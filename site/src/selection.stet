@@ -7,6 +7,11 @@ pub type Subject = nothing | burial(Burial)
 
 pub var subject = Subject.nothing
 
+pub live pallet: Pallet? = match @subject {
+  :burial(burial) => burial.pallet
+  else => none
+}
+
 pub fn clear() { @subject = :nothing }
 
 pub fn open_burial(burial: Burial) {
@@ -20,9 +25,9 @@ pub fn open_neighbor(offset: Int) {
   open_burial(replay.all_burials[(index + offset).floor_mod(replay.all_burials.size)])
 }
 
-pub fn open_pallet(pallet: Pallet) {
+pub fn open_pallet(chosen: Pallet) {
   current = replay.all_burials.first_where(
-    one => one.pallet == pallet and one.status(replay.time) == :buried
+    one => one.pallet == chosen and one.status(replay.time) == :buried
   )
   if current is some(burial) { open_burial(burial) }
 }

@@ -5,7 +5,10 @@ import ../clock
 import ../pallets
 import ../replay
 import ../story { Beat }
+import ../words
 import ./tags { BlameTag, PalletTag }
+
+const lead_in = 3 * clock.minute
 
 pub view CaseFile(burial: Burial) {
   <header>
@@ -22,11 +25,15 @@ pub view CaseFile(burial: Burial) {
   </div>
   <DockThen burial={burial}/>
   <Beats title="How it happened" beats={story.beats(replay.night, burial)}/>
+  <button on.click={replay.play_between(burial.loaded_at - lead_in, burial.buried_at)}>
+    <Icon name={icons.rotate_ccw}/>"Watch it happen"
+  </button>
 }
 
 view DockThen(burial: Burial) {
   live floor = replay.night.floor_at(burial.loaded_at)
   live waiting = replay.manifest.filter(pallet => @floor.is_on_dock(pallet))
+  live no_better = @waiting.filter(pallet => not burial.cause.prefers(pallet))
 
   <section>
     <h3 class="eyebrow">"Left on the dock when {burial.pallet.name()} went in"</h3>
@@ -42,6 +49,11 @@ view DockThen(burial: Burial) {
           </li>
         }
       </ul>
+    }
+    if not @no_better.is_empty() {
+      <small class="muted">
+        "In that spot, {words.names(@no_better)} would have been buried too."
+      </small>
     }
   </section>
 }

@@ -2,6 +2,8 @@
 svg { display: block; width: 100%; user-select: none; }
 
 .pallet { cursor: pointer; }
+.pallet:focus:not(:focus-visible) { outline: none; }
+.pointer { fill: white; stroke: var(--night); stroke-width: 2; }
 .pallet:hover .load { stroke: white; }
 
 .load {

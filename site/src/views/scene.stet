@@ -8,6 +8,7 @@ import ../replay
 import ../selection
 import ../words
 import ./backdrop { Trailer, Warehouse }
+import ./evidence { Evidence }
 
 pub view Scene() {
   <div class="scene">
@@ -22,6 +23,7 @@ pub view Scene() {
       for pallet, place in replay.floor.places key pallet.name() {
         <PalletTop pallet={pallet} place={place}/>
       }
+      if selection.subject is :burial(burial) { <Evidence burial={burial}/> }
     </svg>
   </div>
 }
@@ -70,6 +72,9 @@ view PalletTop(pallet: Pallet, place: Place) {
     if @is_blocking {
       <path class="barrier" d="M-24 -29 V29"/>
       <path class="stripes" d="M-24 -29 V29"/>
+    }
+    if selection.pallet == pallet {
+      <path class="pointer" d="M-9 -38 h18 l-9 12 Z M-9 38 h18 l-9 -12 Z"/>
     }
     <text x="2" y="10" text-anchor="middle">"{pallet.stop}"<tspan>"{pallet.letter}"</tspan></text>
   </g>

@@ -28,3 +28,24 @@ input::-moz-range-thumb { width: 2px; height: 98px; border: 0; }
 .ticks span { position: absolute; top: 7px; translate: -50%; }
 .ticks span:first-child { translate: 0; }
 .ticks span:last-child { translate: -100%; }
+
+.pins { position: relative; height: 28px; }
+.pins button {
+  position: absolute;
+  padding: 2px 6px;
+  border-radius: 5px;
+  background: var(--stop);
+  color: var(--night);
+  font-size: 0.75rem;
+  font-weight: 700;
+  white-space: nowrap;
+  translate: -50%;
+}
+.pins button::after {
+  content: "";
+  position: absolute;
+  top: 100%;
+  left: calc(50% - 5px);
+  border: 5px solid transparent;
+  border-top-color: var(--stop);
+}

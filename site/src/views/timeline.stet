@@ -2,6 +2,8 @@
 import ../burials
 import ../clock
 import ../replay
+import ../selection
+import ../words
 
 const tick_gap = 30 * clock.minute
 
@@ -12,6 +14,7 @@ fn percent(time: Int) -> F64 { F64(time) * 100.0 / F64(clock.shift_length) }
 
 pub view Timeline() {
   <div class="timeline">
+    <Pins/>
     <div class="track">
       <Chart/>
       <div class="future" style.left="{percent(replay.time)}%"></div>
@@ -34,6 +37,27 @@ pub view Timeline() {
         <span style.left="{percent(time)}%">{clock.show(time)}</span>
       }
     </div>
+  </div>
+}
+
+// Each scan that buried something has a pin, which opens the first of its burials.
+view Pins() {
+  <div class="pins">
+    for scan in replay.night.scans key scan.time {
+      together = replay.all_burials.filter(burial => burial.buried_at == scan.time)
+      first = together.first() else continue
+      label =
+        "{words.names(together.map(burial => burial.pallet))} buried at {clock.show(scan.time)}"
+      <button
+        class="plain stop-{first.pallet.stop}"
+        style.left="{percent(scan.time)}%"
+        aria-label={label}
+        on.click={selection.open_burial(first)}
+      >
+        {first.pallet.name()}
+        if together.size > 1 { " +{together.size - 1}" }
+      </button>
+    }
   </div>
 }
 

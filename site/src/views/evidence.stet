@@ -1,0 +1,49 @@
+// Points out in the scene what the loader could have done instead, or what he was missing.
+import ../burials { Burial }
+import ../motion
+import ../plan { Pose }
+import ../replay
+
+pub view Evidence(burial: Burial) {
+  live is_deciding = burial.loaded_at <= replay.time <= burial.buried_at
+  live still_waiting =
+    replay.manifest.filter(one => burial.cause.prefers(one) and replay.floor.is_on_dock(one))
+  live is_unpicked = replay.floor.places.get(burial.blocker) == :picking
+
+  <g class="evidence {burial.cause.blame().name}">
+    match burial.cause {
+      :passed_over(_) if @is_deciding => {
+        for index, pallet in @still_waiting key pallet.name() {
+          // One label does for them all.
+          label = if index + 1 == @still_waiting.size { "Already waiting" } else { "" }
+          <Ring at={motion.pallet_pose(replay.night, replay.time, pallet)} label={label}/>
+        }
+      }
+      :wrong_lane(clear) if replay.time == burial.buried_at => {
+        <Ring at={plan.in_trailer(clear)} label="This spot was clear"/>
+      }
+      :late_pick if @is_deciding and @is_unpicked => {
+        <Ring
+          at={motion.pallet_pose(replay.night, replay.time, burial.blocker)}
+          label="Not picked yet"
+        />
+      }
+      else => {}
+    }
+  </g>
+}
+
+view Ring(at: Pose, label: Str) {
+  live reach = 33.0 * at.scale
+
+  <g transform="translate({at.x} {at.y})">
+    <rect class="ring" x={-@reach} y={-@reach} width={2.0 * @reach} height={2.0 * @reach} rx="7"/>
+    if not label.is_empty() {
+      <g transform="translate(0 {-@reach - 4.0})">
+        <path d="M0 0 l-6 -7 h12 Z"/>
+        <rect x="-68" y="-30" width="136" height="24" rx="12"/>
+        <text y="-13.5" text-anchor="middle">{label}</text>
+      </g>
+    }
+  </g>
+}
