@@ -21,6 +21,12 @@ pub fn Burial.status(self, time: Time) -> Status {
   if @freed_at is some(freed_at) and time >= freed_at { :freed } else { :buried }
 }
 
+// Whether this is the buried pallet, or one that blocked it at any time during the burial.
+pub fn Burial.involves(self, night: Night, other: Pallet) -> Bool {
+  during = night.scans.filter(scan => @status(scan.time) == :buried)
+  other == @pallet or during.any(scan => blocking.blocks(night.floor_at(scan.time), other, @pallet))
+}
+
 fn load_of(night: Night, pallet: Pallet, step: Int) -> Int {
   night.last_load(pallet, step) else panic("a pallet that's aboard has been loaded")
 }

@@ -120,3 +120,17 @@ test "watching a burial stops at its moment, and Play goes on from there" {
   wait(10s)
   expect drawn(tab, "blocking") == "5B 5D" and tab.is_visible("Pause")
 }
+
+test "a pallet that isn't buried shows its own night, and leaves the clock alone" {
+  tab = open_tab("/")
+  select(tab, "5E")
+  expect figures(tab) == "01:00 5 11 9 2"
+  expect tab.texts(css("aside [role=status]"))
+    == ["5E is in row 7 of the right lane. It blocks 3A, 4A and 4C."]
+  expect tab.texts(css(".beats time")) == ["23:39", "23:43", "23:50", "23:56"]
+  expect tab.texts(css(".burials .tag")) == ["2A", "4B", "4A", "4C", "3A"]
+  tab.click("23:39 5E reached the dock")
+  expect tab.texts(css("aside [role=status]")) == ["5E is waiting on the dock."]
+  tab.click("Whole night")
+  expect tab.count(css(".burials li")) == 7
+}

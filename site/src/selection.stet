@@ -3,12 +3,13 @@ import ./burials { Burial }
 import ./pallets { Pallet }
 import ./replay
 
-pub type Subject = nothing | burial(Burial)
+pub type Subject = nothing | burial(Burial) | pallet(Pallet)
 
 pub var subject = Subject.nothing
 
 pub live pallet: Pallet? = match @subject {
   :burial(burial) => burial.pallet
+  :pallet(chosen) => chosen
   else => none
 }
 
@@ -25,9 +26,10 @@ pub fn open_neighbor(offset: Int) {
   open_burial(replay.all_burials[(index + offset).floor_mod(replay.all_burials.size)])
 }
 
+// A buried pallet jumps to the moment that it was buried. Any other leaves the clock alone.
 pub fn open_pallet(chosen: Pallet) {
   current = replay.all_burials.first_where(
     one => one.pallet == chosen and one.status(replay.time) == :buried
   )
-  if current is some(burial) { open_burial(burial) }
+  if current is some(burial) { open_burial(burial) } else { @subject = :pallet(chosen) }
 }

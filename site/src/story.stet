@@ -1,4 +1,4 @@
-// Tells the story of one burial.
+// Tells the story of one burial, or of one pallet.
 import ./blocking
 import ./burials { Burial }
 import ./causes { Cause }
@@ -50,6 +50,17 @@ pub fn beats(night: Night, burial: Burial) -> List<Beat> {
   ]
   if burial.freed_at is some(time) { told.push(Beat { time, text: "{blocker} came back off" }) }
   told.sorted_by(beat => beat.time)
+}
+
+pub fn journey(night: Night, pallet: Pallet) -> List<Beat> {
+  var told = List<Beat>()
+  for index, scan in night.scans {
+    if scan.pallet == pallet {
+      told.push(Beat { time: scan.time, text: words.describe_scan(night, index) })
+    }
+  }
+
+  told
 }
 
 pub fn outcome(night: Night, burial: Burial) -> Text {

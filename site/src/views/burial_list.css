@@ -1,5 +1,4 @@
-.hint { margin: 0 0 8px; color: var(--dim); font-size: 0.8rem; }
-ul { margin: 0 -8px; padding: 0; list-style: none; }
+ul { margin: 6px -8px 0; padding: 0; list-style: none; }
 li { margin: 0; transition: opacity 0.25s; }
 button { display: flex; align-items: center; gap: 12px; width: 100%; padding: 7px 8px; border-radius: 8px; }
 button:hover { background: var(--raised); }

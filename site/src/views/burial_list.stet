@@ -1,20 +1,14 @@
-// Every burial of the night. Those that the replay hasn't reached yet are faded.
+// Burials to choose from. Those that the replay hasn't reached yet are faded.
+import ../burials { Burial }
 import ../clock
 import ../replay
 import ../selection
 import ../story
 import ./tags { BlameTag, PalletTag }
 
-pub view BurialList() {
-  if replay.all_burials.is_empty() {
-    <p class="empty">"Nothing was buried. Every pallet went in ahead of the earlier stops."</p>
-  } else {
-    <p class="hint">
-      "Select a buried pallet, here or in the trailer, to jump to the moment that it happened."
-    </p>
-  }
+pub view BurialList(listed: [Burial]) {
   <ul class="burials">
-    for burial in replay.all_burials key "{burial.pallet.name()} {burial.buried_at}" {
+    for burial in listed key "{burial.pallet.name()} {burial.buried_at}" {
       <li class={burial.status(replay.time).name}>
         <button
           class="plain"

@@ -1,7 +1,4 @@
-header { display: flex; align-items: center; gap: 12px; font-size: 1.25rem; }
-h2, h3, p, ul, ol { margin: 0; padding: 0; list-style: none; }
-h2 { font-size: 1.2rem; }
-hgroup p { color: var(--dim); font-size: 0.8rem; }
+h3, p, ul { margin: 0; padding: 0; list-style: none; }
 section { display: grid; gap: 10px; }
 
 .verdict {
@@ -19,18 +16,3 @@ section { display: grid; gap: 10px; }
 .waiting li { display: grid; justify-items: center; gap: 7px; margin: 0; }
 .better small { color: var(--better); font-weight: 600; }
 .better :global(.tag) { outline: 2px solid var(--better); outline-offset: 2px; }
-
-.beats li { margin: 0; }
-.beats button {
-  display: flex;
-  align-items: center;
-  gap: 10px;
-  width: 100%;
-  padding: 9px 10px;
-  border-left: 3px solid var(--line);
-  border-radius: 0 6px 6px 0;
-}
-.beats button:hover { background: var(--raised); }
-.beats button[aria-pressed="true"] { border-color: var(--ink); background: var(--raised); }
-.beats :global(svg) { flex: none; margin-left: auto; color: var(--dim); }
-time { color: var(--dim); }

@@ -4,20 +4,19 @@ import ../burials { Burial }
 import ../clock
 import ../pallets
 import ../replay
-import ../story { Beat }
+import ../story
 import ../words
-import ./tags { BlameTag, PalletTag }
+import ./beats { Beats }
+import ./tags { BlameTag, PalletHeading, PalletTag }
 
 const lead_in = 3 * clock.minute
 
 pub view CaseFile(burial: Burial) {
-  <header>
-    <PalletTag pallet={burial.pallet}/>
-    <hgroup>
-      <h2>"Buried at {clock.show(burial.buried_at)} by {burial.blocker.name()}"</h2>
-      <p>"For {pallets.customer(burial.pallet.stop)} · {story.outcome(replay.night, burial)}"</p>
-    </hgroup>
-  </header>
+  <PalletHeading
+    pallet={burial.pallet}
+    title="Buried at {clock.show(burial.buried_at)} by {burial.blocker.name()}"
+    detail="For {pallets.customer(burial.pallet.stop)} · {story.outcome(replay.night, burial)}"
+  />
   <div class="verdict blame-{burial.cause.blame().name}" role="status">
     <h3><BlameTag blame={burial.cause.blame()}/></h3>
     <p><strong>{story.headline(burial.cause)}</strong></p>
@@ -55,24 +54,5 @@ view DockThen(burial: Burial) {
         "In that spot, {words.names(@no_better)} would have been buried too."
       </small>
     }
-  </section>
-}
-
-view Beats(title: Str, beats: [Beat]) {
-  <section>
-    <h3 class="eyebrow">{title}</h3>
-    <ol class="beats">
-      for beat in beats {
-        <li>
-          <button
-            class="plain"
-            aria-pressed={beat.time == replay.time}
-            on.click={replay.seek(beat.time)}
-          >
-            <time>{clock.show(beat.time)}</time>" {beat.text}"<Icon name={icons.chevron_right}/>
-          </button>
-        </li>
-      }
-    </ol>
   </section>
 }

@@ -6,11 +6,16 @@ import ../selection
 import ../shifts
 import ./burial_list { BurialList }
 import ./case_file { CaseFile }
+import ./pallet_file { PalletFile }
 
 pub view Sidebar() {
   <aside class="panel" aria-label="Findings" tabindex="-1">
     match selection.subject {
       :nothing => <Overview/>
+      :pallet(pallet) => {
+        <nav><Back/></nav>
+        <PalletFile pallet={pallet}/>
+      }
       :burial(burial) => {
         <nav><Back/><Pager burial={burial}/></nav>
         <CaseFile burial={burial}/>
@@ -24,7 +29,18 @@ view Overview() {
     <blockquote>"“{shifts.drivers_note(replay.shift)}”"</blockquote>
     <figcaption>"{replay.shift.driver}, driver of trailer {replay.shift.trailer}"</figcaption>
   </figure>
-  <BurialList/>
+  <AllBurials/>
+}
+
+view AllBurials() {
+  if replay.all_burials.is_empty() {
+    <p class="empty">
+      "Nothing was buried. The last stop went in first, and the first went in last."
+    </p>
+  } else {
+    <p class="hint">"Select a buried pallet, here or in the trailer, to see how it happened."</p>
+    <BurialList listed={replay.all_burials}/>
+  }
 }
 
 view Back() {

@@ -13,3 +13,10 @@ pub view BlameTag(blame: Blame) {
     {blame.label}
   </span>
 }
+
+pub view PalletHeading(pallet: Pallet, title: Str, detail: Str) {
+  <header>
+    <PalletTag pallet={pallet}/>
+    <hgroup><h2>{title}</h2><p>{detail}</p></hgroup>
+  </header>
+}
