@@ -12,3 +12,4 @@ h1 { display: flex; align-items: center; gap: 10px; margin: 0 auto 0 0; font-siz
 h1 :global(svg) { width: 26px; height: 26px; color: var(--hazard); }
 
 .stage { overflow: hidden; }
+main > :global(aside) { grid-row: span 2; }

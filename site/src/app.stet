@@ -4,6 +4,7 @@ import ./selection
 import ./shifts { Shift }
 import ./views/controls { Controls }
 import ./views/figures { Figures }
+import ./views/route { Route }
 import ./views/scene { Scene }
 import ./views/sidebar { Sidebar }
 import ./views/timeline { Timeline }
@@ -21,6 +22,7 @@ view Page() {
       <Timeline/>
     </section>
     <Sidebar/>
+    <Route/>
   </main>
 }
 

@@ -1,5 +1,5 @@
 import test_tabs { css, open_tab }
-import ./reading { drawn, figures, position }
+import ./reading { drawn, figures, position, scrub }
 
 with test_tabs
 
@@ -12,4 +12,17 @@ test "the page opens on the trailer as the driver got it" {
   expect position(tab, "6A") == "translate(186 159) scale(1)"
   expect position(tab, "1C") == "translate(956 85) scale(1)"
   expect drawn(tab, "stop-2") == "2A 2B 2C"
+}
+
+test "each stop shows its own extra moves, and picks out the pallets in its way" {
+  tab = open_tab("/")
+  one = "1 extra move"
+  expect tab.texts(css(".route small")) == [one, "8 extra moves", one, one, "Clear", "Clear"]
+  tab.click(css(".route .stop-4"))
+  expect tab.is_visible("At Dunmore, the driver has to move 5E to reach 4A and 4C.")
+  expect tab.texts(css(".pallet:not(.faded)")).sorted() == ["4A", "4B", "4C", "4D", "5E"]
+  scrub(tab, "23:50")
+  expect tab.is_visible("Nothing is in the way at Dunmore.")
+  tab.click(css(".route .stop-4"))
+  expect drawn(tab, "faded") == ""
 }

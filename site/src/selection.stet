@@ -1,9 +1,9 @@
 // What the supervisor is looking into.
 import ./burials { Burial }
-import ./pallets { Pallet }
+import ./pallets { Pallet, Stop }
 import ./replay
 
-pub type Subject = nothing | burial(Burial) | pallet(Pallet)
+pub type Subject = nothing | burial(Burial) | pallet(Pallet) | stop(Stop)
 
 pub var subject = Subject.nothing
 
@@ -14,6 +14,10 @@ pub live pallet: Pallet? = match @subject {
 }
 
 pub fn clear() { @subject = :nothing }
+
+pub fn toggle_stop(stop: Stop) {
+  @subject = if @subject == :stop(stop) { :nothing } else { :stop(stop) }
+}
 
 pub fn open_burial(burial: Burial) {
   @subject = :burial(burial)

@@ -2,7 +2,7 @@
 import ./blocking
 import ./floor { Floor, Place }
 import ./night { Night }
-import ./pallets { Pallet }
+import ./pallets { Pallet, Stop }
 
 // As in "5A, 5B and 6C".
 pub fn names(listed: [Pallet]) -> Text {
@@ -40,4 +40,11 @@ pub fn describe_scan(night: Night, index: Int) -> Text {
     :take_off if cleared.is_empty() => "{name} came back off"
     :take_off => "{name} came back off, and no longer blocks {cleared}"
   }
+}
+
+pub fn describe_stop(floor: Floor, stop: Stop) -> Text {
+  in_the_way = blocking.in_the_way(floor, stop)
+  if in_the_way.is_empty() { return "Nothing is in the way at {pallets.customer(stop)}." }
+  buried = floor.places.keys().filter(one => one.stop == stop and blocking.is_buried(floor, one))
+  "At {pallets.customer(stop)}, the driver has to move {names(in_the_way)} to reach {names(buried)}."
 }

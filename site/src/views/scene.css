@@ -1,7 +1,8 @@
 .scene { background: #0c121b; }
 svg { display: block; width: 100%; user-select: none; }
 
-.pallet { cursor: pointer; }
+.pallet { cursor: pointer; transition: opacity 0.25s; }
+.faded { opacity: 0.16; }
 .pallet:focus:not(:focus-visible) { outline: none; }
 .pointer { fill: white; stroke: var(--night); stroke-width: 2; }
 .pallet:hover .load { stroke: white; }

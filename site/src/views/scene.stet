@@ -48,11 +48,15 @@ view PalletTop(pallet: Pallet, place: Place) {
   live is_buried = blocking.is_buried(replay.floor, pallet)
   live is_blocking = not blocking.buried_by(replay.floor, pallet).is_empty()
   live pose = motion.pallet_pose(replay.night, replay.time, pallet)
+  live is_beside_the_point = selection.subject is :stop(stop)
+    and pallet.stop != stop
+    and not blocking.in_the_way(replay.floor, stop).has(pallet)
   live description = words.describe_pallet(replay.floor, pallet)
 
   <g
     class="pallet stop-{pallet.stop}"
     class.unpicked={place == :picking}
+    class.faded={@is_beside_the_point}
     class.buried={@is_buried}
     class.blocking={@is_blocking}
     transform="translate({@pose.x} {@pose.y}) scale({@pose.scale})"

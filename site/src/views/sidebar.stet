@@ -11,7 +11,7 @@ import ./pallet_file { PalletFile }
 pub view Sidebar() {
   <aside class="panel" aria-label="Findings" tabindex="-1">
     match selection.subject {
-      :nothing => <Overview/>
+      :nothing | :stop(_) => <Overview/>
       :pallet(pallet) => {
         <nav><Back/></nav>
         <PalletFile pallet={pallet}/>
