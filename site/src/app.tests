@@ -1,4 +1,4 @@
-import test_tabs { css, open_tab }
+import test_tabs { css, open_tab, wait }
 import ./reading { drawn, figures, position, scrub }
 
 with test_tabs
@@ -25,4 +25,23 @@ test "each stop shows its own extra moves, and picks out the pallets in its way"
   expect tab.is_visible("Nothing is in the way at Dunmore.")
   tab.click(css(".route .stop-4"))
   expect drawn(tab, "faded") == ""
+}
+
+test "the log can be searched, and jumps to a scan" {
+  tab = open_tab("/")
+  tab.click("Scans so far")
+  tab.type("Search the scans", "6D")
+  wait(1s)
+  expect tab.texts(css(".scan")) == [
+    "6D went into the left lane",
+    "6D came back off, and no longer blocks 5A",
+    "6D went into the right lane, and blocks 5A",
+    "6D reached the dock",
+  ]
+  tab.click("Go to 22:31")
+  expect figures(tab) == "22:31 1 1 1 0" and tab.count(css(".scan")) == 2
+  tab.type("Search the scans", "")
+  scrub(tab, "22:00")
+  wait(1s)
+  expect tab.is_visible("Nothing has been scanned yet.")
 }

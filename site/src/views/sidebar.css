@@ -8,3 +8,5 @@ nav { display: flex; align-items: center; gap: 6px; }
 figure { display: grid; gap: 6px; margin: 0; }
 blockquote { margin: 0; padding: 0; border: 0; color: var(--ink); font-size: 1.1rem; line-height: 1.4; }
 figcaption, .hint { margin: 0; color: var(--dim); font-size: 0.8rem; }
+
+aside :global([role="tabpanel"]) { padding-top: 12px; }

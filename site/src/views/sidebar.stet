@@ -1,5 +1,6 @@
 // The panel beside the replay, which has either the whole night or the thing that's selected.
 import icons { Icon }
+import widgets/tabs
 import ../burials { Burial }
 import ../replay
 import ../selection
@@ -7,6 +8,14 @@ import ../shifts
 import ./burial_list { BurialList }
 import ./case_file { CaseFile }
 import ./pallet_file { PalletFile }
+import ./scan_table { ScanTable }
+
+table Listing | title: Str {
+  burials     | "Burials"
+  scans       | "Scans so far"
+}
+
+var listing = Listing.burials
 
 pub view Sidebar() {
   <aside class="panel" aria-label="Findings" tabindex="-1">
@@ -29,7 +38,23 @@ view Overview() {
     <blockquote>"“{shifts.drivers_note(replay.shift)}”"</blockquote>
     <figcaption>"{replay.shift.driver}, driver of trailer {replay.shift.trailer}"</figcaption>
   </figure>
-  <AllBurials/>
+  <div>
+    <tabs.Tabs
+      id="listing"
+      aria-label="Listing"
+      items={Listing.all}
+      selected={@listing}
+      on.select={@listing = value}
+    >
+      view label(item) { {item.title} }
+    </tabs.Tabs>
+    <tabs.Panel id="listing">
+      match @listing {
+        :burials => <AllBurials/>
+        :scans => <ScanTable/>
+      }
+    </tabs.Panel>
+  </div>
 }
 
 view AllBurials() {

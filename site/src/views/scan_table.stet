@@ -1,0 +1,45 @@
+// The scans so far, newest first.
+import fields
+import extra/data_table
+import ../clock { Time }
+import ../replay
+import ../words
+
+data Entry { time: Time, clock: Text, scan: Text }
+
+Entry is fields.Fields
+
+fn entry(index: Int) -> Entry {
+  time = replay.night.scans[index].time
+  Entry { time, clock: clock.show(time), scan: words.describe_scan(replay.night, index) }
+}
+
+pub view ScanTable() {
+  live entries = List.filled_by(replay.step, index => entry(index)).reversed()
+  live columns = [
+    data_table.column("clock", "Time", sortable: false, width: 64),
+    data_table.column("scan", "Scan", sortable: false),
+  ]
+  live table = data_table.table(@entries, row => row.clock, @columns, is_paged: false)
+
+  <div class="scans">
+    <data_table.Search table={@table} label="Search the scans"/>
+    <data_table.Table
+      table={@table}
+      label="Scans"
+      empty="Nothing has been scanned yet."
+      cards={false}
+      class="log"
+    >
+      view cell(row, field) {
+        if field == "clock" {
+          <button class="link" aria-label="Go to {row.clock}" on.click={replay.seek(row.time)}>
+            {row.clock}
+          </button>
+        } else {
+          <span class="scan">{row.scan}</span>
+        }
+      }
+    </data_table.Table>
+  </div>
+}
