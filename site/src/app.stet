@@ -1,19 +1,23 @@
 import icons { Icon }
+import widgets/tooltips { Tooltips }
+import ./keys
 import ./replay
 import ./selection
 import ./shifts { Shift }
 import ./views/controls { Controls }
 import ./views/figures { Figures }
+import ./views/help { Help }
 import ./views/route { Route }
 import ./views/scene { Scene }
 import ./views/sidebar { Sidebar }
 import ./views/timeline { Timeline }
 
 view Page() {
-  <main>
+  <main on.keydown={keys.press(event)}>
     <header>
       <h1><Icon name={icons.forklift}/>"Trailer Loading Replay"</h1>
       <ShiftPicker/>
+      <Help/>
     </header>
     <section class="panel stage" aria-label="Replay">
       <Figures/>
@@ -23,6 +27,7 @@ view Page() {
     </section>
     <Sidebar/>
     <Route/>
+    <Tooltips/>
   </main>
 }
 

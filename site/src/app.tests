@@ -1,4 +1,4 @@
-import test_tabs { css, open_tab, wait }
+import test_tabs { css, open_tab, role, wait }
 import ./reading { drawn, figures, position, scrub }
 
 with test_tabs
@@ -44,4 +44,44 @@ test "the log can be searched, and jumps to a scan" {
   scrub(tab, "22:00")
   wait(1s)
   expect tab.is_visible("Nothing has been scanned yet.")
+}
+
+test "the keys step, play and clear the selection" {
+  tab = open_tab("/")
+  tab.click("2A buried at 22:58")
+  tab.press("left")
+  expect figures(tab) == "22:52 0 0 0 0" and tab.is_visible("Watch it happen")
+
+  // The first Escape closes the tooltip of the pin, which still has the focus.
+  tab.press("escape")
+  expect tab.count(role(:tooltip)) == 0
+  tab.press("escape")
+  expect not tab.is_visible("Watch it happen")
+  tab.press("home")
+  tab.press_in("Time", "right")
+  expect tab.value("Time") == "120"
+  tab.press("p")
+  expect tab.is_visible("Pause")
+  tab.press("end")
+  expect tab.is_visible("Replay the night")
+}
+
+test "keys that are meant for the tabs, the search or the help don't move the replay" {
+  tab = open_tab("/")
+  scrub(tab, "22:58")
+  tab.press_in(role(:tab, "Burials"), "right")
+  tab.press_in("Search the scans", "p")
+  tab.click("How it works")
+  expect tab.is_visible("Play or pause")
+  tab.press("left")
+  tab.click("Close")
+  wait(2s)
+  expect figures(tab) == "22:58 1 1 1 0"
+}
+
+test "resting on a pallet says what it's caught up in" {
+  tab = open_tab("/")
+  tab.hover(css("[data-pallet='1A']"))
+  wait(1s)
+  expect tab.texts(role(:tooltip)) == ["1A is in row 9 of the right lane. It's buried behind 2C."]
 }

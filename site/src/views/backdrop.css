@@ -15,3 +15,6 @@
 .cab { fill: #222f44; stroke: var(--steel); stroke-width: 2; }
 .windshield { fill: #0b1019; }
 .trim { fill: none; stroke: var(--steel); stroke-width: 3; stroke-linecap: round; }
+
+.key-buried { fill: none; stroke: var(--alarm); stroke-width: 2.5; }
+.key-blocking { stroke: var(--hazard); stroke-width: 8; stroke-dasharray: 3; }

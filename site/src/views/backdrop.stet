@@ -43,6 +43,7 @@ pub view Trailer() {
       "Trailer {replay.shift.trailer} · {replay.floor.headcount().aboard} of {replay.manifest.size} aboard"
     </text>
     <text class="caption" x="994" y="24" text-anchor="end">"Doors"</text>
+    <Legend/>
   </g>
 }
 
@@ -54,5 +55,17 @@ view Tractor() {
     <rect class="cab" x="68" y="58" width="62" height="128" rx="12"/>
     <path class="windshield" d="M78 68 L92 74 V170 L78 176 Q70 122 78 68 Z"/>
     <path class="trim" d="M30 106 H62 M30 138 H62 M82 58 V46 M82 186 V198"/>
+  </g>
+}
+
+view Legend() {
+  <g transform="translate(142 226)">
+    <rect class="key-buried" x="1" y="-11" width="13" height="13" rx="3"/>
+    <text class="caption" x="22">"Buried"</text>
+    <path class="key-blocking" d="M92 -12 v15"/>
+    <text class="caption" x="103">"Blocking an earlier stop"</text>
+    <text class="caption" x="852" text-anchor="end">
+      "Each number is a stop, and stop 1 comes off first."
+    </text>
   </g>
 }

@@ -15,10 +15,22 @@ pub view Controls() {
         <Icon name={icons.play}/>"Play"
       }
     </button>
-    <button class="icon" aria-label="Previous scan" on.click={replay.step_back()}>
+    <button
+      class="icon"
+      aria-label="Previous scan"
+      data-tip="Previous scan"
+      data-tip-keys="←"
+      on.click={replay.step_back()}
+    >
       <Icon name={icons.skip_back}/>
     </button>
-    <button class="icon" aria-label="Next scan" on.click={replay.step_forward()}>
+    <button
+      class="icon"
+      aria-label="Next scan"
+      data-tip="Next scan"
+      data-tip-keys="→"
+      on.click={replay.step_forward()}
+    >
       <Icon name={icons.skip_forward}/>
     </button>
     <LatestScan/>

@@ -64,6 +64,7 @@ view PalletTop(pallet: Pallet, place: Place) {
     role="button"
     tabindex="0"
     aria-label={@description}
+    data-tip={@description}
     on.click={selection.open_pallet(pallet)}
     on.keydown.enter={selection.open_pallet(pallet)}
     on.keydown.space.prevent={selection.open_pallet(pallet)}

@@ -52,6 +52,7 @@ view Pins() {
         class="plain stop-{first.pallet.stop}"
         style.left="{percent(scan.time)}%"
         aria-label={label}
+        data-tip={label}
         on.click={selection.open_burial(first)}
       >
         {first.pallet.name()}
