@@ -20,7 +20,9 @@ pub view Evidence(burial: Burial) {
         }
       }
       :wrong_lane(clear) if replay.time == burial.buried_at => {
-        <Ring at={plan.in_trailer(clear)} label="This spot was clear"/>
+        at = plan.in_trailer(clear)
+        <Ring at={at}/>
+        <text class="clear" x={at.x} y={at.y + 5.0} text-anchor="middle">"Clear"</text>
       }
       :late_pick if @is_deciding and @is_unpicked => {
         <Ring
@@ -33,7 +35,7 @@ pub view Evidence(burial: Burial) {
   </g>
 }
 
-view Ring(at: Pose, label: Str) {
+view Ring(at: Pose, label: Str = "") {
   live reach = 33.0 * at.scale
 
   <g transform="translate({at.x} {at.y})">
