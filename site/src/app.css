@@ -11,5 +11,17 @@ header { display: flex; flex-wrap: wrap; grid-column: 1 / -1; align-items: cente
 h1 { display: flex; align-items: center; gap: 10px; margin: 0 auto 0 0; font-size: 1.25rem; }
 h1 :global(svg) { width: 26px; height: 26px; color: var(--hazard); }
 
-.stage { overflow: hidden; }
+.stage { overflow: clip; }
 main > :global(aside) { grid-row: span 2; }
+
+@media (width < 1060px) {
+  main { grid-template-columns: minmax(0, 1fr); }
+  main > :global(aside) { order: 1; }
+}
+
+@media (width < 640px) {
+  main { padding: 10px 8px; }
+  .segmented { order: 1; width: 100%; }
+  .segmented button { flex: auto; }
+  .transport { position: sticky; bottom: 0; background: var(--panel); }
+}

@@ -22,8 +22,10 @@ view Page() {
     <section class="panel stage" aria-label="Replay">
       <Figures/>
       <Scene/>
-      <Controls/>
-      <Timeline/>
+      <div class="transport">
+        <Controls/>
+        <Timeline/>
+      </div>
     </section>
     <Sidebar/>
     <Route/>

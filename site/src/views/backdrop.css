@@ -4,7 +4,7 @@
 .aisle { fill: none; stroke: var(--hazard); stroke-width: 2; stroke-dasharray: 14 14; opacity: 0.2; }
 .bay { fill: none; stroke: #2f3d53; stroke-dasharray: 4 4; }
 
-.caption { fill: var(--dim); font-size: 12.5px; }
+.caption { fill: var(--dim); font-size: 13.5px; }
 .headcount { fill: var(--ink); font-size: 22px; font-weight: 700; }
 .aboard { fill: var(--ink); font-size: 14px; font-weight: 600; }
 

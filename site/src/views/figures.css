@@ -13,3 +13,9 @@ dd { margin: 0; font-size: 2.2rem; font-weight: 700; line-height: 1.2; }
 }
 
 @keyframes bump { from { transform: translateY(6px); color: white; } }
+
+@media (width < 640px) {
+  .figures > div { padding: 8px 6px 4px; }
+  dt.eyebrow { font-size: 0.68rem; letter-spacing: 0; line-height: 1.2; text-transform: none; }
+  dd { font-size: 1.5rem; }
+}

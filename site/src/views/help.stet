@@ -7,7 +7,9 @@ import ../keys
 pub view Help() {
   var is_open = false
 
-  <button class="ghost" on.click={@is_open = true}><Icon name={icons.info}/>"How it works"</button>
+  <button class="ghost" aria-label="How it works" on.click={@is_open = true}>
+    <Icon name={icons.info}/><span class="words">"How it works"</span>
+  </button>
   if @is_open {
     <dialog.Dialog aria-label="The rules" on.close={@is_open = false}>
       <h2>"How it works"</h2>

@@ -6,8 +6,8 @@ button {
   display: grid;
   grid-template-columns: auto 1fr;
   align-items: center;
-  gap: 0 9px;
-  padding: 7px 9px;
+  gap: 0 7px;
+  padding: 7px;
   border: 1px solid transparent;
   border-radius: 8px;
   background: var(--raised);
@@ -28,3 +28,11 @@ b {
 }
 small { color: var(--dim); font-size: 0.76rem; }
 .costly { color: var(--hazard); }
+
+@media (width < 1260px) {
+  .route { grid-template-columns: repeat(3, 1fr); }
+}
+
+@media (width < 640px) {
+  .route { grid-template-columns: repeat(2, 1fr); padding-inline: 10px; }
+}

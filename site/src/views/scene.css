@@ -33,3 +33,12 @@ tspan { font-size: 18px; font-weight: 500; }
 .truck { fill: #e9a91c; }
 .cage { fill: var(--raised); stroke: var(--night); stroke-width: 3; }
 .helmet { fill: var(--ink); }
+
+/* On a phone the scene is turned so that the nose is at the top, and the numbers are turned back. */
+@media (width < 640px) {
+  .scene { --across: 245px; --along: calc(var(--across) * 1120 / 440); }
+  .scene { position: relative; height: var(--along); }
+  svg { position: absolute; top: 50%; left: 50%; width: var(--along); max-width: none; }
+  svg { translate: -50% -50%; rotate: 90deg; }
+  text { rotate: -90deg; }
+}

@@ -10,3 +10,10 @@ blockquote { margin: 0; padding: 0; border: 0; color: var(--ink); font-size: 1.1
 figcaption, .hint { margin: 0; color: var(--dim); font-size: 0.8rem; }
 
 aside :global([role="tabpanel"]) { padding-top: 12px; }
+
+@media (width < 1060px) {
+  aside { contain: none; }
+
+  /* There's no room beside the replay, so what's selected stays in view along the bottom. */
+  .detail { position: sticky; bottom: 0; max-height: 42dvh; box-shadow: 0 -8px 30px black; }
+}

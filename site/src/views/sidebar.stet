@@ -18,7 +18,12 @@ table Listing | title: Str {
 var listing = Listing.burials
 
 pub view Sidebar() {
-  <aside class="panel" aria-label="Findings" tabindex="-1">
+  <aside
+    class="panel"
+    class.detail={selection.pallet is not none}
+    aria-label="Findings"
+    tabindex="-1"
+  >
     match selection.subject {
       :nothing | :stop(_) => <Overview/>
       :pallet(pallet) => {

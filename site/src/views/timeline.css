@@ -6,7 +6,7 @@
 svg { position: absolute; bottom: 0; width: 100%; height: calc(100% - 6px); }
 rect { fill: color-mix(in srgb, var(--blame) 72%, var(--night)); shape-rendering: crispEdges; }
 
-.future { position: absolute; inset: 0; background: #0c121bc0; box-shadow: -2px 0 var(--ink); }
+.future { position: absolute; inset: 0; background: #0c121ba8; box-shadow: -2px 0 var(--ink); }
 .future::after {
   content: "";
   position: absolute;
@@ -48,4 +48,10 @@ input::-moz-range-thumb { width: 2px; height: 98px; border: 0; }
   left: calc(50% - 5px);
   border: 5px solid transparent;
   border-top-color: var(--stop);
+}
+
+@media (width < 640px) {
+  .track { height: 48px; }
+  .pins button { padding-inline: 3px; }
+  .others, .ticks span:nth-child(even) { display: none; }
 }

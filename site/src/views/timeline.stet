@@ -56,7 +56,7 @@ view Pins() {
         on.click={selection.open_burial(first)}
       >
         {first.pallet.name()}
-        if together.size > 1 { " +{together.size - 1}" }
+        if together.size > 1 { <span class="others">" +{together.size - 1}"</span> }
       </button>
     }
   </div>

@@ -1,0 +1,30 @@
+// These need a real browser's layout, so they run in Chromium.
+import test_tabs { css, open_tab, wait }
+import ./reading { figures }
+
+with test_tabs
+
+test "the page fits the window, and a verdict comes into view" {
+  tab = open_tab("/")
+  for width in [360, 800, 1100] {
+    tab.resize(width, 800)
+    expect not tab.overflows_horizontally(css("html"))
+    tab.click(css("[data-pallet='2A']"))
+    expect not tab.overflows_horizontally(css("html"))
+    expect 0.0 < tab.bounding_box(css(".verdict")).y < 700.0
+    tab.click("Whole night")
+  }
+}
+
+test "dragging along the chart stops the replay at the time under the pointer" {
+  tab = open_tab("/")
+  tab.resize(1440, 900)
+  tab.click("Replay the night")
+  width = tab.bounding_box("Time").width
+  tab.point_at("Time", width * 0.9, 40.0)
+  tab.pointer_down()
+  tab.point_at("Time", width * 90.5 / 180.0, 40.0)
+  tab.pointer_up()
+  wait(2s)
+  expect figures(tab) == "23:30 1 3 3 0"
+}
