@@ -85,3 +85,10 @@ test "resting on a pallet says what it's caught up in" {
   wait(1s)
   expect tab.texts(role(:tooltip)) == ["1A is in row 9 of the right lane. It's buried behind 2C."]
 }
+
+test "no order of clicks and keys breaks the page" {
+  set_time_limit(120s)
+  tab = open_tab("/")
+  tab.set_frame_rate(4)
+  tab.run_random_steps(150)
+}

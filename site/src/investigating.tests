@@ -134,3 +134,16 @@ test "a pallet that isn't buried shows its own night, and leaves the clock alone
   tab.click("Whole night")
   expect tab.count(css(".burials li")) == 7
 }
+
+test "every burial on the short-handed night is late picking, and is lit at its moment" {
+  tab = open_tab("/")
+  tab.click("Short of pickers")
+  select(tab, "5A")
+  for name in "5A 4A 4C 5B 5C 4B 3A 3B 2A 2C".words() {
+    expect tab.texts(css("aside header .tag")) == [name] and verdict(tab)[0] == "Late picking"
+    expect drawn(tab, "buried").contains(name)
+    tab.click("Previous scan")
+    expect not drawn(tab, "buried").contains(name)
+    tab.click("Next burial")
+  }
+}
