@@ -17,13 +17,13 @@
   --late: #a8dcff;
   --better: #56e39f;
 
-  /* These give the look's own controls the same blue cast. */
-  --background: #111823;
-  --card: #111823;
-  --popover: #1a2433;
-  --secondary: #222e41;
-  --muted: #222e41;
-  --accent: #222e41;
+  /* These give the look's own controls the same blue cast. Only a printout is ever light. */
+  --background: light-dark(white, #111823);
+  --card: light-dark(white, #111823);
+  --popover: light-dark(white, #1a2433);
+  --secondary: light-dark(white, #222e41);
+  --muted: light-dark(white, #222e41);
+  --accent: light-dark(white, #222e41);
   --border: #273346;
 }
 

@@ -32,8 +32,11 @@ pub fn open_neighbor(offset: Int) {
 
 // A buried pallet jumps to the moment that it was buried. Any other leaves the clock alone.
 pub fn open_pallet(chosen: Pallet) {
-  current = replay.all_burials.first_where(
-    one => one.pallet == chosen and one.status(replay.time) == :buried
-  )
-  if current is some(burial) { open_burial(burial) } else { @subject = :pallet(chosen) }
+  for burial in replay.all_burials {
+    if burial.pallet == chosen and burial.status(replay.time) == :buried {
+      return open_burial(burial)
+    }
+  }
+
+  @subject = :pallet(chosen)
 }
