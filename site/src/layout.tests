@@ -28,3 +28,13 @@ test "dragging along the chart stops the replay at the time under the pointer" {
   wait(2s)
   expect figures(tab) == "23:30 1 3 3 0"
 }
+
+test "a burial's pin and the playhead both stand at its time" {
+  tab = open_tab("/")
+  tab.resize(1440, 900)
+  tab.click("2A buried at 22:58")
+  (track, pin) = (tab.bounding_box(css(".track")), tab.bounding_box("2A buried at 22:58"))
+  x = track.x + track.width * 58.0 / 180.0
+  expect (pin.x + pin.width / 2.0 - x).abs() < 1.0
+  expect (tab.bounding_box(css(".future")).x - x).abs() < 1.0
+}

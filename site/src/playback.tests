@@ -95,3 +95,11 @@ test "the chart stacks late picking on top of loading mistakes" {
   expect bar(tab, "rect.blame-loading[x='6180']") == ["7", "4", "180"]
   expect bar(tab, "rect.blame-picking[x='6180']") == ["6", "1", "180"]
 }
+
+test "a pallet that isn't aboard stands in its own bay, on the dock or in picking" {
+  tab = open_tab("/")
+  scrub(tab, "22:58")
+  expect position(tab, "5D") == "translate(408 334) scale(0.6)"
+  expect position(tab, "5E") == "translate(448 404) scale(0.6)"
+  expect position(tab, "4A") == "translate(498 334) scale(0.6)"
+}
