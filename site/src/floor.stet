@@ -71,8 +71,20 @@ fn Floor.destination(self, pallet: Pallet, move: Move) -> Place? {
   }
 }
 
+spec fn Floor.is_open_from(self, lane: Lane, row: Int) -> Bool {
+  every _, place in @places {
+    if place is :aboard(spot) and spot.lane == lane { spot.row < row }
+  }
+}
+
 // The floor after a move, or none if no forklift could make it.
 pub fn Floor.after(self, pallet: Pallet, move: Move) -> Floor? {
+  claim (result is not none) == match move {
+    :pick => @places.get(pallet) == Place.picking
+    :load(lane) => @places.get(pallet) == Place.dock and @is_open_from(lane, lane_length - 1)
+    :take_off => @spot_of(pallet) is some(spot) and @is_open_from(spot.lane, spot.row + 1)
+  }
+
   // No pallet appears or goes missing, and no other pallet moves.
   claim if result is some(next) {
     every other: Pallet {
