@@ -1,4 +1,4 @@
-import ./helpers { Attempt, pallet, small_manifest }
+import ./helpers { Attempt, pallet, pallets_named, small_manifest }
 import ./night { Scan }
 import ./scan_log
 
@@ -68,4 +68,38 @@ test "a pallet has an open burial just while something blocks it" (attempts: Lis
       expect open == min(1, blocking.blockers_of(made.floor_at(scan.time), one).size)
     }
   }
+}
+
+test "an old blockage keeps its blame, whatever is scanned later" {
+  // The right lane was clear for 5A, and is taken afterward.
+  careless = scan_log.parse(
+    "22:01 3A picked\n22:02 3A left\n22:03 5A picked\n22:04 5A left\n22:05 2A picked\n22:06 2A right"
+  )
+  expect tally(careless, each(4..=6)) == Tally { loading: 1, picking: 0 }
+
+  // The right lane was taken, and is cleared afterward.
+  forced = scan_log.parse("{twice_buried.lines()[..6].join("\n")}\n22:07 3B off\n22:08 1A picked")
+  expect tally(forced, each(6..=8)) == Tally { loading: 0, picking: 1 }
+}
+
+test "a burial involves just its own pallet and those that blocked it while it lasted" {
+  logged = scan_log.parse("""
+    22:01 2A picked
+    22:02 3A picked
+    22:03 4A picked
+    22:04 5A picked
+    22:05 6A picked
+    22:06 3A left
+    22:07 4A left
+    22:08 5A left
+    22:09 5A off
+    22:10 4A off
+    22:11 6A left
+    22:12 2A left
+    """)
+  manifest = logged.floors[0].places.keys()
+  expect find_all(logged)
+      .filter(burial => burial.pallet == pallet("3A"))
+      .map(burial => manifest.filter(one => burial.involves(logged, one)))
+    == [pallets_named("3A 4A 5A"), pallets_named("3A 6A")]
 }

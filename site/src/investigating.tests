@@ -147,3 +147,21 @@ test "every burial on the short-handed night is late picking, and is lit at its 
     tab.click("Next burial")
   }
 }
+
+test "a pallet jumps to its burial only from a time when it's buried" {
+  tab = open_tab("/")
+
+  // 5A is buried from 22:31, which is second 1860, until 22:38, which is second 2280.
+  for time in ["0", "1859", "2280", "10800"] {
+    tab.type("Time", time)
+    select(tab, "5A")
+    expect tab.value("Time") == time and tab.texts(css("hgroup h2")) == ["Pallet 5A"]
+  }
+
+  for time in ["1860", "2279"] {
+    tab.click("Whole night")
+    tab.type("Time", time)
+    select(tab, "5A")
+    expect tab.value("Time") == "1860" and tab.texts(css("hgroup h2")) == ["Buried at 22:31 by 6D"]
+  }
+}

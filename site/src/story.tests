@@ -1,0 +1,67 @@
+import ./helpers { pallet }
+import ./scan_log
+
+// All that the panel says about a night's last burial.
+fn told(log: Str) -> List<Text> {
+  logged = scan_log.parse(log)
+  burial = burials.find_all(logged).last() else panic("the night has a burial")
+  var lines: List<Text> = [headline(burial.cause), explanation(logged, burial)]
+  for beat in beats(logged, burial) { lines.push("{clock.show(beat.time)} {beat.text}") }
+  lines.push(outcome(logged, burial))
+  lines
+}
+
+const reloading = """
+  22:01 5A picked
+  22:02 5A right
+  22:03 3A picked
+  22:04 3A left
+  22:05 5A off
+  22:06 3B picked
+  22:07 3B right
+  22:08 5A left
+  """
+
+test "the story of a blocker that was reloaded" {
+  expect told(reloading) == [
+    "No better pallet was waiting, but the blocker had already been loaded.",
+    "5A was taken off, and then put back in the way of 3A.",
+    "22:01 5A reached the dock",
+    "22:04 3A went in",
+    "22:08 5A buried 3A",
+    "Shipped behind 1 pallet",
+  ]
+}
+
+test "the story of one better pallet, which isn't the blocker" {
+  expect told("22:01 6A picked\n22:02 3A picked\n22:03 3A left\n22:04 5A picked\n22:05 5A left")
+    == [
+      "A better choice was waiting on the dock.",
+      "6A was ready when 3A went in, and should have gone in first.",
+      "22:03 3A went in",
+      "22:04 5A reached the dock",
+      "22:05 5A buried 3A",
+      "Shipped behind 1 pallet",
+    ]
+}
+
+test "the story of a wrong lane that was put right" {
+  expect told("22:01 3A picked\n22:02 3A left\n22:03 5A picked\n22:04 5A left\n22:09 5A off") == [
+    "No better pallet was waiting, but the other lane was clear.",
+    "5A would have blocked nothing in the right lane.",
+    "22:02 3A went in",
+    "22:03 5A reached the dock",
+    "22:04 5A buried 3A",
+    "22:09 5A came back off",
+    "Freed at 22:09",
+  ]
+}
+
+test "a pallet's journey has each of its scans, and no other's" {
+  expect journey(scan_log.parse(reloading), pallet("5A")) == [
+    Beat { time: 60, text: "5A reached the dock" },
+    Beat { time: 120, text: "5A went into the right lane" },
+    Beat { time: 300, text: "5A came back off" },
+    Beat { time: 480, text: "5A went into the left lane, and blocks 3A" },
+  ]
+}
