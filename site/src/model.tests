@@ -1,0 +1,162 @@
+// Compares the rules with a clerk who stands on the dock and writes down what happens. He follows
+// README.md with plain lists, never looks back, and calls none of the code that he checks.
+import random
+import ./burials { Burial, Tally }
+import ./causes { Cause }
+import ./floor { Lane, Spot }
+import ./helpers { Attempt, small_manifest }
+import ./night { Night, Scan }
+import ./pallets { Pallet }
+import ./shifts { Shift }
+
+// A pallet that's aboard, and how things stood as it went in.
+data Stowed { scan: Scan, dock: List<Pallet>, unpicked: List<Pallet>, clear: Spot? }
+
+data Clerk {
+  manifest: List<Pallet>,
+  unpicked: List<Pallet>,
+  lanes: List<List<Stowed>> = [[], []],
+  noted: List<Burial> = [],
+  involved: List<List<Pallet>> = [],  // There's one list for each noted burial.
+}
+
+fn cause_of(inner: Stowed, outer: Stowed) -> Cause {
+  better = inner.dock.filter(one => one.stop >= outer.scan.pallet.stop)
+  if not better.is_empty() { return :passed_over(better) }
+  if outer.clear is some(spot) { return :wrong_lane(spot) }
+  if inner.unpicked.has(outer.scan.pallet) { :late_pick } else { :reloaded }
+}
+
+fn Clerk.look_around(self, scan: Scan) -> Stowed {
+  aboard = (@lanes[0] + @lanes[1]).map(one => one.scan.pallet)
+  clear = Lane.all.first_where(lane => {
+    @lanes[Int(lane)].size < 12
+      and @lanes[Int(lane)].all(one => one.scan.pallet.stop >= scan.pallet.stop)
+  })
+
+  Stowed {
+    scan,
+    dock: @manifest.filter(one => not aboard.has(one) and not @unpicked.has(one)),
+    unpicked: @unpicked,
+    clear: clear.map(lane => Spot { lane, row: @lanes[Int(lane)].size }),
+  }
+}
+
+fn Clerk.open_note(self, pallet: Pallet) -> Int? {
+  @noted.find_where(burial => burial.pallet == pallet and burial.freed_at is none)
+}
+
+fn Clerk.see_load(edit self, scan: Scan, lane: Lane) {
+  outer = @look_around(scan)
+  covered = @lanes[Int(lane)].filter(one => one.scan.pallet.stop < scan.pallet.stop)
+
+  // Pallets that are buried together are listed in the manifest's order.
+  for inner in covered.sorted_by(one => @manifest.find(one.scan.pallet) else panic("it's listed")) {
+    if @open_note(inner.scan.pallet) is some(index) {
+      @involved[index].push(scan.pallet)
+      continue
+    }
+
+    @involved.push([inner.scan.pallet, scan.pallet])
+    @noted.push(Burial {
+      pallet: inner.scan.pallet,
+      blocker: scan.pallet,
+      loaded_at: inner.scan.time,
+      buried_at: scan.time,
+      freed_at: none,
+      cause: cause_of(inner, outer),
+    })
+  }
+
+  @lanes[Int(lane)].push(outer)
+}
+
+fn Clerk.see(edit self, scan: Scan) {
+  match scan.move {
+    :pick => @unpicked.retain(one => one != scan.pallet)
+    :load(lane) => @see_load(scan, lane)
+    :take_off => {
+      for edit lane in @lanes { lane.retain(one => one.scan.pallet != scan.pallet) }
+
+      // A pallet's first blocker is the last of them to come off.
+      for edit burial in @noted {
+        if burial.blocker == scan.pallet and burial.freed_at is none { burial.freed_at = scan.time }
+      }
+    }
+  }
+}
+
+fn Clerk.tally(self) -> Tally {
+  var counted = Tally { loading: 0, picking: 0 }
+  for lane in @lanes {
+    for row, outer in lane {
+      for stop in 1..outer.scan.pallet.stop {
+        covered = lane[..row].filter(inner => inner.scan.pallet.stop == stop)
+        if covered.any(inner => cause_of(inner, outer) == :late_pick) {
+          counted.picking += 1
+        } else if not covered.is_empty() {
+          counted.loading += 1
+        }
+      }
+    }
+  }
+
+  counted
+}
+
+fn compare_with_clerk(logged: Night) -> List<Burial> {
+  manifest = logged.floors[0].places.keys()
+  var clerk = Clerk { manifest, unpicked: manifest }
+  for index, scan in logged.scans {
+    clerk.see(scan)
+    expect burials.tally(logged, index + 1) == clerk.tally()
+  }
+
+  expect burials.find_all(logged) == clerk.noted
+  for index, burial in clerk.noted {
+    for one in manifest {
+      expect burial.involves(logged, one) == clerk.involved[index].has(one)
+    }
+  }
+
+  clerk.noted
+}
+
+fn night_of(attempts: [Attempt]) -> Night {
+  var made = Night(small_manifest)
+  for attempt in attempts {
+    (pallet, move) = attempt.move_on(made.floors[made.scans.size])
+
+    // A scan's time differs from its index, so that one can't stand in for the other.
+    _ = made.record(Scan { time: 5 + 3 * made.scans.size, pallet, move })
+  }
+
+  made
+}
+
+test "the clerk agrees about the three nights" {
+  for shift in Shift.all { _ = compare_with_clerk(shift.night()) }
+}
+
+test "the clerk agrees about generated nights" (attempts: List<Attempt>) {
+  _ = compare_with_clerk(night_of(attempts))
+}
+
+test "the clerk agrees about long nights, which have every kind of cause" {
+  var rng = random.new(1), seen = List<Cause>()
+  for _ in 0..100 {
+    var attempts = List<Attempt>()
+    for _ in 0..30 {
+      // A pallet is usually moved twice running, or the dock would always have a better choice.
+      choice = rng.below(8)
+      for _ in 0..min(1 + rng.below(4), 2) {
+        attempts.push(Attempt { choice, lane: Lane.all[rng.below(2)] })
+      }
+    }
+
+    seen.append(compare_with_clerk(night_of(attempts)).map(burial => burial.cause))
+  }
+
+  expect seen.any(cause => cause is :passed_over(_)) and seen.any(cause => cause is :wrong_lane(_))
+  expect seen.has(:reloaded) and seen.has(:late_pick)
+}
