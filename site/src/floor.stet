@@ -21,6 +21,16 @@ pub type Floor { pub readonly places: Map<Pallet, Place> }
       if place is :aboard(_) and place == other { a == b }
     }
   }
+  // Each lane fills from the nose, with no gaps.
+  claim every _, place in @places {
+    if place is :aboard(spot) and spot.row > 0 { is_taken(@places, spot.lane, spot.row - 1) }
+  }
+
+spec fn is_taken(places: Map<Pallet, Place>, lane: Lane, row: Int) -> Bool {
+  any _, place in places {
+    place is :aboard(spot) and spot.lane == lane and spot.row == row
+  }
+}
 
 pub fn Floor.new(manifest: [Pallet]) -> Floor {
   claim every pallet: Pallet { result.places.has(pallet) == manifest.has(pallet) }
@@ -32,6 +42,10 @@ pub fn Floor.new(manifest: [Pallet]) -> Floor {
 }
 
 pub fn Floor.spot_of(self, pallet: Pallet) -> Spot? {
+  claim every spot: Spot {
+    (result == spot) == (@places.get(pallet) == Place.aboard(spot))
+  }
+
   if @places.get(pallet) is some(:aboard(spot)) { spot } else { none }
 }
 
@@ -102,6 +116,12 @@ pub fn Floor.after(self, pallet: Pallet, move: Move) -> Floor? {
     }
   }
 
+  // A loaded pallet takes the first free row from the nose, and has nothing between it and the
+  // doors.
+  claim if move is :load(lane) and result is some(next) and next.spot_of(pallet) is some(spot) {
+    @is_open_from(lane, spot.row) and (spot.row == 0 or is_taken(@places, lane, spot.row - 1))
+  }
+
   place = try @destination(pallet, move)
   var places = @places
   places[pallet] = place
@@ -113,6 +133,8 @@ pub data Headcount { picking: Int, dock: Int, aboard: Int }
 pub fn Floor.headcount(self) -> Headcount {
   // Every pallet is counted exactly once.
   claim result.picking + result.dock + result.aboard == @places.size
+  claim result.picking == @places.values().count(place => place == :picking)
+  claim result.dock == @places.values().count(place => place == :dock)
 
   places = @places.values()
   Headcount {
