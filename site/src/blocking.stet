@@ -7,6 +7,13 @@ pub data ExtraMove { pallet: Pallet, stop: Stop }
 
 // A pallet blocks those that are deeper in its lane and must come off sooner.
 pub fn blocks(floor: Floor, blocker: Pallet, buried: Pallet) -> Bool {
+  claim result
+    == (floor.places.get(blocker) is some(:aboard(near))
+      and floor.places.get(buried) is some(:aboard(far))
+      and far.lane == near.lane
+      and far.row < near.row
+      and buried.stop < blocker.stop)
+
   outer = floor.spot_of(blocker) else return false
   inner = floor.spot_of(buried) else return false
   outer.lane == inner.lane and outer.row > inner.row and blocker.stop > buried.stop
@@ -24,7 +31,19 @@ pub fn buried_by(floor: Floor, blocker: Pallet) -> List<Pallet> {
   floor.places.keys().filter(pallet => blocks(floor, blocker, pallet))
 }
 
-pub fn is_buried(floor: Floor, pallet: Pallet) -> Bool { not blockers_of(floor, pallet).is_empty() }
+pub fn is_buried(floor: Floor, pallet: Pallet) -> Bool {
+  claim result == any blocker: Pallet { blocks(floor, blocker, pallet) }
+
+  not blockers_of(floor, pallet).is_empty()
+}
+
+pub spec fn is_in_the_way(floor: Floor, pallet: Pallet, stop: Stop) -> Bool {
+  any buried in floor.places.keys() { buried.stop == stop and blocks(floor, pallet, buried) }
+}
+
+pub spec fn moves_at(floor: Floor, stop: Stop) -> Int {
+  floor.places.keys().count(pallet => is_in_the_way(floor, pallet, stop))
+}
 
 // The pallets that the driver has to move at a stop. One that blocks several is moved only once.
 pub fn in_the_way(floor: Floor, stop: Stop) -> List<Pallet> {
@@ -36,6 +55,8 @@ pub fn in_the_way(floor: Floor, stop: Stop) -> List<Pallet> {
   // The driver is never charged for freight that isn't aboard, or that he has delivered by then.
   claim every pallet in result { floor.spot_of(pallet) is not none and pallet.stop > stop }
 
+  claim result.size == moves_at(floor, stop)
+
   manifest = floor.places.keys()
   manifest.filter(
     pallet => manifest.any(buried => buried.stop == stop and blocks(floor, pallet, buried))
@@ -43,6 +64,13 @@ pub fn in_the_way(floor: Floor, stop: Stop) -> List<Pallet> {
 }
 
 pub fn extra_moves(floor: Floor) -> List<ExtraMove> {
+  claim every move: ExtraMove {
+    result.has(move) == in_the_way(floor, move.stop).has(move.pallet)
+  }
+
+  // The total is what the stops add up to.
+  claim result.size == stops.sum(stop => moves_at(floor, stop))
+
   stops.flat_map(stop => in_the_way(floor, stop).map(pallet => ExtraMove { pallet, stop }))
 }
 

@@ -8,6 +8,7 @@ pub data Scan { time: Time, pallet: Pallet, move: Move }
 // A step is a number of scans that have happened. So scan i leads from floor i to floor i + 1.
 pub type Night { pub readonly scans: List<Scan>, pub readonly floors: List<Floor> }
   claim @floors.size == @scans.size + 1
+  claim every _, place in @floors[0].places { place == :picking }
   claim every i in 0..@scans.size {
     identical(@floors[i].after(@scans[i].pallet, @scans[i].move), some(@floors[i + 1]))
   }
@@ -16,10 +17,18 @@ pub type Night { pub readonly scans: List<Scan>, pub readonly floors: List<Floor
     every earlier in 0..later { @scans[earlier].time < @scans[later].time }
   }
 
-pub fn Night.new(manifest: [Pallet]) -> Night { Night { scans: [], floors: [Floor(manifest)] } }
+pub fn Night.new(manifest: [Pallet]) -> Night {
+  claim result.scans.is_empty()
+  claim every pallet: Pallet { result.floors[0].places.has(pallet) == manifest.has(pallet) }
+
+  Night { scans: [], floors: [Floor(manifest)] }
+}
 
 // Returns false if the scan is out of order, or if no forklift could have made its move.
 pub fn Night.record(edit self, scan: Scan) -> Bool {
+  spec is_in_order = every earlier in old @scans { earlier.time < scan.time }
+  claim result
+    == (is_in_order and (old @floors[@scans.size]).after(scan.pallet, scan.move) is not none)
   claim if result { @scans == old @scans + [scan] } else { identical(self, old self) }
 
   if @scans.any(earlier => earlier.time >= scan.time) { return false }
@@ -36,7 +45,12 @@ pub fn Night.step_at(self, time: Time) -> Int {
   @scans.find_where(scan => scan.time > time) else @scans.size
 }
 
-pub fn Night.floor_at(self, time: Time) -> read Floor { @floors[@step_at(time)] }
+pub fn Night.floor_at(self, time: Time) -> read Floor {
+  claim identical(played(self, @step_at(time)), some(result))
+
+  proof scrubbing_matches_playing(self, @step_at(time))
+  @floors[@step_at(time)]
+}
 
 // The latest scan before this step that put the pallet aboard.
 pub fn Night.last_load(self, pallet: Pallet, step: Int) -> Int? {
