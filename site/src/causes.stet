@@ -11,6 +11,8 @@ pub table Blame | label: Str {
 }
 
 pub fn Cause.blame(self) -> Blame {
+  claim (result == :loading) == (self is :passed_over(_) | :wrong_lane(_) | :reloaded)
+
   if self is :late_pick { :picking } else { :loading }
 }
 
@@ -49,6 +51,15 @@ pub fn judge(first: Floor, second: Floor, blocker: Pallet) -> Cause {
     every pallet: Pallet {
       better.has(pallet) == was_better_choice(first, pallet, blocker)
     }
+  }
+
+  claim (result is :wrong_lane(_)) == (had_clear_lane and not had_better_pallet)
+
+  // The spot that's pointed out is where the blocker would have stood, blocking nothing.
+  claim if result is :wrong_lane(clear) {
+    was_clear(second, blocker, clear.lane)
+      and second.after(blocker, :load(clear.lane)) is some(loaded)
+      and loaded.spot_of(blocker) == clear
   }
 
   // The pickers are never blamed for a pallet that they had already brought out.

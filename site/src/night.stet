@@ -52,8 +52,41 @@ pub fn Night.floor_at(self, time: Time) -> read Floor {
   @floors[@step_at(time)]
 }
 
+// Rewinds from a step until the pallet is no longer aboard, which is just before it went in.
+pub spec fn Night.entry_of(self, pallet: Pallet, step: Int) -> Int {
+  claim 0 <= result <= @scans.size and result <= max(step, 0)
+
+  if step <= 0 or step > @scans.size { return 0 }
+  if @floors[step].spot_of(pallet) is none { step } else { @entry_of(pallet, step - 1) }
+}
+
+proof fn entry_is_a_load(night: Night, pallet: Pallet, step: Int) {
+  require 0 <= step <= night.scans.size and night.floors[step].spot_of(pallet) is not none
+
+  spec entry = night.entry_of(pallet, step)
+  claim entry < step and night.scans[entry].pallet == pallet and night.scans[entry].move is :load(_)
+  claim every later in entry + 1..step { night.scans[later].pallet != pallet }
+
+  if step > 0 and night.floors[step - 1].spot_of(pallet) is not none {
+    entry_is_a_load(night, pallet, step - 1)
+  }
+}
+
 // The latest scan before this step that put the pallet aboard.
 pub fn Night.last_load(self, pallet: Pallet, step: Int) -> Int? {
+  require 0 <= step <= @scans.size
+  claim if @floors[step].spot_of(pallet) is not none {
+    result is some(index) and index == @entry_of(pallet, step)
+  }
+
+  claim if result is some(index) {
+    0 <= index < step and @scans[index].pallet == pallet and @scans[index].move is :load(_)
+  }
+
+  proof {
+    if @floors[step].spot_of(pallet) is not none { entry_is_a_load(self, pallet, step) }
+  }
+
   @scans[..step].find_last_where(scan => scan.pallet == pallet and scan.move is :load(_))
 }
 
