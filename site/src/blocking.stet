@@ -27,12 +27,17 @@ pub fn blockers_of(floor: Floor, buried: Pallet) -> List<Pallet> {
 
 pub fn buried_by(floor: Floor, blocker: Pallet) -> List<Pallet> {
   claim every pallet: Pallet { result.has(pallet) == blocks(floor, blocker, pallet) }
+  claim result.all_distinct(pallet => pallet)
 
   floor.places.keys().filter(pallet => blocks(floor, blocker, pallet))
 }
 
+pub spec fn has_blocker(floor: Floor, pallet: Pallet) -> Bool {
+  any blocker: Pallet { blocks(floor, blocker, pallet) }
+}
+
 pub fn is_buried(floor: Floor, pallet: Pallet) -> Bool {
-  claim result == any blocker: Pallet { blocks(floor, blocker, pallet) }
+  claim result == has_blocker(floor, pallet)
 
   not blockers_of(floor, pallet).is_empty()
 }
@@ -79,6 +84,11 @@ pub proof fn taking_off_clears_only_its_own(floor: Floor, taken: Pallet, a: Pall
   claim if floor.after(taken, :take_off) is some(next) {
     blocks(next, a, b) == (blocks(floor, a, b) and a != taken)
   }
+}
+
+// Picking a pallet changes no blockage.
+pub proof fn picking_changes_none(floor: Floor, picked: Pallet, a: Pallet, b: Pallet) {
+  claim if floor.after(picked, :pick) is some(next) { blocks(next, a, b) == blocks(floor, a, b) }
 }
 
 // Loading a pallet clears nothing, and any blockage that it makes is its own.

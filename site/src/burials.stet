@@ -1,5 +1,5 @@
 // Finds each moment when a pallet got buried, and shares out the extra moves by their causes.
-import ./blocking { ExtraMove, is_buried }
+import ./blocking { ExtraMove, has_blocker, is_buried }
 import ./causes { Blame, Cause }
 import ./clock { Time }
 import ./night { Night }
@@ -17,12 +17,21 @@ pub data Burial {
 pub type Status = upcoming | buried | freed
 
 pub fn Burial.status(self, time: Time) -> Status {
+  claim (result == :upcoming) == (time < @buried_at)
+  claim (result == :buried) == (@buried_at <= time and not (@freed_at is some(end) and end <= time))
+
   if time < @buried_at { return :upcoming }
   if @freed_at is some(freed_at) and time >= freed_at { :freed } else { :buried }
 }
 
 // Whether this is the buried pallet, or one that blocked it at any time during the burial.
 pub fn Burial.involves(self, night: Night, other: Pallet) -> Bool {
+  claim result
+    == (other == @pallet or any index, scan in night.scans {
+      @status(scan.time) == :buried and blocking.blocks(night.floors[index + 1], other, @pallet)
+    })
+
+  prove every index, scan in night.scans { night.step_at(scan.time) == index + 1 }
   during = night.scans.filter(scan => @status(scan.time) == :buried)
   other == @pallet or during.any(scan => blocking.blocks(night.floor_at(scan.time), other, @pallet))
 }
@@ -60,7 +69,52 @@ fn cause_at(night: Night, step: Int, blocker: Pallet, buried: Pallet) -> Cause {
   causes.judge(first, second, blocker)
 }
 
+// The pallet was within reach before this scan, and isn't after it.
+spec fn buries(night: Night, index: Int, pallet: Pallet) -> Bool {
+  0 <= index < night.scans.size
+    and not has_blocker(night.floors[index], pallet)
+    and has_blocker(night.floors[index + 1], pallet)
+}
+
+// The burial has this scan's time and pallet, and is judged by its own pallet's load and this one.
+spec fn begins_with(night: Night, index: Int, burial: Burial) -> Bool {
+  entry = night.entry_of(burial.pallet, index)
+  buries(night, index, burial.pallet)
+    and burial.buried_at == night.scans[index].time
+    and burial.blocker == night.scans[index].pallet
+    and blocking.blocks(night.floors[index + 1], burial.blocker, burial.pallet)
+    and entry < index
+    and burial.loaded_at == night.scans[entry].time
+    and burial.cause == causes.judge(night.floors[entry], night.floors[index], burial.blocker)
+}
+
+// It's freed at the first scan that leaves nothing in its way, or never if there's no such scan.
+spec fn ends_when_uncovered(night: Night, burial: Burial) -> Bool {
+  (every index, scan in night.scans {
+    if burial.status(scan.time) == :buried { has_blocker(night.floors[index + 1], burial.pallet) }
+  })
+    and (burial.freed_at is none or any index, scan in night.scans {
+      burial.freed_at == scan.time
+        and scan.time > burial.buried_at
+        and not has_blocker(night.floors[index + 1], burial.pallet)
+    })
+}
+
+spec fn happened(night: Night, burial: Burial) -> Bool {
+  begins_with(night, night.step_at(burial.buried_at) - 1, burial)
+    and ends_when_uncovered(night, burial)
+}
+
 fn burial_by_scan(night: Night, index: Int, pallet: Pallet) -> Burial {
+  proved require buries(night, index, pallet)
+  claim result.pallet == pallet and result.buried_at == night.scans[index].time
+  claim happened(night, result)
+
+  prove every at, one in night.scans { night.step_at(one.time) == at + 1 }
+  prove blocking.blocks(night.floors[index + 1], night.scans[index].pallet, pallet)
+  prove night.floors[index].spot_of(pallet) is not none
+  prove night.entry_of(pallet, index + 1) == night.entry_of(pallet, index)
+  prove night.entry_of(night.scans[index].pallet, index + 1) == index
   scan = night.scans[index]
   freeing =
     night.scans[index..].first_where(later => not is_buried(night.floor_at(later.time), pallet))
@@ -74,11 +128,61 @@ fn burial_by_scan(night: Night, index: Int, pallet: Pallet) -> Burial {
   }
 }
 
+spec fn lists(found: [Burial], pallet: Pallet, time: Time) -> Bool {
+  any burial in found { burial.pallet == pallet and burial.buried_at == time }
+}
+
+spec fn lists_those_of(night: Night, index: Int, found: [Burial]) -> Bool {
+  every pallet: Pallet {
+    if buries(night, index, pallet) { lists(found, pallet, night.scans[index].time) }
+  }
+}
+
+// This also rules out listing one twice.
+spec fn are_in_order(found: [Burial]) -> Bool {
+  every later, b in found {
+    every earlier in 0..later {
+      found[earlier].buried_at < b.buried_at
+        or (found[earlier].buried_at == b.buried_at and found[earlier].pallet != b.pallet)
+    }
+  }
+}
+
 // They're in the order that they happened. A pallet that's freed and buried again has two.
 pub fn find_all(night: Night) -> List<Burial> {
+  // None is made up, and none is missed.
+  claim every burial in result { happened(night, burial) }
+  claim every index in 0..night.scans.size { lists_those_of(night, index, result) }
+  claim are_in_order(result)
+
   var found = List<Burial>()
   for index, scan in night.scans {
-    for pallet in blocking.buried_by(night.floors[index + 1], scan.pallet) {
+    invariant every burial in found { happened(night, burial) }
+    invariant every earlier in 0..index { lists_those_of(night, earlier, found) }
+
+    invariant are_in_order(found)
+    invariant every burial in found {
+      index > 0 and burial.buried_at <= night.scans[index - 1].time
+    }
+
+    covered = blocking.buried_by(night.floors[index + 1], scan.pallet)
+    prove every one: Pallet {
+      if buries(night, index, one) { covered.has(one) }
+    }
+
+    for at, pallet in covered {
+      invariant are_in_order(found)
+      invariant every burial in found {
+        burial.buried_at < scan.time
+          or (burial.buried_at == scan.time and covered[..at].has(burial.pallet))
+      }
+
+      invariant every burial in found { happened(night, burial) }
+      invariant every earlier in 0..index { lists_those_of(night, earlier, found) }
+      invariant every one in covered[..at] {
+        if buries(night, index, one) { lists(found, one, scan.time) }
+      }
+
       if not is_buried(night.floors[index], pallet) {
         found.push(burial_by_scan(night, index, pallet))
       }
@@ -118,11 +222,7 @@ fn blame_for(night: Night, step: Int, move: ExtraMove) -> Blame {
 
 pub data Tally { loading: Int, picking: Int }
 
-pub fn Tally.total(self) -> Int {
-  claim result == @loading + @picking
-
-  @loading + @picking
-}
+pub fn Tally.total(self) -> Int { @loading + @picking }
 
 pub fn tally(night: Night, step: Int) -> Tally {
   require 0 <= step <= night.scans.size
