@@ -192,6 +192,58 @@ pub fn find_all(night: Night) -> List<Burial> {
   found
 }
 
+// The burial that this pallet is in at this time, and not one that's over or still to come.
+pub fn under_way(found: [Burial], pallet: Pallet, time: Time) -> Burial? {
+  claim (result is not none) == has_open(found, pallet, time)
+  claim if result is some(burial) {
+    burial.pallet == pallet
+      and burial.status(time) == :buried
+      and any one in found { identical(one, burial) }
+  }
+
+  found.first_where(burial => burial.pallet == pallet and burial.status(time) == :buried)
+}
+
+spec fn has_open(found: [Burial], pallet: Pallet, time: Time) -> Bool {
+  any burial in found { burial.pallet == pallet and burial.status(time) == :buried }
+}
+
+proof fn a_blocked_pallet_has_one_open(night: Night, found: [Burial], pallet: Pallet, time: Time) {
+  require every burial in found { happened(night, burial) }
+  require every index in 0..night.scans.size { lists_those_of(night, index, found) }
+  require has_blocker(night.floors[night.step_at(time)], pallet)
+  claim has_open(found, pallet, time)
+  decreases night.step_at(time)
+
+  step = night.step_at(time)
+  prove step > 0
+  if has_blocker(night.floors[step - 1], pallet) {
+    prove step > 1
+    prove night.step_at(night.scans[step - 2].time) == step - 1
+    a_blocked_pallet_has_one_open(night, found, pallet, night.scans[step - 2].time)
+  } else {
+    prove lists_those_of(night, step - 1, found) and buries(night, step - 1, pallet)
+    prove lists(found, pallet, night.scans[step - 1].time)
+  }
+}
+
+// Selecting a pallet finds a burial just when something is in its way. That burial has begun, and
+// the pallet has been blocked at every second since.
+pub proof fn selecting_finds_its_burial(night: Night, pallet: Pallet, time: Time) {
+  claim if find_all(night) returns found {
+    match under_way(found, pallet, time) {
+      none => not has_blocker(night.floor_at(time), pallet)
+      some(burial) => burial.buried_at <= time and every since: Time {
+        if burial.buried_at <= since <= time { has_blocker(night.floor_at(since), pallet) }
+      }
+    }
+  }
+
+  if find_all(night) returns found and has_blocker(night.floor_at(time), pallet) {
+    a_blocked_pallet_has_one_open(night, found, pallet, time)
+  }
+}
+
 spec fn is_from_late_picking(night: Night, step: Int, move: ExtraMove) -> Bool {
   0 <= step <= night.scans.size and any buried: Pallet {
     buried.stop == move.stop

@@ -20,6 +20,8 @@ pub fn toggle_stop(stop: Stop) {
 }
 
 pub fn open_burial(burial: Burial) {
+  claim @subject == :burial(burial) and replay.time == burial.buried_at and not replay.is_playing
+
   @subject = :burial(burial)
   replay.seek(burial.buried_at)
 }
@@ -32,11 +34,13 @@ pub fn open_neighbor(offset: Int) {
 
 // A buried pallet jumps to the moment that it was buried. Any other leaves the clock alone.
 pub fn open_pallet(chosen: Pallet) {
-  for burial in replay.all_burials {
-    if burial.pallet == chosen and burial.status(replay.time) == :buried {
-      return open_burial(burial)
-    }
+  claim match burials.under_way(old replay.all_burials, chosen, old replay.time) {
+    some(burial) => @subject == :burial(burial) and replay.time == burial.buried_at
+    none => @subject == :pallet(chosen) and replay.time == old replay.time
   }
 
-  @subject = :pallet(chosen)
+  match burials.under_way(replay.all_burials, chosen, replay.time) {
+    some(burial) => open_burial(burial)
+    none => @subject = :pallet(chosen)
+  }
 }
