@@ -12,6 +12,9 @@ import ./views/scene { Scene }
 import ./views/sidebar { Sidebar }
 import ./views/timeline { Timeline }
 
+// No handler can carry one night's verdict over to another night.
+claim never uses replay.choose_shift except [selection.switch_night]
+
 view Page() {
   <main on.keydown={keys.press(event)}>
     <header>
@@ -34,15 +37,11 @@ view Page() {
 }
 
 view ShiftPicker() {
-  fn choose(shift: Shift) {
-    if shift == replay.shift { return }
-    selection.clear()
-    replay.choose_shift(shift)
-  }
-
   <div class="segmented" role="group" aria-label="Night">
     for shift in Shift.all {
-      <button aria-pressed={shift == replay.shift} on.click={choose(shift)}>{shift.title}</button>
+      <button aria-pressed={shift == replay.shift} on.click={selection.switch_night(shift)}>
+        {shift.title}
+      </button>
     }
   </div>
 }

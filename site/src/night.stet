@@ -52,6 +52,23 @@ pub fn Night.floor_at(self, time: Time) -> read Floor {
   @floors[@step_at(time)]
 }
 
+// The time of the nearest earlier scan, or else the start of the night.
+pub fn Night.scan_before(self, time: Time) -> Time {
+  claim result == 0 or (result < time and any scan in @scans { scan.time == result })
+  claim every scan in @scans { not (result < scan.time < time) }
+
+  @scans.last_where(scan => scan.time < time)?.time else 0
+}
+
+// The time of the nearest later scan, or else the end of the night.
+pub fn Night.scan_after(self, time: Time) -> Time {
+  claim result == clock.shift_length
+    or (result > time and any scan in @scans { scan.time == result })
+  claim every scan in @scans { not (time < scan.time < result) }
+
+  @scans.get(@step_at(time))?.time else clock.shift_length
+}
+
 // Rewinds from a step until the pallet is no longer aboard, which is just before it went in.
 pub spec fn Night.entry_of(self, pallet: Pallet, step: Int) -> Int {
   claim 0 <= result <= @scans.size and result <= max(step, 0)

@@ -23,23 +23,43 @@ pub live floor = @night.floors[@step]
 pub live tally = burials.tally(@night, @step)
 pub live is_over = @time == clock.shift_length
 
+tested claim if @is_playing { @time <= @stop_at }
+
+// Scrubbing makes the same claims about the floor and the counts as playing does, in `advance`.
 pub fn seek(to: Int) {
+  spec reached = max(0, min(to, clock.shift_length))
+  claim @time == reached and @shift == old @shift and not @is_playing
+  claim identical(@floor, @night.floor_at(reached))
+  claim @tally == burials.tally(@night, @night.step_at(reached))
+
   @is_playing = false
   @time = to.clamp(0, clock.shift_length)
 }
 
 pub fn step_back() {
-  seek(@night.scans.last_where(scan => scan.time < @time)?.time else 0)
+  claim @time == @night.scan_before(old @time) and not @is_playing
+
+  seek(@night.scan_before(@time))
 }
 
-pub fn step_forward() { seek(@night.scans.get(@step)?.time else clock.shift_length) }
+pub fn step_forward() {
+  claim @time == @night.scan_after(old @time) and not @is_playing
+
+  seek(@night.scan_after(@time))
+}
 
 pub fn toggle_play() {
+  claim @is_playing != old @is_playing
+  claim @time == if @is_playing and old @time == clock.shift_length { 0 } else { old @time }
+  claim if @is_playing { @stop_at == clock.shift_length }
+
   if @is_playing { return seek(@time) }
   play_between(if @is_over { 0 } else { @time }, clock.shift_length)
 }
 
 pub fn play_between(from: Int, to: Time) {
+  claim @is_playing and @stop_at == to and @time == max(0, min(from, to))
+
   seek(min(from, to))
   @stop_at = to
   @is_playing = true
@@ -48,8 +68,22 @@ pub fn play_between(from: Int, to: Time) {
 pub fn set_speed(chosen: Int) { @speed = chosen }
 
 pub fn choose_shift(chosen: Shift) {
+  claim @shift == chosen and @time == clock.shift_length and not @is_playing
+
   seek(clock.shift_length)
   @shift = chosen
+}
+
+// Plays one frame's worth of the night.
+fn advance(seconds: Time) {
+  spec reached = min(old @time + seconds, old @stop_at)
+  claim @time == reached and @shift == old @shift
+  claim @is_playing == (old @is_playing and @time < @stop_at)
+  claim identical(@floor, @night.floor_at(reached))
+  claim @tally == burials.tally(@night, @night.step_at(reached))
+
+  @time += min(seconds, @stop_at - @time)
+  if @time == @stop_at { @is_playing = false }
 }
 
 task play {
@@ -63,9 +97,8 @@ task play {
     // A hidden tab gets no frames, and the night shouldn't leap ahead when it comes back.
     seconds_owed += min(now - last_frame, 250.0) / 1000.0 * pace * F64(@speed)
     last_frame = now
-    seconds = seconds_owed.floor().to_int_clamped(0, @stop_at - @time)
+    seconds = seconds_owed.floor().to_int_clamped(0, clock.shift_length)
     seconds_owed -= F64(seconds)
-    @time += seconds
-    if @time == @stop_at { @is_playing = false }
+    advance(seconds)
   }
 }

@@ -2,6 +2,7 @@
 import ./burials { Burial }
 import ./pallets { Pallet, Stop }
 import ./replay
+import ./shifts { Shift }
 
 pub type Subject = nothing | burial(Burial) | pallet(Pallet) | stop(Stop)
 
@@ -13,7 +14,20 @@ pub live pallet: Pallet? = match @subject {
   else => none
 }
 
+// What's selected always belongs to the night that's shown.
+tested claim if @subject is :burial(burial) { replay.all_burials.has(burial) }
+tested claim if @subject is :pallet(chosen) { replay.manifest.has(chosen) }
+
 pub fn clear() { @subject = :nothing }
+
+pub fn switch_night(chosen: Shift) {
+  claim replay.shift == chosen
+  claim @subject == if chosen == old replay.shift { old @subject } else { :nothing }
+
+  if chosen == replay.shift { return }
+  clear()
+  replay.choose_shift(chosen)
+}
 
 pub fn toggle_stop(stop: Stop) {
   @subject = if @subject == :stop(stop) { :nothing } else { :stop(stop) }
