@@ -4,10 +4,34 @@ import ./shifts { Shift }
 
 with test_tabs
 
-fn picture(tab: BrowserTab) -> List<Text?> {
-  var seen = Shift.complaint.night().floors[0].places.keys().map(one => position(tab, one.name()))
-  seen.extend([figures(tab), drawn(tab, "buried"), drawn(tab, "blocking"), tab.screen()])
+fn picture(tab: BrowserTab, shift: Shift) -> List<Text?> {
+  var seen = shift.night().floors[0].places.keys().map(one => position(tab, one.name()))
+  for kind in ["buried", "blocking", "unpicked", "faded"] { seen.push(drawn(tab, kind)) }
+  for marked in [".burials .buried", ".burials .freed", "[aria-pressed=true]", ".evidence > g"] {
+    seen.push(tab.texts(css(marked)).map(text => "[{text}]").join(""))
+  }
+
+  seen.extend([tab.attribute(css(".forklift"), "transform"), figures(tab), tab.screen()])
   seen
+}
+
+// Pauses ten times as the replay plays on, and then scrubs back through those moments.
+fn expect_scrubbing_to_match(tab: BrowserTab, shift: Shift, gap: Duration) {
+  var played = List<(Text, List<Text?>)>()
+  for _ in 0..10 {
+    wait(gap)
+    tab.click("Pause")
+    played.push((tab.value("Time"), picture(tab, shift)))
+    tab.click("Play")
+  }
+
+  expect Set.of(played.map(moment => moment.0)).size == 10
+  wait(2s)
+  for (time, seen) in played.reversed() {
+    tab.type("Time", time)
+    wait(1s)
+    expect picture(tab, shift) == seen
+  }
 }
 
 test "the replay runs from an empty trailer to the end, and stops" {
@@ -23,24 +47,38 @@ test "the replay runs from an empty trailer to the end, and stops" {
 }
 
 test "scrubbing back gives the same picture and counts as playing" {
+  shift = each(Shift.complaint, Shift.short_handed, Shift.clean)
   tab = open_tab("/")
   tab.set_frame_rate(4)
+  tab.click(shift.title)
   tab.click("4×")
   tab.click("Replay the night")
-  var played = List<(Text, List<Text?>)>()
-  for _ in 0..10 {
-    wait(2900ms)
-    tab.click("Pause")
-    played.push((tab.value("Time"), picture(tab)))
-    tab.click("Play")
-  }
+  expect_scrubbing_to_match(tab, shift, 2900ms)
+}
 
-  wait(2s)
-  for (time, seen) in played.reversed() {
-    tab.type("Time", time)
-    wait(1s)
-    expect picture(tab) == seen
-  }
+test "scrubbing matches playing with a burial, a pallet or a stop selected" {
+  (shift, selected) = each(
+    (Shift.complaint, "[data-burial='4B']"),
+    (Shift.short_handed, "[data-burial='5B']"),
+    (Shift.complaint, "[data-pallet='5E']"),
+    (Shift.short_handed, ".route .stop-4"),
+  )
+  tab = open_tab("/")
+  tab.set_frame_rate(4)
+  tab.click(shift.title)
+  tab.click(css(selected))
+  scrub(tab, "22:00")
+  tab.click("4×")
+  tab.click("Play")
+  expect_scrubbing_to_match(tab, shift, 2900ms)
+}
+
+test "scrubbing matches playing while a burial's evidence comes and goes" {
+  tab = open_tab("/")
+  tab.set_frame_rate(4)
+  tab.click(css("[data-burial='2A']"))
+  tab.click("Watch it happen")
+  expect_scrubbing_to_match(tab, :complaint, 1100ms)
 }
 
 test "both pallets light up at the scan that makes a blockage" {
