@@ -14,6 +14,27 @@ test "the page opens on the trailer as the driver got it" {
   expect drawn(tab, "stop-2") == "2A 2B 2C"
 }
 
+test "each count stands under its own heading" {
+  tab = open_tab("/")
+  scrub(tab, "23:56")
+  expect tab.texts(css(".figures dt, .figures dd")).chunks(2).map(pair => pair.join(": ")) == [
+    "Dock clock: 23:56",
+    "Pallets buried: 4",
+    "Extra moves: 5",
+    "From loading mistakes: 3",
+    "From late picking: 2",
+  ]
+  expect tab.texts(css(".scene text[x='16']")) == ["On the dock", "2", "In picking", "8"]
+}
+
+test "selecting a second stop replaces the first" {
+  tab = open_tab("/")
+  tab.click(css(".route .stop-4"))
+  tab.click(css(".route .stop-1"))
+  expect tab.texts(css(".route [aria-pressed=true] strong")) == ["Alder Street"]
+  expect tab.is_visible("At Alder Street, the driver has to move 2C to reach 1A.")
+}
+
 test "each stop shows its own extra moves, and picks out the pallets in its way" {
   tab = open_tab("/")
   one = "1 extra move"

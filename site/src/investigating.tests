@@ -1,5 +1,5 @@
 import test_tabs { BrowserTab, css, open_tab, wait }
-import ./reading { drawn, figures, scrub }
+import ./reading { drawn, figures, position, scrub }
 
 with test_tabs
 
@@ -163,5 +163,42 @@ test "a pallet jumps to its burial only from a time when it's buried" {
     tab.type("Time", time)
     select(tab, "5A")
     expect tab.value("Time") == "1860" and tab.texts(css("hgroup h2")) == ["Buried at 22:31 by 6D"]
+  }
+}
+
+test "the evidence shows for just the seconds that it's about" {
+  // These are the first and last seconds, for a better choice, a clear lane and a late pallet.
+  (name, first, last) = each(("2A", 3120, 3480), ("5A", 1860, 1860), ("4A", 4560, 5939))
+  tab = open_tab("/")
+  tab.click(css("[data-burial='{name}']"))
+  for time in [first - 1, first, last, last + 1] {
+    tab.type("Time", "{time}")
+    expect (tab.count(css(".ring")) > 0) == (first <= time <= last)
+  }
+}
+
+test "the ring goes round the pallet that was waiting, or the one that was late" {
+  (buried, went_in, ringed) = each(("1A", "00:38", "2C"), ("4A", "23:16", "5E"))
+  tab = open_tab("/")
+  select(tab, buried)
+  scrub(tab, went_in)
+  ring = tab.attribute(css(".evidence > g"), "transform") else panic("the ring has a place")
+  expect position(tab, ringed) == "{ring} scale(0.6)"
+}
+
+test "a verdict has the color of the side that it blames" {
+  (name, side) = each(("2A", "loading"), ("4A", "picking"))
+  tab = open_tab("/")
+  select(tab, name)
+  expect tab.count(css(".verdict.blame-{side} .blame.blame-{side}")) == 1
+}
+
+test "only the selected pallet is pointed at, whether or not it's buried" {
+  tab = open_tab("/")
+  expect tab.count(css(".pointer")) == 0
+  for name in ["5E", "2A"] {
+    tab.press_in(css("[data-pallet='{name}']"), "space")
+    expect tab.count(css(".pointer")) == 1
+    expect tab.count(css("[data-pallet='{name}'] .pointer")) == 1
   }
 }

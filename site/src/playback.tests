@@ -141,3 +141,17 @@ test "a pallet that isn't aboard stands in its own bay, on the dock or in pickin
   expect position(tab, "5E") == "translate(448 404) scale(0.6)"
   expect position(tab, "4A") == "translate(498 334) scale(0.6)"
 }
+
+test "the night doesn't leap ahead while the tab is hidden" {
+  tab = open_tab("/")
+  tab.set_frame_rate(4)
+  tab.click("Replay the night")
+  wait(1s)
+  tab.hide()
+  wait(1m)
+  tab.show()
+  wait(1s)
+
+  // It was in view for two seconds, which is three minutes of the night.
+  expect figures(tab) == "22:03 0 0 0 0"
+}
