@@ -2,7 +2,7 @@
 import ./blocking { ExtraMove, has_blocker, is_buried }
 import ./causes { Blame, Cause }
 import ./clock { Time }
-import ./night { Night }
+import ./night { Night, unpicked_until_scanned }
 import ./pallets { Pallet }
 
 pub data Burial {
@@ -105,11 +105,20 @@ spec fn happened(night: Night, burial: Burial) -> Bool {
     and ends_when_uncovered(night, burial)
 }
 
+// The pickers can check this against the log. They aren't blamed if any scan shows that they'd
+// brought the blocker out by the time that the buried pallet went in.
+spec fn is_fair_to_pickers(night: Night, burial: Burial) -> Bool {
+  burial.cause.blame() == :loading or every scan in night.scans {
+    scan.pallet != burial.blocker or scan.time > burial.loaded_at
+  }
+}
+
 fn burial_by_scan(night: Night, index: Int, pallet: Pallet) -> Burial {
   proved require buries(night, index, pallet)
   claim result.pallet == pallet and result.buried_at == night.scans[index].time
-  claim happened(night, result)
+  claim happened(night, result) and is_fair_to_pickers(night, result)
 
+  proof unpicked_until_scanned(night, night.scans[index].pallet, night.entry_of(pallet, index))
   prove every at, one in night.scans { night.step_at(one.time) == at + 1 }
   prove blocking.blocks(night.floors[index + 1], night.scans[index].pallet, pallet)
   prove night.floors[index].spot_of(pallet) is not none
@@ -154,6 +163,7 @@ pub fn find_all(night: Night) -> List<Burial> {
   claim every burial in result { happened(night, burial) }
   claim every index in 0..night.scans.size { lists_those_of(night, index, result) }
   claim are_in_order(result)
+  claim every burial in result { is_fair_to_pickers(night, burial) }
 
   var found = List<Burial>()
   for index, scan in night.scans {

@@ -32,3 +32,10 @@ test "a blocker that was taken off and put back isn't the pickers' fault" {
   cause = judge(first, floor_with(left: "3A", right: "3B", dock: "5A"), blocker)
   expect cause == :reloaded and cause.blame() == :loading
 }
+
+// See the open question in README.md.
+test "a pallet counts as a better choice even if it would have buried another" {
+  first = floor_with(left: "5B", right: "4A", dock: "3A 6A", picking: "5A")
+  second = floor_with(left: "5B 3A", right: "4A", dock: "5A 6A")
+  expect judge(first, second, blocker) == :passed_over([pallet("6A")])
+}

@@ -1,6 +1,6 @@
 // A night's scans, and the floor that each one leaves.
 import ./clock { Time }
-import ./floor { Floor, Move }
+import ./floor { Floor, Move, Place }
 import ./pallets { Pallet }
 
 pub data Scan { time: Time, pallet: Pallet, move: Move }
@@ -30,6 +30,7 @@ pub fn Night.record(edit self, scan: Scan) -> Bool {
   claim result
     == (is_in_order and (old @floors[@scans.size]).after(scan.pallet, scan.move) is not none)
   claim if result { @scans == old @scans + [scan] } else { identical(self, old self) }
+  claim identical(@floors[0], old @floors[0])
 
   if @scans.any(earlier => earlier.time >= scan.time) { return false }
   next = @floors[@scans.size].after(scan.pallet, scan.move) else return false
@@ -87,6 +88,17 @@ proof fn entry_is_a_load(night: Night, pallet: Pallet, step: Int) {
   if step > 0 and night.floors[step - 1].spot_of(pallet) is not none {
     entry_is_a_load(night, pallet, step - 1)
   }
+}
+
+// A pallet is still being picked just until its first scan.
+pub proof fn unpicked_until_scanned(night: Night, pallet: Pallet, step: Int) {
+  require 0 <= step <= night.scans.size
+  claim night.floors[step].places.has(pallet) == night.floors[0].places.has(pallet)
+  claim (night.floors[step].places.get(pallet) == Place.picking)
+    == (night.floors[0].places.has(pallet)
+      and every i in 0..step { night.scans[i].pallet != pallet })
+
+  if step > 0 { unpicked_until_scanned(night, pallet, step - 1) }
 }
 
 // The latest scan before this step that put the pallet aboard.

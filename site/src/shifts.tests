@@ -1,3 +1,4 @@
+import ./blocking
 import ./burials { Tally }
 
 fn final_tally(shift: Shift) -> Tally { burials.tally(shift.night(), shift.night().scans.size) }
@@ -12,5 +13,22 @@ test "each night ends with every pallet aboard" {
   for shift in Shift.all {
     count = shift.night().floors[shift.night().scans.size].headcount()
     expect count.picking == 0 and count.dock == 0
+  }
+}
+
+// The rule allows this to happen, so a new night could break it. See the open question in
+// README.md.
+test "no night blames the loader for passing over a pallet that would have buried another" {
+  for shift in Shift.all {
+    logged = shift.night()
+    for burial in burials.find_all(logged) {
+      :passed_over(better) = burial.cause else continue
+      index = logged.step_at(burial.loaded_at) - 1
+      for one in better {
+        instead = logged.floors[index].after(one, logged.scans[index].move)
+          else panic("it could have gone in")
+        expect blocking.buried_by(instead, one).is_empty()
+      }
+    }
   }
 }
