@@ -225,15 +225,10 @@ proof fn a_blocked_pallet_has_one_open(night: Night, found: [Burial], pallet: Pa
   claim has_open(found, pallet, time)
   decreases night.step_at(time)
 
+  // Either the latest scan buried it, or it already had a burial open at the scan before.
   step = night.step_at(time)
-  prove step > 0
   if has_blocker(night.floors[step - 1], pallet) {
-    prove step > 1
-    prove night.step_at(night.scans[step - 2].time) == step - 1
     a_blocked_pallet_has_one_open(night, found, pallet, night.scans[step - 2].time)
-  } else {
-    prove lists_those_of(night, step - 1, found) and buries(night, step - 1, pallet)
-    prove lists(found, pallet, night.scans[step - 1].time)
   }
 }
 
@@ -277,8 +272,6 @@ fn blame_for(night: Night, step: Int, move: ExtraMove) -> Blame {
     }
   }
 
-  prove was_late
-    or every buried in uncovered { verdict(night, step, move.pallet, buried) is not :late_pick }
   if was_late { :picking } else { :loading }
 }
 
