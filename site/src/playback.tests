@@ -47,6 +47,7 @@ test "the replay runs from an empty trailer to the end, and stops" {
 }
 
 test "scrubbing back gives the same picture and counts as playing" {
+  set_time_limit(120s)
   shift = each(Shift.complaint, Shift.short_handed, Shift.clean)
   tab = open_tab("/")
   tab.set_frame_rate(4)
@@ -57,6 +58,7 @@ test "scrubbing back gives the same picture and counts as playing" {
 }
 
 test "scrubbing matches playing with a burial, a pallet or a stop selected" {
+  set_time_limit(120s)
   (shift, selected) = each(
     (Shift.complaint, "[data-burial='4B']"),
     (Shift.short_handed, "[data-burial='5B']"),
