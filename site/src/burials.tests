@@ -1,4 +1,4 @@
-import ./helpers { Attempt, pallet, pallets_named, small_manifest }
+import ./helpers { Attempt, night_with, pallet, pallets_named, small_manifest }
 import ./night { Scan }
 import ./scan_log
 
@@ -102,4 +102,14 @@ test "a burial involves just its own pallet and those that blocked it while it l
       .filter(burial => burial.pallet == pallet("3A"))
       .map(burial => manifest.filter(one => burial.involves(logged, one)))
     == [pallets_named("3A 4A 5A"), pallets_named("3A 6A")]
+}
+
+test "the loader isn't blamed for passing over a pallet that would have cost more" {
+  lane = "5A picked, 5A left, 4A picked, 4A left, 3A picked, 3A left, 2A picked, 2A left"
+  (ready, late) = ("6A picked, 1A picked", "1B picked, 1B right, 2B picked, 2B left")
+  logged = night_with("{lane}, {ready}, 1A left, 6A right, {late}")
+  swapped = night_with("{lane}, {ready}, 6A left, 1A right, {late}")
+  expect tally(swapped, 16).total() == 4
+  expect tally(logged, 16) == Tally { loading: 0, picking: 1 }
+  expect find_all(logged).map(burial => burial.cause) == [:late_pick]
 }

@@ -1,5 +1,8 @@
+import ./clock
 import ./floor { Floor, Lane, Move }
+import ./night { Night }
 import ./pallets { Pallet }
+import ./scan_log
 
 pub fn pallet(name: Str) -> Pallet { Pallet.from_name(name) else panic("not a pallet's name") }
 
@@ -16,6 +19,16 @@ pub fn floor_with(left: Str = "", right: Str = "", dock: Str = "", picking: Str 
   for name in left.words() { built = moved(built, name, :load(:left)) }
   for name in right.words() { built = moved(built, name, :load(:right)) }
   built
+}
+
+// The scans are a minute apart, and are written as in "3A picked, 3A left".
+pub fn night_with(scans: Str) -> Night {
+  var log = ""
+  for index, scan in scans.split(',').list() {
+    log.add("{clock.show((index + 1) * clock.minute)} {scan}\n")
+  }
+
+  scan_log.parse(log)
 }
 
 // There are few pallets to choose from, so that generated attempts often name the same one.
