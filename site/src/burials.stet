@@ -2,7 +2,7 @@
 import ./blocking { ExtraMove, has_blocker, is_buried }
 import ./causes { Blame, Cause }
 import ./clock { Time }
-import ./night { Night, unpicked_until_scanned }
+import ./night { Night, entry_is_a_load, unpicked_until_scanned }
 import ./pallets { Pallet }
 
 pub data Burial {
@@ -56,6 +56,28 @@ pub proof fn a_verdict_stands(night: Night, step: Int, blocker: Pallet, buried: 
       and blocking.blocks(night.floors[step], blocker, buried) {
     verdict(night, step + 1, blocker, buried) == verdict(night, step, blocker, buried)
   }
+}
+
+// The loader is never told to have used a pallet that would have blocked more in the same spot. The
+// blocker itself is another matter, since it went into that lane anyway.
+pub proof fn a_better_choice_is_no_worse(night: Night, step: Int, blocker: Pallet, buried: Pallet) {
+  require 0 <= step <= night.scans.size and blocking.blocks(night.floors[step], blocker, buried)
+
+  spec entry = night.entry_of(buried, step)
+  claim if verdict(night, step, blocker, buried) is :passed_over(better) {
+    every choice in better {
+      if choice != blocker
+          and night.floors[entry].after(choice, night.scans[entry].move) is some(instead) {
+        every other: Pallet {
+          if blocking.blocks(instead, choice, other) {
+            blocking.blocks(night.floors[entry + 1], buried, other)
+          }
+        }
+      }
+    }
+  }
+
+  entry_is_a_load(night, buried, step)
 }
 
 fn cause_at(night: Night, step: Int, blocker: Pallet, buried: Pallet) -> Cause {

@@ -78,7 +78,7 @@ pub spec fn Night.entry_of(self, pallet: Pallet, step: Int) -> Int {
   if @floors[step].spot_of(pallet) is none { step } else { @entry_of(pallet, step - 1) }
 }
 
-proof fn entry_is_a_load(night: Night, pallet: Pallet, step: Int) {
+pub proof fn entry_is_a_load(night: Night, pallet: Pallet, step: Int) {
   require 0 <= step <= night.scans.size and night.floors[step].spot_of(pallet) is not none
 
   spec entry = night.entry_of(pallet, step)
