@@ -44,6 +44,7 @@ fn load_of(night: Night, pallet: Pallet, step: Int) -> Int {
 spec fn verdict(night: Night, step: Int, blocker: Pallet, buried: Pallet) -> Cause {
   causes.judge(
     night.floors[night.entry_of(buried, step)],
+    night.scans[night.entry_of(buried, step)],
     night.floors[night.entry_of(blocker, step)],
     blocker,
   )
@@ -64,10 +65,10 @@ pub proof fn a_better_choice_is_no_worse(night: Night, step: Int, blocker: Palle
   require 0 <= step <= night.scans.size and blocking.blocks(night.floors[step], blocker, buried)
 
   spec entry = night.entry_of(buried, step)
-  claim if verdict(night, step, blocker, buried) is :passed_over(better) {
+  claim if cause_at(night, step, blocker, buried) returns :passed_over(better) {
     every choice in better {
       if choice != blocker
-          and night.floors[entry].after(choice, night.scans[entry].move) is some(instead) {
+          and night.floors[entry].after(choice, night.scans[entry].move) returns some(instead) {
         every other: Pallet {
           if blocking.blocks(instead, choice, other) {
             blocking.blocks(night.floors[entry + 1], buried, other)
@@ -86,9 +87,8 @@ fn cause_at(night: Night, step: Int, blocker: Pallet, buried: Pallet) -> Cause {
     result == verdict(night, step, blocker, buried)
   }
 
-  first = night.floors[load_of(night, buried, step)]
-  second = night.floors[load_of(night, blocker, step)]
-  causes.judge(first, second, blocker)
+  (first, second) = (load_of(night, buried, step), load_of(night, blocker, step))
+  causes.judge(night.floors[first], night.scans[first], night.floors[second], blocker)
 }
 
 // The pallet was within reach before this scan, and isn't after it.
@@ -107,7 +107,7 @@ spec fn begins_with(night: Night, index: Int, burial: Burial) -> Bool {
     and blocking.blocks(night.floors[index + 1], burial.blocker, burial.pallet)
     and entry < index
     and burial.loaded_at == night.scans[entry].time
-    and burial.cause == causes.judge(night.floors[entry], night.floors[index], burial.blocker)
+    and burial.cause == verdict(night, index + 1, burial.blocker, burial.pallet)
 }
 
 // It's freed at the first scan that leaves nothing in its way, or never if there's no such scan.

@@ -1,6 +1,7 @@
 // Decides whether a blockage was a loading mistake or late picking.
 import ./blocking
-import ./floor { Floor, Lane, Place, Spot }
+import ./floor { Floor, Lane, Move, Place, Spot }
+import ./night { Scan }
 import ./pallets { Pallet }
 
 pub type Cause = passed_over(better: List<Pallet>) | wrong_lane(clear: Spot) | reloaded | late_pick
@@ -20,9 +21,33 @@ pub fn Cause.prefers(self, pallet: Pallet) -> Bool {
   self is :passed_over(better) and better.has(pallet)
 }
 
-// The pallets on the dock that could stand deeper than the blocker without being blocked by it.
-fn better_choices(floor: Floor, blocker: Pallet) -> List<Pallet> {
-  floor.places.keys().filter(pallet => floor.is_on_dock(pallet) and pallet.stop >= blocker.stop)
+fn would_block(floor: Floor, pallet: Pallet, move: Move) -> List<Pallet> {
+  claim every other: Pallet {
+    result.has(other) == blocks_after(floor, pallet, move, other)
+  }
+
+  if floor.after(pallet, move) is some(loaded) { blocking.buried_by(loaded, pallet) } else { [] }
+}
+
+// Whether the pallet, in this load's spot, would have blocked any that the load didn't.
+fn would_block_more(floor: Floor, load: Scan, pallet: Pallet) -> Bool {
+  claim result == blocks_more(floor, load, pallet)
+
+  blocked_anyway = would_block(floor, load.pallet, load.move)
+  would_block(floor, pallet, load.move).any(other => not blocked_anyway.has(other))
+}
+
+// The pallets on the dock that should have had this load's spot.
+fn better_choices(floor: Floor, load: Scan, blocker: Pallet) -> List<Pallet> {
+  claim every pallet: Pallet {
+    result.has(pallet) == was_better_choice(floor, load, pallet, blocker)
+  }
+
+  floor.places.keys().filter(pallet => {
+    floor.is_on_dock(pallet)
+      and pallet.stop >= blocker.stop
+      and (pallet == blocker or not would_block_more(floor, load, pallet))
+  })
 }
 
 // The spot that the pallet would take in this lane, if it would block nothing there.
@@ -31,8 +56,21 @@ fn clear_spot(floor: Floor, pallet: Pallet, lane: Lane) -> Spot? {
   if blocking.buried_by(loaded, pallet).is_empty() { loaded.spot_of(pallet) } else { none }
 }
 
-spec fn was_better_choice(floor: Floor, pallet: Pallet, blocker: Pallet) -> Bool {
-  floor.places.get(pallet) == Place.dock and pallet.stop >= blocker.stop
+spec fn blocks_after(floor: Floor, pallet: Pallet, move: Move, other: Pallet) -> Bool {
+  floor.after(pallet, move) is some(loaded) and blocking.blocks(loaded, pallet, other)
+}
+
+spec fn blocks_more(floor: Floor, load: Scan, pallet: Pallet) -> Bool {
+  any other: Pallet {
+    blocks_after(floor, pallet, load.move, other)
+      and not blocks_after(floor, load.pallet, load.move, other)
+  }
+}
+
+spec fn was_better_choice(floor: Floor, load: Scan, pallet: Pallet, blocker: Pallet) -> Bool {
+  floor.places.get(pallet) == Place.dock
+    and (pallet == blocker
+      or (pallet.stop >= blocker.stop and not blocks_more(floor, load, pallet)))
 }
 
 spec fn was_clear(floor: Floor, pallet: Pallet, lane: Lane) -> Bool {
@@ -40,16 +78,16 @@ spec fn was_clear(floor: Floor, pallet: Pallet, lane: Lane) -> Bool {
     and every other: Pallet { not blocking.blocks(loaded, pallet, other) }
 }
 
-// It takes two choices to make a blockage. `first` is the floor just before the buried pallet went
-// in, and `second` is the floor just before the blocker did.
-pub fn judge(first: Floor, second: Floor, blocker: Pallet) -> Cause {
-  spec had_better_pallet = any pallet: Pallet { was_better_choice(first, pallet, blocker) }
+// It takes two choices to make a blockage. `first` is the floor just before `load` put the buried
+// pallet in, and `second` is the floor just before the blocker went in.
+pub fn judge(first: Floor, load: Scan, second: Floor, blocker: Pallet) -> Cause {
+  spec had_better_pallet = any pallet: Pallet { was_better_choice(first, load, pallet, blocker) }
   spec had_clear_lane = was_clear(second, blocker, :left) or was_clear(second, blocker, :right)
   spec was_unpicked = first.places.get(blocker) == Place.picking
   claim (result is :passed_over(_)) == had_better_pallet
   claim if result is :passed_over(better) {
     every pallet: Pallet {
-      better.has(pallet) == was_better_choice(first, pallet, blocker)
+      better.has(pallet) == was_better_choice(first, load, pallet, blocker)
     }
   }
 
@@ -70,7 +108,7 @@ pub fn judge(first: Floor, second: Floor, blocker: Pallet) -> Cause {
     result.blame() == :picking
   }
 
-  better = better_choices(first, blocker)
+  better = better_choices(first, load, blocker)
   if not better.is_empty() { return :passed_over(better) }
   if clear_spot(second, blocker, :left) is some(spot) { return :wrong_lane(spot) }
   if clear_spot(second, blocker, :right) is some(spot) { return :wrong_lane(spot) }

@@ -10,7 +10,13 @@ import ./pallets { Pallet }
 import ./shifts { Shift }
 
 // A pallet that's aboard, and how things stood as it went in.
-data Stowed { scan: Scan, dock: List<Pallet>, unpicked: List<Pallet>, clear: Spot? }
+data Stowed {
+  scan: Scan,
+  deeper: List<Pallet>,
+  dock: List<Pallet>,
+  unpicked: List<Pallet>,
+  clear: Spot?,
+}
 
 data Clerk {
   manifest: List<Pallet>,
@@ -21,13 +27,16 @@ data Clerk {
 }
 
 fn cause_of(inner: Stowed, outer: Stowed) -> Cause {
-  better = inner.dock.filter(one => one.stop >= outer.scan.pallet.stop)
+  within_reach = inner.deeper.filter(one => one.stop >= inner.scan.pallet.stop)
+  latest_stop = within_reach.map(one => Int(one.stop)).min() else pallets.stop_count
+  blocker = outer.scan.pallet
+  better = inner.dock.filter(one => one == blocker or blocker.stop <= one.stop <= latest_stop)
   if not better.is_empty() { return :passed_over(better) }
   if outer.clear is some(spot) { return :wrong_lane(spot) }
-  if inner.unpicked.has(outer.scan.pallet) { :late_pick } else { :reloaded }
+  if inner.unpicked.has(blocker) { :late_pick } else { :reloaded }
 }
 
-fn Clerk.look_around(self, scan: Scan) -> Stowed {
+fn Clerk.look_around(self, scan: Scan, into: Lane) -> Stowed {
   aboard = (@lanes[0] + @lanes[1]).map(one => one.scan.pallet)
   clear = Lane.all.first_where(lane => {
     @lanes[Int(lane)].size < 12
@@ -36,6 +45,7 @@ fn Clerk.look_around(self, scan: Scan) -> Stowed {
 
   Stowed {
     scan,
+    deeper: @lanes[Int(into)].map(one => one.scan.pallet),
     dock: @manifest.filter(one => not aboard.has(one) and not @unpicked.has(one)),
     unpicked: @unpicked,
     clear: clear.map(lane => Spot { lane, row: @lanes[Int(lane)].size }),
@@ -47,7 +57,7 @@ fn Clerk.open_note(self, pallet: Pallet) -> Int? {
 }
 
 fn Clerk.see_load(edit self, scan: Scan, lane: Lane) {
-  outer = @look_around(scan)
+  outer = @look_around(scan, lane)
   covered = @lanes[Int(lane)].filter(one => one.scan.pallet.stop < scan.pallet.stop)
 
   // Pallets that are buried together are listed in the manifest's order.

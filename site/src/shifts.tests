@@ -16,8 +16,7 @@ test "each night ends with every pallet aboard" {
   }
 }
 
-// The rule allows this to happen, so a new night could break it. See the open question in
-// README.md.
+// The rule lets a better choice block what was blocked anyway, but these nights are plainer.
 test "no night blames the loader for passing over a pallet that would have buried another" {
   for shift in Shift.all {
     logged = shift.night()

@@ -40,6 +40,23 @@ pub fn explanation(night: Night, burial: Burial) -> Text {
   }
 }
 
+// Says what was wrong with the waiting pallets that weren't better choices.
+pub fn why_no_better(burial: Burial, waiting: [Pallet]) -> List<Text> {
+  others = waiting.filter(pallet => not burial.cause.prefers(pallet))
+  sooner = words.names(others.filter(pallet => pallet.stop < burial.blocker.stop))
+  later = words.names(others.filter(pallet => pallet.stop >= burial.blocker.stop))
+  var told = List<Text>()
+  if not sooner.is_empty() {
+    told.push("In that spot, {sooner} would have been buried too.")
+  }
+
+  if not later.is_empty() {
+    told.push("In that spot, {later} would have blocked more freight.")
+  }
+
+  told
+}
+
 // The order of these is the evidence: did the blocker arrive before the pallet went in, or after?
 pub fn beats(night: Night, burial: Burial) -> List<Beat> {
   (buried, blocker) = (burial.pallet.name(), burial.blocker.name())

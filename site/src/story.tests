@@ -1,4 +1,4 @@
-import ./helpers { pallet }
+import ./helpers { night_with, pallet, pallets_named }
 import ./scan_log
 
 // All that the panel says about a night's last burial.
@@ -63,5 +63,14 @@ test "a pallet's journey has each of its scans, and no other's" {
     Beat { time: 120, text: "5A went into the right lane" },
     Beat { time: 300, text: "5A came back off" },
     Beat { time: 480, text: "5A went into the left lane, and blocks 3A" },
+  ]
+}
+
+test "each waiting pallet that was no better has its own reason" {
+  ready = "6A picked, 5C picked, 4A picked, 3A picked"
+  logged = night_with("5B picked, 5B left, {ready}, 3A left, 5A picked, 5A left")
+  expect why_no_better(burials.find_all(logged)[0], pallets_named("6A 5C 4A")) == [
+    "In that spot, 4A would have been buried too.",
+    "In that spot, 6A would have blocked more freight.",
   ]
 }

@@ -5,7 +5,6 @@ import ../clock
 import ../pallets
 import ../replay
 import ../story
-import ../words
 import ./beats { Beats }
 import ./tags { BlameTag, PalletHeading, PalletTag }
 
@@ -32,7 +31,6 @@ pub view CaseFile(burial: Burial) {
 view DockThen(burial: Burial) {
   live floor = replay.night.floor_at(burial.loaded_at)
   live waiting = replay.manifest.filter(pallet => @floor.is_on_dock(pallet))
-  live no_better = @waiting.filter(pallet => not burial.cause.prefers(pallet))
 
   <section>
     <h3 class="eyebrow">"Left on the dock when {burial.pallet.name()} went in"</h3>
@@ -49,10 +47,8 @@ view DockThen(burial: Burial) {
         }
       </ul>
     }
-    if not @no_better.is_empty() {
-      <small class="muted">
-        "In that spot, {words.names(@no_better)} would have been buried too."
-      </small>
+    for reason in story.why_no_better(burial, @waiting) {
+      <small class="muted">{reason}</small>
     }
   </section>
 }

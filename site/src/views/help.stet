@@ -34,7 +34,8 @@ view Rules() {
   <p>
     <strong>"Loading mistake. "</strong>
     "When the buried pallet went in, the blocker had already been picked, or freight for as late "
-    "a stop was on the dock. Or else the blocker had a lane where it would have blocked nothing."
+    "a stop was on the dock and would have blocked nothing more in that spot. Or else the blocker "
+    "had a lane where it would have blocked nothing."
   </p>
   <p>
     <strong>"Late picking. "</strong>
