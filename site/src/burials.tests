@@ -113,3 +113,10 @@ test "the loader isn't blamed for passing over a pallet that would have cost mor
   expect tally(logged, 16) == Tally { loading: 0, picking: 1 }
   expect find_all(logged).map(burial => burial.cause) == [:late_pick]
 }
+
+test "the pickers aren't blamed if the loader gave away a late pallet's clear lane" {
+  meanwhile = each("3B picked, 3B right", "5A right, 5A off, 3B picked, 3B right")
+  logged = night_with("3A picked, 3A left, 5A picked, {meanwhile}, 5A left")
+  expect find_all(logged).map(burial => burial.cause.blame()) == [:loading]
+  expect tally(logged, logged.scans.size) == Tally { loading: 1, picking: 0 }
+}
