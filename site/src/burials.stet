@@ -4,6 +4,7 @@ import ./causes { Blame, Cause }
 import ./clock { Time }
 import ./night { Night, entry_is_a_load, unpicked_until_scanned }
 import ./pallets { Pallet }
+import ./floor { Lane }
 
 pub data Burial {
   pallet: Pallet,
@@ -79,6 +80,29 @@ pub proof fn a_better_choice_is_no_worse(night: Night, step: Int, blocker: Palle
   }
 
   entry_is_a_load(night, buried, step)
+}
+
+// The pickers are only blamed if the blocker would have blocked something whenever and wherever it
+// went in. A lane that has filled up since doesn't count, as other freight needed the room.
+pub proof fn a_late_pick_had_no_clear_lane(
+  night: Night,
+  step: Int,
+  blocker: Pallet,
+  buried: Pallet,
+) {
+  require 0 <= step <= night.scans.size and blocking.blocks(night.floors[step], blocker, buried)
+
+  spec entry = night.entry_of(blocker, step)
+  claim if cause_at(night, step, blocker, buried) returns cause and cause.blame() == :picking {
+    every sooner in 0..=entry {
+      every lane: Lane {
+        if night.floors[entry].after(blocker, :load(lane)) returns some(_)
+            and night.floors[sooner].after(blocker, :load(lane)) returns some(instead) {
+          any other: Pallet { blocking.blocks(instead, blocker, other) }
+        }
+      }
+    }
+  }
 }
 
 fn cause_at(night: Night, step: Int, blocker: Pallet, buried: Pallet) -> Cause {
