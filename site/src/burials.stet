@@ -41,12 +41,14 @@ fn load_of(night: Night, pallet: Pallet, step: Int) -> Int {
   night.last_load(pallet, step) else panic("a pallet that's aboard has been loaded")
 }
 
-// A blockage is judged by how things stood just before each of its two pallets went in.
+// A blockage is judged by how things stood before each of its two pallets went in.
 spec fn verdict(night: Night, step: Int, blocker: Pallet, buried: Pallet) -> Cause {
+  (first, second) = (night.entry_of(buried, step), night.entry_of(blocker, step))
   causes.judge(
-    night.floors[night.entry_of(buried, step)],
-    night.scans[night.entry_of(buried, step)],
-    night.floors[night.entry_of(blocker, step)],
+    night.floors[first],
+    night.scans[first],
+    night.floors[..second],
+    night.floors[second],
     blocker,
   )
 }
@@ -112,7 +114,13 @@ fn cause_at(night: Night, step: Int, blocker: Pallet, buried: Pallet) -> Cause {
   }
 
   (first, second) = (load_of(night, buried, step), load_of(night, blocker, step))
-  causes.judge(night.floors[first], night.scans[first], night.floors[second], blocker)
+  causes.judge(
+    night.floors[first],
+    night.scans[first],
+    night.floors[..second],
+    night.floors[second],
+    blocker,
+  )
 }
 
 // The pallet was within reach before this scan, and isn't after it.

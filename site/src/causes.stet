@@ -4,7 +4,12 @@ import ./floor { Floor, Lane, Move, Place, Spot }
 import ./night { Scan }
 import ./pallets { Pallet }
 
-pub type Cause = passed_over(better: List<Pallet>) | wrong_lane(clear: Spot) | reloaded | late_pick
+pub type Cause =
+  | passed_over(better: List<Pallet>)
+  | wrong_lane(clear: Spot)
+  | reloaded
+  | lost_lane(Lane)
+  | late_pick
 
 pub table Blame | label: Str {
   loading       | "Loading mistake"
@@ -12,7 +17,8 @@ pub table Blame | label: Str {
 }
 
 pub fn Cause.blame(self) -> Blame {
-  claim (result == :loading) == (self is :passed_over(_) | :wrong_lane(_) | :reloaded)
+  claim (result == :loading)
+    == (self is :passed_over(_) | :wrong_lane(_) | :reloaded | :lost_lane(_))
 
   if self is :late_pick { :picking } else { :loading }
 }
@@ -52,8 +58,18 @@ fn better_choices(floor: Floor, load: Scan, blocker: Pallet) -> List<Pallet> {
 
 // The spot that the pallet would take in this lane, if it would block nothing there.
 fn clear_spot(floor: Floor, pallet: Pallet, lane: Lane) -> Spot? {
+  claim (result is not none) == was_clear(floor, pallet, lane)
+
   loaded = try floor.after(pallet, :load(lane))
   if blocking.buried_by(loaded, pallet).is_empty() { loaded.spot_of(pallet) } else { none }
+}
+
+// Whether the lane was once clear for the pallet, and still has room for it.
+fn could_have_used(earlier: [Floor], floor: Floor, pallet: Pallet, lane: Lane) -> Bool {
+  claim result == was_once_clear(earlier, floor, pallet, lane)
+
+  floor.after(pallet, :load(lane)) is not none
+    and earlier.any(past => clear_spot(past, pallet, lane) is not none)
 }
 
 spec fn blocks_after(floor: Floor, pallet: Pallet, move: Move, other: Pallet) -> Bool {
@@ -78,11 +94,19 @@ spec fn was_clear(floor: Floor, pallet: Pallet, lane: Lane) -> Bool {
     and every other: Pallet { not blocking.blocks(loaded, pallet, other) }
 }
 
+spec fn was_once_clear(earlier: [Floor], floor: Floor, pallet: Pallet, lane: Lane) -> Bool {
+  has_room = floor.after(pallet, :load(lane)) is not none
+  has_room and any past in earlier { was_clear(past, pallet, lane) }
+}
+
 // It takes two choices to make a blockage. `first` is the floor just before `load` put the buried
-// pallet in, and `second` is the floor just before the blocker went in.
-pub fn judge(first: Floor, load: Scan, second: Floor, blocker: Pallet) -> Cause {
+// pallet in, and `second` is the floor just before the blocker went in. `earlier` has all the
+// night's floors before that.
+pub fn judge(first: Floor, load: Scan, earlier: [Floor], second: Floor, blocker: Pallet) -> Cause {
   spec had_better_pallet = any pallet: Pallet { was_better_choice(first, load, pallet, blocker) }
   spec had_clear_lane = was_clear(second, blocker, :left) or was_clear(second, blocker, :right)
+  spec had_one_earlier = was_once_clear(earlier, second, blocker, :left)
+    or was_once_clear(earlier, second, blocker, :right)
   spec was_unpicked = first.places.get(blocker) == Place.picking
   claim (result is :passed_over(_)) == had_better_pallet
   claim if result is :passed_over(better) {
@@ -100,11 +124,18 @@ pub fn judge(first: Floor, load: Scan, second: Floor, blocker: Pallet) -> Cause 
       and loaded.spot_of(blocker) == clear
   }
 
+  // A lane that's said to have been given away was clear once, and wasn't any longer.
+  claim if result is :lost_lane(lane) {
+    was_once_clear(earlier, second, blocker, lane) and not had_clear_lane
+  }
+
   // The pickers are never blamed for a pallet that they had already brought out.
-  claim if result.blame() == :picking { was_unpicked and not had_clear_lane }
+  claim if result.blame() == :picking {
+    was_unpicked and not had_clear_lane and not had_one_earlier
+  }
 
   // The loader is never blamed for freight that he didn't have and couldn't put anywhere else.
-  claim if was_unpicked and not had_better_pallet and not had_clear_lane {
+  claim if was_unpicked and not had_better_pallet and not had_clear_lane and not had_one_earlier {
     result.blame() == :picking
   }
 
@@ -112,5 +143,8 @@ pub fn judge(first: Floor, load: Scan, second: Floor, blocker: Pallet) -> Cause 
   if not better.is_empty() { return :passed_over(better) }
   if clear_spot(second, blocker, :left) is some(spot) { return :wrong_lane(spot) }
   if clear_spot(second, blocker, :right) is some(spot) { return :wrong_lane(spot) }
-  if first.places.get(blocker) == Place.picking { :late_pick } else { :reloaded }
+  if first.places.get(blocker) != Place.picking { return :reloaded }
+  if could_have_used(earlier, second, blocker, :left) { return :lost_lane(:left) }
+  if could_have_used(earlier, second, blocker, :right) { return :lost_lane(:right) }
+  :late_pick
 }

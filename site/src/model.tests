@@ -16,12 +16,14 @@ data Stowed {
   dock: List<Pallet>,
   unpicked: List<Pallet>,
   clear: Spot?,
+  once_clear: Lane?,
 }
 
 data Clerk {
   manifest: List<Pallet>,
   unpicked: List<Pallet>,
   lanes: List<List<Stowed>> = [[], []],
+  chances: List<(Pallet, Lane)> = [],  // Each is a lane that was clear for a pallet on the dock.
   noted: List<Burial> = [],
   involved: List<List<Pallet>> = [],  // There's one list for each noted burial.
 }
@@ -33,22 +35,34 @@ fn cause_of(inner: Stowed, outer: Stowed) -> Cause {
   better = inner.dock.filter(one => one == blocker or blocker.stop <= one.stop <= latest_stop)
   if not better.is_empty() { return :passed_over(better) }
   if outer.clear is some(spot) { return :wrong_lane(spot) }
-  if inner.unpicked.has(blocker) { :late_pick } else { :reloaded }
+  if not inner.unpicked.has(blocker) { return :reloaded }
+  if outer.once_clear is some(lane) { :lost_lane(lane) } else { :late_pick }
+}
+
+fn Clerk.dock(self) -> List<Pallet> {
+  aboard = (@lanes[0] + @lanes[1]).map(one => one.scan.pallet)
+  @manifest.filter(one => not aboard.has(one) and not @unpicked.has(one))
+}
+
+fn Clerk.lanes_with_room(self) -> List<Lane> {
+  Lane.all.filter(lane => @lanes[Int(lane)].size < 12)
+}
+
+fn Clerk.clear_lanes(self, pallet: Pallet) -> List<Lane> {
+  @lanes_with_room()
+    .filter(lane => @lanes[Int(lane)].all(one => one.scan.pallet.stop >= pallet.stop))
 }
 
 fn Clerk.look_around(self, scan: Scan, into: Lane) -> Stowed {
-  aboard = (@lanes[0] + @lanes[1]).map(one => one.scan.pallet)
-  clear = Lane.all.first_where(lane => {
-    @lanes[Int(lane)].size < 12
-      and @lanes[Int(lane)].all(one => one.scan.pallet.stop >= scan.pallet.stop)
-  })
-
   Stowed {
     scan,
     deeper: @lanes[Int(into)].map(one => one.scan.pallet),
-    dock: @manifest.filter(one => not aboard.has(one) and not @unpicked.has(one)),
+    dock: @dock(),
     unpicked: @unpicked,
-    clear: clear.map(lane => Spot { lane, row: @lanes[Int(lane)].size }),
+    clear: @clear_lanes(scan.pallet)
+      .first()
+      .map(lane => Spot { lane, row: @lanes[Int(lane)].size }),
+    once_clear: @lanes_with_room().first_where(lane => @chances.has((scan.pallet, lane))),
   }
 }
 
@@ -82,6 +96,8 @@ fn Clerk.see_load(edit self, scan: Scan, lane: Lane) {
 }
 
 fn Clerk.see(edit self, scan: Scan) {
+  for one in @dock() { @chances.append(@clear_lanes(one).map(lane => (one, lane))) }
+
   match scan.move {
     :pick => @unpicked.retain(one => one != scan.pallet)
     :load(lane) => @see_load(scan, lane)
@@ -168,5 +184,5 @@ test "the clerk agrees about long nights, which have every kind of cause" {
   }
 
   expect seen.any(cause => cause is :passed_over(_)) and seen.any(cause => cause is :wrong_lane(_))
-  expect seen.has(:reloaded) and seen.has(:late_pick)
+  expect seen.has(:reloaded) and seen.has(:late_pick) and seen.any(cause => cause is :lost_lane(_))
 }

@@ -18,6 +18,7 @@ pub table headline(cause: Cause) -> Str {
   :passed_over(_) => "A better choice was waiting on the dock."
   :wrong_lane(_)  => "No better pallet was waiting, but the other lane was clear."
   :reloaded       => "No better pallet was waiting, but the blocker had already been loaded."
+  :lost_lane(_)   => "No better pallet was waiting, but a clear lane was given away."
   :late_pick      => "No better choice was waiting on the dock."
 }
 
@@ -30,6 +31,8 @@ pub fn explanation(night: Night, burial: Burial) -> Text {
     }
     :wrong_lane(clear) => "{blocker} would have blocked nothing in the {clear.lane.name} lane."
     :reloaded => "{blocker} was taken off, and then put back in the way of {buried}."
+    :lost_lane(lane) =>
+      "The {lane.name} lane was clear for {blocker}, until freight for an earlier stop went in."
     :late_pick => {
       delay = ((picked_at(night, burial.blocker) - burial.loaded_at) / clock.minute).with_noun(
         "minute",

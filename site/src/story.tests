@@ -57,6 +57,18 @@ test "the story of a wrong lane that was put right" {
   ]
 }
 
+test "the story of a clear lane that was given away" {
+  late = "22:01 3A picked\n22:02 3A right\n22:03 5A picked"
+  expect told("{late}\n22:04 3B picked\n22:05 3B left\n22:06 5A right") == [
+    "No better pallet was waiting, but a clear lane was given away.",
+    "The left lane was clear for 5A, until freight for an earlier stop went in.",
+    "22:02 3A went in",
+    "22:03 5A reached the dock",
+    "22:06 5A buried 3A",
+    "Shipped behind 1 pallet",
+  ]
+}
+
 test "a pallet's journey has each of its scans, and no other's" {
   expect journey(scan_log.parse(reloading), pallet("5A")) == [
     Beat { time: 60, text: "5A reached the dock" },

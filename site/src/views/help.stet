@@ -35,10 +35,10 @@ view Rules() {
     <strong>"Loading mistake. "</strong>
     "When the buried pallet went in, the blocker had already been picked, or freight for as late "
     "a stop was on the dock and would have blocked nothing more in that spot. Or else the blocker "
-    "had a lane where it would have blocked nothing."
+    "had a lane where it would have blocked nothing, and that lane still had room when it went in."
   </p>
   <p>
     <strong>"Late picking. "</strong>
-    "None of that was so, and the loader could only have waited or unloaded."
+    "None of that was so. The loader isn't expected to wait, to unload or to keep a lane free."
   </p>
 }
