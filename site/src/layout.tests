@@ -1,8 +1,13 @@
 // These need a real browser's layout, so they run in Chromium.
-import test_tabs { css, open_tab, wait }
+import test_tabs { BrowserTab, css, open_tab, wait }
 import ./reading { figures }
 
 with test_tabs
+
+fn is_in_panel(tab: BrowserTab, selector: Str) -> Bool {
+  (panel, box) = (tab.bounding_box(css("aside")), tab.bounding_box(css(selector)))
+  panel.y <= box.y and box.y + box.height <= panel.y + panel.height
+}
 
 test "the page fits the window, and a verdict comes into view" {
   tab = open_tab("/")
@@ -37,4 +42,12 @@ test "a burial's pin and the playhead both stand at its time" {
   x = track.x + track.width * 58.0 / 180.0
   expect (pin.x + pin.width / 2.0 - x).abs() < 1.0
   expect (tab.bounding_box(css(".future")).x - x).abs() < 1.0
+}
+
+test "a burial that's chosen at the foot of a pallet's file shows its verdict" {
+  tab = open_tab("/")
+  tab.resize(390, 800)
+  tab.click(css("[data-pallet='5E']"))
+  tab.click(css("[data-burial='3A']"))
+  expect is_in_panel(tab, ".verdict")
 }
