@@ -51,3 +51,26 @@ test "a burial that's chosen at the foot of a pallet's file shows its verdict" {
   tab.click(css("[data-burial='3A']"))
   expect is_in_panel(tab, ".verdict")
 }
+
+test "whatever is selected next, the panel shows it from the top" {
+  set_time_limit(120s)
+  tab = open_tab("/")
+  tab.set_frame_rate(4)
+  tab.resize(each(390, 900), 700)
+  ways: List<Text> = [
+    css("[data-pallet='2A']"),
+    css("[data-pallet='5E']"),
+    css("[data-pallet='6D']"),
+    "1A buried at 00:44",
+  ]
+
+  for first in ways {
+    for second in ways.filter(way => way != first) {
+      tab.press_in(first, "enter")
+      tab.scroll_by(css("aside"), 0.0, 100.0)
+      expect not is_in_panel(tab, "aside nav")
+      tab.press_in(second, "enter")
+      expect is_in_panel(tab, "aside nav") and is_in_panel(tab, "aside hgroup")
+    }
+  }
+}
