@@ -18,7 +18,15 @@ table Listing | title: Str {
 var listing = Listing.burials
 
 pub view Sidebar() {
+  task show_selection {
+    run while selection.subject is not :stop(_)  // Selecting a stop doesn't open a file.
+    restart on selection.subject
+
+    Window.scroll("findings", 0, 0)
+  }
+
   <aside
+    id="findings"
     class="panel"
     class.detail={selection.pallet is not none}
     aria-label="Findings"
