@@ -74,3 +74,10 @@ test "whatever is selected next, the panel shows it from the top" {
     }
   }
 }
+
+test "on a phone, the findings don't cover the pallet that was just selected" {
+  tab = open_tab("/")
+  tab.resize(390, 800)
+  tab.press_in(css("[data-pallet='1A']"), "enter")
+  expect not tab.bounding_box(css("[data-pallet='1A']")).overlaps(tab.bounding_box(css("aside")))
+}
