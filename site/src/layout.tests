@@ -9,6 +9,16 @@ fn is_in_panel(tab: BrowserTab, selector: Str) -> Bool {
   panel.y <= box.y and box.y + box.height <= panel.y + panel.height
 }
 
+// The element is in the window, and under neither of the parts that stick to its bottom.
+fn is_in_sight(tab: BrowserTab, selector: Str, window_height: Int) -> Bool {
+  box = tab.bounding_box(css(selector))
+  is_covered = ["aside", ".transport"].any(part => {
+    tab.count(css("{part} {selector}")) == 0 and box.overlaps(tab.bounding_box(css(part)))
+  })
+
+  not is_covered and 0.0 <= box.y + box.height / 2.0 <= F64(window_height)
+}
+
 test "the page fits the window, and a verdict comes into view" {
   tab = open_tab("/")
   for width in [360, 800, 1100] {
@@ -80,4 +90,44 @@ test "on a phone, the findings don't cover the pallet that was just selected" {
   tab.resize(390, 800)
   tab.press_in(css("[data-pallet='1A']"), "enter")
   expect not tab.bounding_box(css("[data-pallet='1A']")).overlaps(tab.bounding_box(css("aside")))
+}
+
+test "whatever Tab reaches is in sight, with or without a selection" {
+  set_time_limit(120s)
+  (width, height) = each((390, 700), (960, 540))
+  tab = open_tab("/")
+  tab.set_frame_rate(4)
+  tab.resize(width, height)
+  if each(false, true) { tab.click(css("[data-pallet='2A']")) }
+  tab.focus("How it works")
+  var hidden = List<Text>(), reached = 0
+  loop {
+    tab.press("tab")
+    if tab.count(css("aside :focus")) > 0 { break }
+    if not is_in_sight(tab, ":focus", height) { hidden.push(tab.name_of(css(":focus"))) }
+    reached += 1
+  }
+
+  // There are 24 pallets, 6 buttons, 5 pins, the timeline and 6 stops.
+  expect hidden == [] and reached == 42
+}
+
+test "a pallet is in sight once it's selected, however that's done" {
+  set_time_limit(120s)
+  (width, height) = each((390, 700), (960, 540), (1280, 600))
+  tab = open_tab("/")
+  tab.set_frame_rate(4)
+  tab.resize(width, height)
+  ways: List<(Text, Text)> = [
+    (css("[data-burial='3A']"), "3A"),
+    ("Next burial", "1A"),
+    ("5A buried at 22:31", "5A"),
+    (css("[data-pallet='3E']"), "3E"),
+    (css("[data-burial='2A']"), "2A"),
+  ]
+
+  for (way, name) in ways {
+    tab.press_in(way, "enter")
+    expect is_in_sight(tab, "[data-pallet='{name}']", height)
+  }
 }
