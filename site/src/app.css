@@ -17,11 +17,17 @@ main > :global(aside) { grid-row: span 2; }
 @media (width < 1060px) {
   main { grid-template-columns: minmax(0, 1fr); }
   main > :global(aside) { order: 1; }
+
+  /* Whatever is scrolled to has to clear the findings, which stick to the bottom of the window. */
+  main:has(:global(.detail)) > :global(section *) { scroll-margin-bottom: 46dvh; }
 }
 
 @media (width < 640px) {
   main { padding: 10px 8px; }
   .segmented { order: 1; width: 100%; }
   .segmented button { flex: auto; }
-  .transport { position: sticky; bottom: 0; background: var(--panel); }
+
+  /* The controls stick there instead when no pallet is selected. */
+  main:not(:has(:global(.detail))) .transport { position: sticky; bottom: 0; background: var(--panel); }
+  main:not(:has(:global(.detail))) :global(.pallet) { scroll-margin-bottom: 13rem; }
 }

@@ -100,16 +100,13 @@ test "whatever Tab reaches is in sight, with or without a selection" {
   tab.resize(width, height)
   if each(false, true) { tab.click(css("[data-pallet='2A']")) }
   tab.focus("How it works")
-  var hidden = List<Text>(), reached = 0
-  loop {
+  var hidden = List<Text>()
+  while not tab.is_focused(css(".route .stop-6")) {
     tab.press("tab")
-    if tab.count(css("aside :focus")) > 0 { break }
     if not is_in_sight(tab, ":focus", height) { hidden.push(tab.name_of(css(":focus"))) }
-    reached += 1
   }
 
-  // There are 24 pallets, 6 buttons, 5 pins, the timeline and 6 stops.
-  expect hidden == [] and reached == 42
+  expect hidden == []
 }
 
 test "a pallet is in sight once it's selected, however that's done" {

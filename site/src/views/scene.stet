@@ -60,6 +60,7 @@ view PalletTop(pallet: Pallet, place: Place) {
     class.buried={@is_buried}
     class.blocking={@is_blocking}
     transform="translate({@pose.x} {@pose.y}) scale({@pose.scale})"
+    id="pallet-{pallet.name()}"
     data-pallet={pallet.name()}
     role="button"
     tabindex="0"

@@ -23,6 +23,7 @@ pub view Sidebar() {
     restart on selection.subject
 
     Window.scroll("findings", 0, 0)
+    if selection.pallet is some(pallet) { Window.scroll_into_view("pallet-{pallet.name()}") }
   }
 
   <aside
