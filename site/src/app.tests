@@ -107,6 +107,19 @@ test "resting on a pallet says what it's caught up in" {
   expect tab.texts(role(:tooltip)) == ["1A is in row 9 of the right lane. It's buried behind 2C."]
 }
 
+test "a tooltip doesn't go on calling a pallet clear once it's buried" {
+  tab = open_tab("/")
+  tab.set_frame_rate(4)
+  scrub(tab, "22:55")
+  tab.click("Play")
+  tab.hover(css("[data-pallet='2A']"))
+  wait(1s)
+  expect tab.texts(role(:tooltip)) == ["2A is in row 4 of the left lane."]
+  wait(2s)
+  expect drawn(tab, "buried") == "2A"
+  expect tab.texts(role(:tooltip)) != ["2A is in row 4 of the left lane."]
+}
+
 test "no order of clicks and keys breaks the page" {
   set_time_limit(120s)
   tab = open_tab("/")
