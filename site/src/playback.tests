@@ -1,4 +1,4 @@
-import test_tabs { BrowserTab, css, open_tab, wait }
+import test_tabs { BrowserTab, css, open_tab, role, wait }
 import ./reading { drawn, figures, position, scrub }
 import ./shifts { Shift }
 
@@ -81,6 +81,23 @@ test "scrubbing matches playing while a burial's evidence comes and goes" {
   tab.click(css("[data-burial='2A']"))
   tab.click("Watch it happen")
   expect_scrubbing_to_match(tab, :complaint, 1100ms)
+}
+
+test "while the night plays, any tooltip that shows is true of that moment" {
+  // Between them, these are picked, loaded, buried, freed and taken off.
+  (name, from) = each(("5A", "22:09"), ("5E", "23:36"), ("4B", "23:47"))
+  target = css("[data-pallet='{name}']")
+  tab = open_tab("/")
+  tab.set_frame_rate(4)
+  scrub(tab, from)
+  tab.press("p")
+  if each(true, false) { tab.hover(target) } else { tab.focus(target) }
+  wait(500ms)
+  expect tab.count(role(:tooltip)) == 1
+  for _ in 0..16 {
+    wait(1s)
+    for shown in tab.texts(role(:tooltip)) { expect shown == tab.name_of(target) }
+  }
 }
 
 test "both pallets light up at the scan that makes a blockage" {
