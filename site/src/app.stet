@@ -32,7 +32,8 @@ view Page() {
     </section>
     <Sidebar/>
     <Route/>
-    <Tooltips/>
+    // A tooltip reads its text only once, so it starts over with each scan.
+    <Tooltips key={replay.step}/>
   </main>
 }
 
