@@ -87,6 +87,14 @@ test "the keys step, play and clear the selection" {
   expect tab.is_visible("Replay the night")
 }
 
+test "holding P starts the replay, and doesn't stop it again" {
+  tab = open_tab("/")
+  tab.key_down("p")
+  tab.key_repeat("p")
+  tab.key_up("p")
+  expect tab.is_visible("Pause")
+}
+
 test "keys that are meant for the tabs, the search or the help don't move the replay" {
   tab = open_tab("/")
   scrub(tab, "22:58")
