@@ -95,6 +95,18 @@ test "holding P starts the replay, and doesn't stop it again" {
   expect tab.is_visible("Pause")
 }
 
+test "a shortcut that's held acts once, unless it steps through the scans" {
+  command = keys.commands[each(0..keys.commands.size)]
+  tab = open_tab("/")
+  tab.click(css("[data-burial='2A']"))
+  tab.key_down(command.keys)
+  for _ in 0..3 {
+    before = tab.screen()
+    tab.key_repeat(command.keys)
+    expect (tab.screen() != before) == (command.id is :back | :forward)
+  }
+}
+
 test "keys that are meant for the tabs, the search or the help don't move the replay" {
   tab = open_tab("/")
   scrub(tab, "22:58")
