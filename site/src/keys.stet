@@ -20,7 +20,7 @@ var listener = shortcuts.Listener()
 pub fn press(key: KeyEvent) {
   wanted = @listener.press(key, commands) else return
   match wanted {
-    :play => replay.toggle_play()
+    :play => if not key.repeat { replay.toggle_play() }
     :back => replay.step_back()
     :forward => replay.step_forward()
     :start => replay.seek(0)
