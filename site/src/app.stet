@@ -12,7 +12,7 @@ import ./views/scene { Scene }
 import ./views/sidebar { Sidebar }
 import ./views/timeline { Timeline }
 
-// No handler can carry one night's verdict over to another night.
+// Choosing a night always goes through the function that clears the selection.
 claim never uses replay.choose_shift except [selection.switch_night]
 
 view Page() {

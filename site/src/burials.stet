@@ -339,6 +339,7 @@ pub fn tally(night: Night, step: Int) -> Tally {
   // Each extra move is put down to exactly one side.
   claim result.loading >= 0 and result.picking >= 0
   claim result.loading + result.picking == blocking.extra_moves(night.floors[step]).size
+  claim result.total() == blocking.extra_moves(night.floors[step]).size
   claim result.picking == blocking.extra_moves(night.floors[step])
     .count(move => is_from_late_picking(night, step, move))
 

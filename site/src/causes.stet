@@ -115,6 +115,10 @@ pub fn judge(first: Floor, load: Scan, earlier: [Floor], second: Floor, blocker:
     }
   }
 
+  claim every pallet: Pallet {
+    result.prefers(pallet) == was_better_choice(first, load, pallet, blocker)
+  }
+
   claim (result is :wrong_lane(_)) == (had_clear_lane and not had_better_pallet)
 
   // The spot that's pointed out is where the blocker would have stood, blocking nothing.

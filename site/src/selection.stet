@@ -48,8 +48,9 @@ pub fn open_neighbor(offset: Int) {
 
 // A buried pallet jumps to the moment that it was buried. Any other leaves the clock alone.
 pub fn open_pallet(chosen: Pallet) {
-  claim match burials.under_way(old replay.all_burials, chosen, old replay.time) {
-    some(burial) => @subject == :burial(burial) and replay.time == burial.buried_at
+  claim match burials.under_way(burials.find_all(old replay.night), chosen, old replay.time) {
+    some(burial) =>
+      @subject == :burial(burial) and replay.time == burial.buried_at and not replay.is_playing
     none => @subject == :pallet(chosen) and replay.time == old replay.time
   }
 
