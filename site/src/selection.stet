@@ -42,7 +42,8 @@ pub fn open_burial(burial: Burial) {
 
 // Goes forward or back through the night's burials, and round again at the ends.
 pub fn open_neighbor(offset: Int) {
-  index = replay.all_burials.find_where(burial => @subject == :burial(burial)) else return
+  index = replay.all_burials.find_where(burial => @subject == :burial(burial))
+    else panic("one of this night's burials is open")
   open_burial(replay.all_burials[(index + offset).floor_mod(replay.all_burials.size)])
 }
 

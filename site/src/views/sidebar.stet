@@ -89,9 +89,9 @@ view Back() {
 }
 
 view Pager(burial: Burial) {
-  <span class="muted">
-    "{(replay.all_burials.find(burial) else 0) + 1} of {replay.all_burials.size}"
-  </span>
+  index = replay.all_burials.find(burial) else panic("the burial is one of this night's")
+
+  <span class="muted">"{index + 1} of {replay.all_burials.size}"</span>
   <button class="icon small" aria-label="Previous burial" on.click={selection.open_neighbor(-1)}>
     <Icon name={icons.chevron_left}/>
   </button>

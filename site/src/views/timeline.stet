@@ -8,7 +8,7 @@ import ../words
 const tick_gap = 30 * clock.minute
 
 live tallies = List.filled_by(replay.night.floors.size, step => burials.tally(replay.night, step))
-live peak = @tallies.map(tally => tally.total()).max() else 0
+live peak = @tallies.map(tally => tally.total()).max() else panic("a night has a first floor")
 
 fn percent(time: Int) -> F64 { F64(time) * 100.0 / F64(clock.shift_length) }
 
