@@ -1,4 +1,4 @@
-import ./helpers { Attempt, night_with, pallet, pallets_named, small_manifest }
+import ./helpers { Attempt, evening, night_with, pallet, pallets_named, small_manifest }
 import ./night { Scan }
 import ./scan_log
 
@@ -51,7 +51,7 @@ test "a move that late picking made necessary isn't charged to the loader too" {
 }
 
 test "a pallet has an open burial just while something blocks it" (attempts: List<Attempt>) {
-  var made = Night(small_manifest)
+  var made = Night(evening, small_manifest)
   for index, one in small_manifest {
     expect made.record(Scan { time: index, pallet: one, move: :pick })
   }

@@ -21,11 +21,14 @@ pub fn floor_with(left: Str = "", right: Str = "", dock: Str = "", picking: Str 
   built
 }
 
+// This is when the made-up nights start.
+pub const evening = 22 * clock.hour
+
 // The scans are a minute apart, and are written as in "3A picked, 3A left".
 pub fn night_with(scans: Str) -> Night {
   var log = ""
   for index, scan in scans.split(',').list() {
-    log.add("{clock.show((index + 1) * clock.minute)} {scan}\n")
+    log.add("{clock.show(evening + (index + 1) * clock.minute)} {scan}\n")
   }
 
   scan_log.parse(log)

@@ -1,6 +1,5 @@
 // The keyboard shortcuts.
 import widgets/shortcuts { Command }
-import ./clock
 import ./replay
 import ./selection
 
@@ -24,7 +23,7 @@ pub fn press(key: KeyEvent) {
     :back => replay.step_back()
     :forward => replay.step_forward()
     :start => replay.seek(0)
-    :end => replay.seek(clock.shift_length)
+    :end => replay.seek(replay.night.end())
     :deselect => selection.clear()
   }
 }

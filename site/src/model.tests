@@ -4,7 +4,7 @@ import random
 import ./burials { Burial, Tally }
 import ./causes { Cause }
 import ./floor { Lane, Spot }
-import ./helpers { Attempt, small_manifest }
+import ./helpers { Attempt, evening, small_manifest }
 import ./night { Night, Scan }
 import ./pallets { Pallet }
 import ./shifts { Shift }
@@ -149,7 +149,7 @@ fn compare_with_clerk(logged: Night) -> List<Burial> {
 }
 
 fn night_of(attempts: [Attempt]) -> Night {
-  var made = Night(small_manifest)
+  var made = Night(evening, small_manifest)
   for attempt in attempts {
     (pallet, move) = attempt.move_on(made.floors[made.scans.size])
 

@@ -87,8 +87,9 @@ pub fn pallet_pose(night: Night, time: Time, pallet: Pallet) -> Pose {
 
 pub fn forklift_pose(night: Night, time: Time) -> Pose {
   (free_at, from) = last_drop(night, night.step_at(time))
+  parked_at = min(free_at + 2 * clock.minute, night.end())
   job = night.scans.find_where(scan => scan.time > time and scan.move != :pick)
-    else return drive(from, parked, progress(time, free_at, free_at + 2 * clock.minute))
+    else return drive(from, parked, progress(time, free_at, parked_at))
 
   pallet = night.scans[job].pallet
   if time >= departure(night, job) { return pallet_pose(night, time, pallet) }

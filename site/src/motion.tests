@@ -1,4 +1,5 @@
 import ./helpers { pallet }
+import ./scan_log
 import ./shifts { Shift }
 
 test "at each scan, every pallet is drawn where the log has it" {
@@ -14,7 +15,7 @@ test "at each scan, every pallet is drawn where the log has it" {
 test "the forklift never jumps, and ends the night parked" {
   shown = each(Shift.complaint, Shift.short_handed, Shift.clean).night()
   var last = parked
-  for time in 0..=clock.shift_length {
+  for time in 0..=shown.end() {
     now = forklift_pose(shown, time)
     expect (now.x - last.x).hypot(now.y - last.y) < 20.0
     last = now
@@ -27,4 +28,9 @@ test "a pallet on its way in rides on the forklift" {
   (shown, time) = (Shift.complaint.night(), 50 * clock.minute + 15)
   carried = pallet_pose(shown, time, pallet("2A"))
   expect carried == forklift_pose(shown, time) and carried.y < plan.dock_y
+}
+
+test "the forklift is parked by the end, even if the last scan is a minute before it" {
+  shown = scan_log.parse("06:00 1A picked\n06:59 1A left")
+  expect forklift_pose(shown, shown.end()) == parked
 }

@@ -1,12 +1,12 @@
 // A night's scans, and the floor that each one leaves.
-import ./clock { Time }
+import ./clock { Time, TimeOfDay, hour }
 import ./floor { Floor, Move, Place }
 import ./pallets { Pallet }
 
 pub data Scan { time: Time, pallet: Pallet, move: Move }
 
 // A step is a number of scans that have happened. So scan i leads from floor i to floor i + 1.
-pub type Night { pub readonly scans: List<Scan>, pub readonly floors: List<Floor> }
+pub type Night { pub readonly start: TimeOfDay, pub readonly scans: List<Scan>, pub readonly floors: List<Floor> }
   claim @floors.size == @scans.size + 1
   claim every _, place in @floors[0].places { place == :picking }
   claim every i in 0..@scans.size {
@@ -17,12 +17,24 @@ pub type Night { pub readonly scans: List<Scan>, pub readonly floors: List<Floor
     every earlier in 0..later { @scans[earlier].time < @scans[later].time }
   }
 
-pub fn Night.new(manifest: [Pallet]) -> Night {
-  claim result.scans.is_empty()
+pub fn Night.new(start: TimeOfDay, manifest: [Pallet]) -> Night {
+  claim result.start == start and result.scans.is_empty()
   claim every pallet: Pallet { result.floors[0].places.has(pallet) == manifest.has(pallet) }
 
-  Night { scans: [], floors: [Floor(manifest)] }
+  Night { start, scans: [], floors: [Floor(manifest)] }
 }
+
+// The first whole hour that's strictly after the last scan.
+pub fn Night.end(self) -> Time {
+  claim result % hour == 0 and every scan in @scans { scan.time < result }
+  claim if @scans.last() is some(last) { result <= last.time + hour }
+
+  ((@scans.last()?.time else 0) / hour + 1) * hour
+}
+
+pub fn Night.time_of_day(self, time: Time) -> TimeOfDay { (@start + time) % clock.day }
+
+pub fn Night.show_time(self, time: Time) -> Text { clock.show(@time_of_day(time)) }
 
 // Returns false if the scan is out of order, or if no forklift could have made its move.
 pub fn Night.record(edit self, scan: Scan) -> Bool {
@@ -63,11 +75,11 @@ pub fn Night.scan_before(self, time: Time) -> Time {
 
 // The time of the nearest later scan, or else the end of the night.
 pub fn Night.scan_after(self, time: Time) -> Time {
-  claim result == clock.shift_length
+  claim result == @end()
     or (result > time and any scan in @scans { scan.time == result })
   claim every scan in @scans { not (time < scan.time < result) }
 
-  @scans.get(@step_at(time))?.time else clock.shift_length
+  @scans.get(@step_at(time))?.time else @end()
 }
 
 // Rewinds from a step until the pallet is no longer aboard, which is just before it went in.

@@ -13,7 +13,10 @@ pub fn position(tab: BrowserTab, name: Str) -> Text? {
   tab.attribute(css("[data-pallet='{name}']"), "transform")
 }
 
+pub fn chart_times(tab: BrowserTab) -> List<Text> { tab.texts(css(".ticks span")) }
+
+fn time_of_day(text: Str) -> Int { clock.parse(text) else panic("not a time") }
+
 pub fn scrub(tab: BrowserTab, to: Str) {
-  time = clock.parse(to) else panic("not a time during the shift")
-  tab.type("Time", "{time}")
+  tab.type("Time", "{clock.between(time_of_day(chart_times(tab)[0]), time_of_day(to))}")
 }

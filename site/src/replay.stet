@@ -10,10 +10,10 @@ const pace = 90.0
 pub var shift = Shift.complaint
 
 // The page opens on the trailer as the driver got it.
-pub var time: Time = clock.shift_length
+pub var time: Time = Shift.complaint.night().end()
 pub var is_playing = false
 pub var speed = 1
-var stop_at: Time = clock.shift_length
+var stop_at: Time = 0
 
 pub live night = @shift.night()
 pub live manifest = @night.floors[0].places.keys()
@@ -21,19 +21,19 @@ pub live all_burials = burials.find_all(@night)
 pub live step = @night.step_at(@time)
 pub live floor = @night.floors[@step]
 pub live tally = burials.tally(@night, @step)
-pub live is_over = @time == clock.shift_length
+pub live is_over = @time == @night.end()
 
 tested claim if @is_playing { @time <= @stop_at }
 
 // Scrubbing makes the same claims about the floor and the counts as playing does, in `advance`.
 pub fn seek(to: Int) {
-  spec reached = max(0, min(to, clock.shift_length))
+  spec reached = max(0, min(to, old @night.end()))
   claim @time == reached and @shift == old @shift and not @is_playing
   claim identical(@floor, @night.floor_at(reached))
   claim @tally == burials.tally(@night, @night.step_at(reached))
 
   @is_playing = false
-  @time = to.clamp(0, clock.shift_length)
+  @time = to.clamp(0, @night.end())
 }
 
 pub fn step_back() {
@@ -50,11 +50,11 @@ pub fn step_forward() {
 
 pub fn toggle_play() {
   claim @is_playing != old @is_playing
-  claim @time == if @is_playing and old @time == clock.shift_length { 0 } else { old @time }
-  claim if @is_playing { @stop_at == clock.shift_length }
+  claim @time == if @is_playing and old @time == @night.end() { 0 } else { old @time }
+  claim if @is_playing { @stop_at == @night.end() }
 
   if @is_playing { return seek(@time) }
-  play_between(if @is_over { 0 } else { @time }, clock.shift_length)
+  play_between(if @is_over { 0 } else { @time }, @night.end())
 }
 
 pub fn play_between(from: Int, to: Time) {
@@ -68,10 +68,10 @@ pub fn play_between(from: Int, to: Time) {
 pub fn set_speed(chosen: Int) { @speed = chosen }
 
 pub fn choose_shift(chosen: Shift) {
-  claim @shift == chosen and @time == clock.shift_length and not @is_playing
+  claim @shift == chosen and @time == @night.end() and not @is_playing
 
-  seek(clock.shift_length)
   @shift = chosen
+  seek(@night.end())
 }
 
 // Plays one frame's worth of the night.
@@ -97,7 +97,7 @@ task play {
     // A hidden tab gets no frames, and the night shouldn't leap ahead when it comes back.
     seconds_owed += min(now - last_frame, 250.0) / 1000.0 * pace * F64(@speed)
     last_frame = now
-    seconds = seconds_owed.floor().to_int_clamped(0, clock.shift_length)
+    seconds = seconds_owed.floor().to_int_clamped(0, clock.longest_replay)
     seconds_owed -= F64(seconds)
     advance(seconds)
   }

@@ -12,3 +12,17 @@ test "a scan that's garbled, impossible or out of order is refused" {
 }
 
 expect parse("").step_at(0) == 0
+
+test "the replay runs between the whole hours on either side of the scans" {
+  (first, last, expected) = each(
+    ("06:00", "08:00", "05:00 to 09:00"),
+    ("06:01", "06:59", "06:00 to 07:00"),
+    ("23:59", "00:00", "23:00 to 01:00"),
+    ("00:00", "00:01", "23:00 to 01:00"),
+    ("06:00", "17:59", "05:00 to 18:00"),
+    ("18:30", "06:29", "18:00 to 07:00"),
+  )
+  parsed = parse("{first} 1A picked\n{last} 1A left")
+  expect "{parsed.show_time(0)} to {parsed.show_time(parsed.end())}" == expected
+  expect parsed.scans.map(scan => parsed.show_time(scan.time)) == [first, last]
+}

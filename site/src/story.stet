@@ -84,7 +84,7 @@ pub fn journey(night: Night, pallet: Pallet) -> List<Beat> {
 }
 
 pub fn outcome(night: Night, burial: Burial) -> Text {
-  if burial.freed_at is some(time) { return "Freed at {clock.show(time)}" }
-  blockers = blocking.blockers_of(night.floor_at(clock.shift_length), burial.pallet)
+  if burial.freed_at is some(time) { return "Freed at {night.show_time(time)}" }
+  blockers = blocking.blockers_of(night.floor_at(night.end()), burial.pallet)
   "Shipped behind {blockers.size.with_noun("pallet", "pallets")}"
 }

@@ -6,7 +6,7 @@ fn told(log: Str) -> List<Text> {
   logged = scan_log.parse(log)
   burial = burials.find_all(logged).last() else panic("the night has a burial")
   var lines: List<Text> = [headline(burial.cause), explanation(logged, burial)]
-  for beat in beats(logged, burial) { lines.push("{clock.show(beat.time)} {beat.text}") }
+  for beat in beats(logged, burial) { lines.push("{logged.show_time(beat.time)} {beat.text}") }
   lines.push(outcome(logged, burial))
   lines
 }

@@ -1,6 +1,5 @@
 // A few moments of the night, each of which jumps the replay there.
 import icons { Icon }
-import ../clock
 import ../replay
 import ../story { Beat }
 
@@ -15,7 +14,7 @@ pub view Beats(title: Str, beats: [Beat]) {
             aria-pressed={beat.time == replay.time}
             on.click={replay.seek(beat.time)}
           >
-            <time>{clock.show(beat.time)}</time>" {beat.text}"<Icon name={icons.chevron_right}/>
+            <time>{replay.night.show_time(beat.time)}</time>" {beat.text}"<Icon name={icons.chevron_right}/>
           </button>
         </li>
       }

@@ -1,6 +1,5 @@
 // Burials to choose from. Those that the replay hasn't reached yet are faded.
 import ../burials { Burial }
-import ../clock
 import ../replay
 import ../selection
 import ../story
@@ -17,7 +16,7 @@ pub view BurialList(listed: [Burial]) {
         >
           <PalletTag pallet={burial.pallet}/>
           <span class="what">
-            <strong>"{clock.show(burial.buried_at)} by {burial.blocker.name()}"</strong>
+            <strong>"{replay.night.show_time(burial.buried_at)} by {burial.blocker.name()}"</strong>
             <small>{story.outcome(replay.night, burial)}</small>
           </span>
           <small><BlameTag blame={burial.cause.blame()}/></small>

@@ -13,7 +13,7 @@ const lead_in = 3 * clock.minute
 pub view CaseFile(burial: Burial) {
   <PalletHeading
     pallet={burial.pallet}
-    title="Buried at {clock.show(burial.buried_at)} by {burial.blocker.name()}"
+    title="Buried at {replay.night.show_time(burial.buried_at)} by {burial.blocker.name()}"
     detail="For {pallets.customer(burial.pallet.stop)} · {story.outcome(replay.night, burial)}"
   />
   <div class="verdict blame-{burial.cause.blame().name}" role="status">

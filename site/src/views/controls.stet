@@ -1,6 +1,5 @@
 // The buttons that play the night, and a caption for the latest scan.
 import icons { Icon }
-import ../clock
 import ../replay
 import ../words
 
@@ -47,7 +46,7 @@ pub view Controls() {
 view LatestScan() {
   <p class="latest">
     if replay.night.scans.get(replay.step - 1) is some(scan) {
-      <time>{clock.show(scan.time)}</time>
+      <time>{replay.night.show_time(scan.time)}</time>
       " {words.describe_scan(replay.night, replay.step - 1)}"
     } else {
       "The trailer is empty, and picking has begun."

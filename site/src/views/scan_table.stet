@@ -11,7 +11,7 @@ Entry is fields.Fields
 
 fn entry(index: Int) -> Entry {
   time = replay.night.scans[index].time
-  Entry { time, clock: clock.show(time), scan: words.describe_scan(replay.night, index) }
+  Entry { time, clock: replay.night.show_time(time), scan: words.describe_scan(replay.night, index) }
 }
 
 pub view ScanTable() {

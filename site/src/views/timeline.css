@@ -53,5 +53,5 @@ input::-moz-range-thumb { width: 2px; height: 98px; border: 0; }
 @media (width < 640px) {
   .track { height: 48px; }
   .pins button { padding-inline: 3px; }
-  .others, .ticks span:nth-child(even) { display: none; }
+  .others, .ticks span:nth-child(even):not(:last-child) { display: none; }
 }

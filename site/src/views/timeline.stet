@@ -5,12 +5,10 @@ import ../replay
 import ../selection
 import ../words
 
-const tick_gap = 30 * clock.minute
-
 live tallies = List.filled_by(replay.night.floors.size, step => burials.tally(replay.night, step))
 live peak = @tallies.map(tally => tally.total()).max() else panic("a night has a first floor")
 
-fn percent(time: Int) -> F64 { F64(time) * 100.0 / F64(clock.shift_length) }
+fn percent(time: Int) -> F64 { F64(time) * 100.0 / F64(replay.night.end()) }
 
 pub view Timeline() {
   <div class="timeline">
@@ -24,17 +22,17 @@ pub view Timeline() {
       <input
         type="range"
         aria-label="Time"
-        aria-valuetext={clock.show(replay.time)}
+        aria-valuetext={replay.night.show_time(replay.time)}
         min="0"
-        max={clock.shift_length}
+        max={replay.night.end()}
         value={replay.time}
         on.pointerdown={replay.seek(replay.time)}
         on.input={replay.seek(value)}
       />
     </div>
     <div class="ticks" aria-hidden="true">
-      for time in 0..=clock.shift_length by tick_gap {
-        <span style.left="{percent(time)}%">{clock.show(time)}</span>
+      for time in clock.ticks(replay.night.end()) {
+        <span style.left="{percent(time)}%">{replay.night.show_time(time)}</span>
       }
     </div>
   </div>
@@ -47,7 +45,7 @@ view Pins() {
       together = replay.all_burials.filter(burial => burial.buried_at == scan.time)
       first = together.first() else continue
       label =
-        "{words.names(together.map(burial => burial.pallet))} buried at {clock.show(scan.time)}"
+        "{words.names(together.map(burial => burial.pallet))} buried at {replay.night.show_time(scan.time)}"
       <button
         class="plain stop-{first.pallet.stop}"
         style.left="{percent(scan.time)}%"
@@ -65,13 +63,13 @@ view Pins() {
 // One unit across is a second, and one unit up is a move.
 view Chart() {
   <svg
-    viewBox="0 0 {clock.shift_length} {max(@peak, 1)}"
+    viewBox="0 0 {replay.night.end()} {max(@peak, 1)}"
     preserveAspectRatio="none"
     aria-hidden="true"
   >
     for index, scan in replay.night.scans key index {
       tally = @tallies[index + 1]
-      width = (replay.night.scans.get(index + 1)?.time else clock.shift_length) - scan.time
+      width = (replay.night.scans.get(index + 1)?.time else replay.night.end()) - scan.time
       <rect
         class="blame-loading"
         x={scan.time}
