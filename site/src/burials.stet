@@ -1,40 +1,41 @@
 // Finds each moment when a pallet got buried, and shares out the extra moves by their causes.
 import ./blocking { ExtraMove, has_blocker, is_buried }
 import ./causes { Blame, Cause }
-import ./clock { Time }
 import ./night { Night, entry_is_a_load, unpicked_until_scanned }
 import ./pallets { Pallet }
 import ./floor { Lane }
 
+// Each step is the one just after its scan.
 pub data Burial {
   pallet: Pallet,
   blocker: Pallet,  // This is the first one. Others may have followed it.
-  loaded_at: Time,
-  buried_at: Time,
-  freed_at: Time?,
+  loaded_step: Int,
+  buried_step: Int,
+  freed_step: Int?,
   cause: Cause,
 }
 
 pub type Status = upcoming | buried | freed
 
-pub fn Burial.status(self, time: Time) -> Status {
-  claim (result == :upcoming) == (time < @buried_at)
-  claim (result == :buried) == (@buried_at <= time and not (@freed_at is some(end) and end <= time))
+pub fn Burial.status(self, step: Int) -> Status {
+  claim (result == :upcoming) == (step < @buried_step)
+  claim (result == :buried)
+    == (@buried_step <= step and not (@freed_step is some(end) and end <= step))
 
-  if time < @buried_at { return :upcoming }
-  if @freed_at is some(freed_at) and time >= freed_at { :freed } else { :buried }
+  if step < @buried_step { return :upcoming }
+  if @freed_step is some(freed_step) and step >= freed_step { :freed } else { :buried }
 }
 
 // Whether this is the buried pallet, or one that blocked it at any time during the burial.
 pub fn Burial.involves(self, night: Night, other: Pallet) -> Bool {
   claim result
-    == (other == @pallet or any index, scan in night.scans {
-      @status(scan.time) == :buried and blocking.blocks(night.floors[index + 1], other, @pallet)
+    == (other == @pallet or any step, floor in night.floors {
+      @status(step) == :buried and blocking.blocks(floor, other, @pallet)
     })
 
-  prove every index, scan in night.scans { night.step_at(scan.time) == index + 1 }
-  during = night.scans.filter(scan => @status(scan.time) == :buried)
-  other == @pallet or during.any(scan => blocking.blocks(night.floor_at(scan.time), other, @pallet))
+  other == @pallet or any step in @buried_step..(@freed_step else night.floors.size) {
+    blocking.blocks(night.floors[step], other, @pallet)
+  }
 }
 
 fn load_of(night: Night, pallet: Pallet, step: Int) -> Int {
@@ -130,74 +131,70 @@ spec fn buries(night: Night, index: Int, pallet: Pallet) -> Bool {
     and has_blocker(night.floors[index + 1], pallet)
 }
 
-// The burial has this scan's time and pallet, and is judged by its own pallet's load and this one.
+// The burial has this scan's step and pallet, and is judged by its own pallet's load and this one.
 spec fn begins_with(night: Night, index: Int, burial: Burial) -> Bool {
   entry = night.entry_of(burial.pallet, index)
   buries(night, index, burial.pallet)
-    and burial.buried_at == night.scans[index].time
+    and burial.buried_step == index + 1
     and burial.blocker == night.scans[index].pallet
     and blocking.blocks(night.floors[index + 1], burial.blocker, burial.pallet)
     and entry < index
-    and burial.loaded_at == night.scans[entry].time
+    and burial.loaded_step == entry + 1
     and burial.cause == verdict(night, index + 1, burial.blocker, burial.pallet)
 }
 
 // It's freed at the first scan that leaves nothing in its way, or never if there's no such scan.
 spec fn ends_when_uncovered(night: Night, burial: Burial) -> Bool {
-  (every index, scan in night.scans {
-    if burial.status(scan.time) == :buried { has_blocker(night.floors[index + 1], burial.pallet) }
+  (every step, floor in night.floors {
+    if burial.status(step) == :buried { has_blocker(floor, burial.pallet) }
   })
-    and (burial.freed_at is none or any index, scan in night.scans {
-      burial.freed_at == scan.time
-        and scan.time > burial.buried_at
-        and not has_blocker(night.floors[index + 1], burial.pallet)
+    and (if burial.freed_step is some(step) {
+      0 <= burial.buried_step < step <= night.scans.size
+        and not has_blocker(night.floors[step], burial.pallet)
     })
 }
 
 spec fn happened(night: Night, burial: Burial) -> Bool {
-  begins_with(night, night.step_at(burial.buried_at) - 1, burial)
-    and ends_when_uncovered(night, burial)
+  begins_with(night, burial.buried_step - 1, burial) and ends_when_uncovered(night, burial)
 }
 
 // The pickers can check this against the log. They aren't blamed if any scan shows that they'd
 // brought the blocker out by the time that the buried pallet went in.
 spec fn is_fair_to_pickers(night: Night, burial: Burial) -> Bool {
-  burial.cause.blame() == :loading or every scan in night.scans {
-    scan.pallet != burial.blocker or scan.time > burial.loaded_at
+  burial.cause.blame() == :loading or every index, scan in night.scans {
+    scan.pallet != burial.blocker or index >= burial.loaded_step
   }
 }
 
 fn burial_by_scan(night: Night, index: Int, pallet: Pallet) -> Burial {
   proved require buries(night, index, pallet)
-  claim result.pallet == pallet and result.buried_at == night.scans[index].time
+  claim result.pallet == pallet and result.buried_step == index + 1
   claim happened(night, result) and is_fair_to_pickers(night, result)
 
   proof unpicked_until_scanned(night, night.scans[index].pallet, night.entry_of(pallet, index))
-  prove every at, one in night.scans { night.step_at(one.time) == at + 1 }
   prove blocking.blocks(night.floors[index + 1], night.scans[index].pallet, pallet)
   prove night.floors[index].spot_of(pallet) is not none
   prove night.entry_of(pallet, index + 1) == night.entry_of(pallet, index)
   prove night.entry_of(night.scans[index].pallet, index + 1) == index
   scan = night.scans[index]
-  freeing =
-    night.scans[index..].first_where(later => not is_buried(night.floor_at(later.time), pallet))
+  steps_buried = night.floors[index + 1..].find_where(later => not is_buried(later, pallet))
   Burial {
     pallet,
     blocker: scan.pallet,
-    loaded_at: night.scans[load_of(night, pallet, index)].time,
-    buried_at: scan.time,
-    freed_at: freeing?.time,
+    loaded_step: load_of(night, pallet, index) + 1,
+    buried_step: index + 1,
+    freed_step: steps_buried.map(steps => index + 1 + steps),
     cause: cause_at(night, index + 1, scan.pallet, pallet),
   }
 }
 
-spec fn lists(found: [Burial], pallet: Pallet, time: Time) -> Bool {
-  any burial in found { burial.pallet == pallet and burial.buried_at == time }
+spec fn lists(found: [Burial], pallet: Pallet, step: Int) -> Bool {
+  any burial in found { burial.pallet == pallet and burial.buried_step == step }
 }
 
 spec fn lists_those_of(night: Night, index: Int, found: [Burial]) -> Bool {
   every pallet: Pallet {
-    if buries(night, index, pallet) { lists(found, pallet, night.scans[index].time) }
+    if buries(night, index, pallet) { lists(found, pallet, index + 1) }
   }
 }
 
@@ -205,8 +202,8 @@ spec fn lists_those_of(night: Night, index: Int, found: [Burial]) -> Bool {
 spec fn are_in_order(found: [Burial]) -> Bool {
   every later, b in found {
     every earlier in 0..later {
-      found[earlier].buried_at < b.buried_at
-        or (found[earlier].buried_at == b.buried_at and found[earlier].pallet != b.pallet)
+      found[earlier].buried_step < b.buried_step
+        or (found[earlier].buried_step == b.buried_step and found[earlier].pallet != b.pallet)
     }
   }
 }
@@ -225,9 +222,7 @@ pub fn find_all(night: Night) -> List<Burial> {
     invariant every earlier in 0..index { lists_those_of(night, earlier, found) }
 
     invariant are_in_order(found)
-    invariant every burial in found {
-      index > 0 and burial.buried_at <= night.scans[index - 1].time
-    }
+    invariant every burial in found { burial.buried_step <= index }
 
     covered = blocking.buried_by(night.floors[index + 1], scan.pallet)
     prove every one: Pallet {
@@ -237,14 +232,14 @@ pub fn find_all(night: Night) -> List<Burial> {
     for at, pallet in covered {
       invariant are_in_order(found)
       invariant every burial in found {
-        burial.buried_at < scan.time
-          or (burial.buried_at == scan.time and covered[..at].has(burial.pallet))
+        burial.buried_step <= index
+          or (burial.buried_step == index + 1 and covered[..at].has(burial.pallet))
       }
 
       invariant every burial in found { happened(night, burial) }
       invariant every earlier in 0..index { lists_those_of(night, earlier, found) }
       invariant every one in covered[..at] {
-        if buries(night, index, one) { lists(found, one, scan.time) }
+        if buries(night, index, one) { lists(found, one, index + 1) }
       }
 
       if not is_buried(night.floors[index], pallet) {
@@ -257,49 +252,48 @@ pub fn find_all(night: Night) -> List<Burial> {
 }
 
 // The burial that this pallet is in at this time, and not one that's over or still to come.
-pub fn under_way(found: [Burial], pallet: Pallet, time: Time) -> Burial? {
-  claim (result is not none) == has_open(found, pallet, time)
+pub fn under_way(found: [Burial], pallet: Pallet, step: Int) -> Burial? {
+  claim (result is not none) == has_open(found, pallet, step)
   claim if result is some(burial) {
     burial.pallet == pallet
-      and burial.status(time) == :buried
+      and burial.status(step) == :buried
       and any one in found { identical(one, burial) }
   }
 
-  found.first_where(burial => burial.pallet == pallet and burial.status(time) == :buried)
+  found.first_where(burial => burial.pallet == pallet and burial.status(step) == :buried)
 }
 
-spec fn has_open(found: [Burial], pallet: Pallet, time: Time) -> Bool {
-  any burial in found { burial.pallet == pallet and burial.status(time) == :buried }
+spec fn has_open(found: [Burial], pallet: Pallet, step: Int) -> Bool {
+  any burial in found { burial.pallet == pallet and burial.status(step) == :buried }
 }
 
-proof fn a_blocked_pallet_has_one_open(night: Night, found: [Burial], pallet: Pallet, time: Time) {
+proof fn a_blocked_pallet_has_one_open(night: Night, found: [Burial], pallet: Pallet, step: Int) {
   require every burial in found { happened(night, burial) }
   require every index in 0..night.scans.size { lists_those_of(night, index, found) }
-  require has_blocker(night.floors[night.step_at(time)], pallet)
-  claim has_open(found, pallet, time)
-  decreases night.step_at(time)
+  require 0 <= step <= night.scans.size and has_blocker(night.floors[step], pallet)
+  claim has_open(found, pallet, step)
+  decreases step
 
   // Either the latest scan buried it, or it already had a burial open at the scan before.
-  step = night.step_at(time)
   if has_blocker(night.floors[step - 1], pallet) {
-    a_blocked_pallet_has_one_open(night, found, pallet, night.scans[step - 2].time)
+    a_blocked_pallet_has_one_open(night, found, pallet, step - 1)
   }
 }
 
 // Selecting a pallet finds a burial just when something is in its way. That burial has begun, and
-// the pallet has been blocked at every second since.
-pub proof fn selecting_finds_its_burial(night: Night, pallet: Pallet, time: Time) {
+// the pallet has been blocked at every step since.
+pub proof fn selecting_finds_its_burial(night: Night, pallet: Pallet, step: Int) {
+  require 0 <= step <= night.scans.size
   claim if find_all(night) returns found {
-    match under_way(found, pallet, time) {
-      none => not has_blocker(night.floor_at(time), pallet)
-      some(burial) => burial.buried_at <= time and every since: Time {
-        if burial.buried_at <= since <= time { has_blocker(night.floor_at(since), pallet) }
-      }
+    match under_way(found, pallet, step) {
+      none => not has_blocker(night.floors[step], pallet)
+      some(burial) => 0 < burial.buried_step <= step
+        and every since in burial.buried_step..=step { has_blocker(night.floors[since], pallet) }
     }
   }
 
-  if find_all(night) returns found and has_blocker(night.floor_at(time), pallet) {
-    a_blocked_pallet_has_one_open(night, found, pallet, time)
+  if find_all(night) returns found and has_blocker(night.floors[step], pallet) {
+    a_blocked_pallet_has_one_open(night, found, pallet, step)
   }
 }
 

@@ -1,3 +1,4 @@
+import ./floor { Spot }
 import ./helpers { Attempt, evening, night_with, pallet, pallets_named, small_manifest }
 import ./night { Scan }
 import ./scan_log
@@ -21,22 +22,22 @@ test "a pallet that's loaded again is judged by its latest load" {
   late = Burial {
     pallet: buried,
     blocker,
-    loaded_at: 180,
-    buried_at: 360,
-    freed_at: 420,
+    loaded_step: 3,
+    buried_step: 6,
+    freed_step: 7,
     cause: :late_pick,
   }
 
   again = Burial {
     ..late,
-    loaded_at: 540,
-    buried_at: 600,
-    freed_at: none,
+    loaded_step: 9,
+    buried_step: 10,
+    freed_step: none,
     cause: :passed_over([blocker]),
   }
 
   expect find_all(logged) == [late, again]
-  expect [359, 360, 419, 420].map(time => late.status(time))
+  expect [359, 360, 419, 420].map(time => late.status(logged.step_at(time)))
     == [:upcoming, :buried, :buried, :freed]
   expect tally(logged, 6) == Tally { loading: 0, picking: 1 }
   expect tally(logged, 7) == Tally { loading: 0, picking: 0 }
@@ -62,10 +63,10 @@ test "a pallet has an open burial just while something blocks it" (attempts: Lis
   }
 
   found = find_all(made)
-  for scan in made.scans {
+  for step, now in made.floors {
     for one in small_manifest {
-      open = found.count(burial => burial.pallet == one and burial.status(scan.time) == :buried)
-      expect open == min(1, blocking.blockers_of(made.floor_at(scan.time), one).size)
+      open = found.count(burial => burial.pallet == one and burial.status(step) == :buried)
+      expect open == min(1, blocking.blockers_of(now, one).size)
     }
   }
 }
@@ -119,4 +120,14 @@ test "the pickers aren't blamed if the loader gave away a late pallet's clear la
   logged = night_with("3A picked, 3A left, 5A picked, {meanwhile}, 5A left")
   expect find_all(logged).map(burial => burial.cause.blame()) == [:loading]
   expect tally(logged, logged.scans.size) == Tally { loading: 1, picking: 0 }
+}
+
+test "within a minute, the log's order decides the verdict" {
+  (start, cause) = each<(Str, Cause)>(
+    ("23:59 3A picked\n23:59 1A left", :passed_over([pallet("3A")])),
+    ("23:59 1A left\n23:59 3A picked", :wrong_lane(Spot { lane: :right, row: 0 })),
+  )
+  logged = scan_log.parse("23:59 1A picked\n{start}\n00:00 3A left\n00:00 3A off\n00:00 3A right")
+  expect find_all(logged).map(burial => burial.cause) == [cause]
+  expect find_all(logged)[0].buried_step == 4 and find_all(logged)[0].freed_step == 5
 }

@@ -12,6 +12,7 @@ import ./shifts { Shift }
 // A pallet that's aboard, and how things stood as it went in.
 data Stowed {
   scan: Scan,
+  step: Int,
   deeper: List<Pallet>,
   dock: List<Pallet>,
   unpicked: List<Pallet>,
@@ -22,6 +23,7 @@ data Stowed {
 data Clerk {
   manifest: List<Pallet>,
   unpicked: List<Pallet>,
+  scans_seen: Int = 0,
   lanes: List<List<Stowed>> = [[], []],
   chances: List<(Pallet, Lane)> = [],  // Each is a lane that was clear for a pallet on the dock.
   noted: List<Burial> = [],
@@ -56,6 +58,7 @@ fn Clerk.clear_lanes(self, pallet: Pallet) -> List<Lane> {
 fn Clerk.look_around(self, scan: Scan, into: Lane) -> Stowed {
   Stowed {
     scan,
+    step: @scans_seen,
     deeper: @lanes[Int(into)].map(one => one.scan.pallet),
     dock: @dock(),
     unpicked: @unpicked,
@@ -67,7 +70,7 @@ fn Clerk.look_around(self, scan: Scan, into: Lane) -> Stowed {
 }
 
 fn Clerk.open_note(self, pallet: Pallet) -> Int? {
-  @noted.find_where(burial => burial.pallet == pallet and burial.freed_at is none)
+  @noted.find_where(burial => burial.pallet == pallet and burial.freed_step is none)
 }
 
 fn Clerk.see_load(edit self, scan: Scan, lane: Lane) {
@@ -85,9 +88,9 @@ fn Clerk.see_load(edit self, scan: Scan, lane: Lane) {
     @noted.push(Burial {
       pallet: inner.scan.pallet,
       blocker: scan.pallet,
-      loaded_at: inner.scan.time,
-      buried_at: scan.time,
-      freed_at: none,
+      loaded_step: inner.step,
+      buried_step: @scans_seen,
+      freed_step: none,
       cause: cause_of(inner, outer),
     })
   }
@@ -96,6 +99,7 @@ fn Clerk.see_load(edit self, scan: Scan, lane: Lane) {
 }
 
 fn Clerk.see(edit self, scan: Scan) {
+  @scans_seen += 1
   for one in @dock() { @chances.append(@clear_lanes(one).map(lane => (one, lane))) }
 
   match scan.move {
@@ -106,7 +110,9 @@ fn Clerk.see(edit self, scan: Scan) {
 
       // A pallet's first blocker is the last of them to come off.
       for edit burial in @noted {
-        if burial.blocker == scan.pallet and burial.freed_at is none { burial.freed_at = scan.time }
+        if burial.blocker == scan.pallet and burial.freed_step is none {
+          burial.freed_step = @scans_seen
+        }
       }
     }
   }
@@ -153,8 +159,8 @@ fn night_of(attempts: [Attempt]) -> Night {
   for attempt in attempts {
     (pallet, move) = attempt.move_on(made.floors[made.scans.size])
 
-    // A scan's time differs from its index, so that one can't stand in for the other.
-    _ = made.record(Scan { time: 5 + 3 * made.scans.size, pallet, move })
+    // Scans share a time in threes, so that a time can't stand in for a step.
+    _ = made.record(Scan { time: 5 + 7 * (made.scans.size / 3), pallet, move })
   }
 
   made

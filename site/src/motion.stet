@@ -1,4 +1,5 @@
-// What's moving between scans. It's all worked out from the time, so it scrubs like the rest.
+// What's moving between scans. It's all worked out from the step and the time, so it scrubs like
+// the rest.
 import ./clock { Time }
 import ./night { Night }
 import ./pallets { Pallet }
@@ -75,8 +76,7 @@ fn departure(night: Night, index: Int) -> Int {
   max(wanted, night.scans.get(index - 1)?.time else 0)
 }
 
-pub fn pallet_pose(night: Night, time: Time, pallet: Pallet) -> Pose {
-  step = night.step_at(time)
+pub fn pallet_pose(night: Night, step: Int, time: Time, pallet: Pallet) -> Pose {
   from = resting(night, step, pallet)
   next = night.scans.get(step) else return from
   if next.pallet != pallet { return from }
@@ -85,13 +85,14 @@ pub fn pallet_pose(night: Night, time: Time, pallet: Pallet) -> Pose {
   if next.move == :pick { between(from, to, part) } else { drive(from, to, part) }
 }
 
-pub fn forklift_pose(night: Night, time: Time) -> Pose {
-  (free_at, from) = last_drop(night, night.step_at(time))
+pub fn forklift_pose(night: Night, step: Int, time: Time) -> Pose {
+  (free_at, from) = last_drop(night, step)
   parked_at = min(free_at + 2 * clock.minute, night.end())
-  job = night.scans.find_where(scan => scan.time > time and scan.move != :pick)
+  picks_ahead = night.scans[step..].find_where(scan => scan.move != :pick)
     else return drive(from, parked, progress(time, free_at, parked_at))
 
+  job = step + picks_ahead
   pallet = night.scans[job].pallet
-  if time >= departure(night, job) { return pallet_pose(night, time, pallet) }
+  if time > departure(night, job) { return pallet_pose(night, step, time, pallet) }
   drive(from, resting(night, job, pallet), progress(time, free_at, departure(night, job)))
 }

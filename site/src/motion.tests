@@ -3,11 +3,12 @@ import ./scan_log
 import ./shifts { Shift }
 
 test "at each scan, every pallet is drawn where the log has it" {
-  shown = each(Shift.complaint, Shift.short_handed, Shift.clean).night()
-  for scan in shown.scans {
-    places = shown.floor_at(scan.time).places
+  hurried = scan_log.parse("23:59 1A picked\n23:59 1A left\n00:00 1A off\n00:00 1A right")
+  shown = each(Shift.complaint.night(), Shift.short_handed.night(), Shift.clean.night(), hurried)
+  for index, scan in shown.scans {
+    places = shown.floors[index + 1].places
     for one, place in places {
-      expect pallet_pose(shown, scan.time, one) == plan.pose(places.keys(), one, place)
+      expect pallet_pose(shown, index + 1, scan.time, one) == plan.pose(places.keys(), one, place)
     }
   }
 }
@@ -16,7 +17,7 @@ test "the forklift never jumps, and ends the night parked" {
   shown = each(Shift.complaint, Shift.short_handed, Shift.clean).night()
   var last = parked
   for time in 0..=shown.end() {
-    now = forklift_pose(shown, time)
+    now = forklift_pose(shown, shown.step_at(time), time)
     expect (now.x - last.x).hypot(now.y - last.y) < 20.0
     last = now
   }
@@ -26,11 +27,11 @@ test "the forklift never jumps, and ends the night parked" {
 
 test "a pallet on its way in rides on the forklift" {
   (shown, time) = (Shift.complaint.night(), 50 * clock.minute + 15)
-  carried = pallet_pose(shown, time, pallet("2A"))
-  expect carried == forklift_pose(shown, time) and carried.y < plan.dock_y
+  carried = pallet_pose(shown, shown.step_at(time), time, pallet("2A"))
+  expect carried == forklift_pose(shown, shown.step_at(time), time) and carried.y < plan.dock_y
 }
 
 test "the forklift is parked by the end, even if the last scan is a minute before it" {
   shown = scan_log.parse("06:00 1A picked\n06:59 1A left")
-  expect forklift_pose(shown, shown.end()) == parked
+  expect forklift_pose(shown, 2, shown.end()) == parked
 }

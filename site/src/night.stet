@@ -6,15 +6,19 @@ import ./pallets { Pallet }
 pub data Scan { time: Time, pallet: Pallet, move: Move }
 
 // A step is a number of scans that have happened. So scan i leads from floor i to floor i + 1.
-pub type Night { pub readonly start: TimeOfDay, pub readonly scans: List<Scan>, pub readonly floors: List<Floor> }
+pub type Night {
+  pub readonly start: TimeOfDay,
+  pub readonly scans: List<Scan>,
+  pub readonly floors: List<Floor>,
+}
   claim @floors.size == @scans.size + 1
   claim every _, place in @floors[0].places { place == :picking }
   claim every i in 0..@scans.size {
     identical(@floors[i].after(@scans[i].pallet, @scans[i].move), some(@floors[i + 1]))
   }
-  // No two scans share a time, so the replay can stop between any two.
+  // Times never go back. Scans may share one, so only a step says which came first.
   claim every later in 0..@scans.size {
-    every earlier in 0..later { @scans[earlier].time < @scans[later].time }
+    every earlier in 0..later { @scans[earlier].time <= @scans[later].time }
   }
 
 pub fn Night.new(start: TimeOfDay, manifest: [Pallet]) -> Night {
@@ -38,13 +42,13 @@ pub fn Night.show_time(self, time: Time) -> Text { clock.show(@time_of_day(time)
 
 // Returns false if the scan is out of order, or if no forklift could have made its move.
 pub fn Night.record(edit self, scan: Scan) -> Bool {
-  spec is_in_order = every earlier in old @scans { earlier.time < scan.time }
+  spec is_in_order = every earlier in old @scans { earlier.time <= scan.time }
   claim result
     == (is_in_order and (old @floors[@scans.size]).after(scan.pallet, scan.move) is not none)
   claim if result { @scans == old @scans + [scan] } else { identical(self, old self) }
   claim identical(@floors[0], old @floors[0])
 
-  if @scans.any(earlier => earlier.time >= scan.time) { return false }
+  if @scans.any(earlier => earlier.time > scan.time) { return false }
   next = @floors[@scans.size].after(scan.pallet, scan.move) else return false
   @scans.push(scan)
   @floors.push(next)
@@ -65,22 +69,14 @@ pub fn Night.floor_at(self, time: Time) -> read Floor {
   @floors[@step_at(time)]
 }
 
-// The time of the nearest earlier scan, or else the start of the night.
-pub fn Night.scan_before(self, time: Time) -> Time {
-  claim result == 0 or (result < time and any scan in @scans { scan.time == result })
-  claim every scan in @scans { not (result < scan.time < time) }
+// When the night reached this step.
+pub fn Night.time_of(self, step: Int) -> Time {
+  require 0 <= step <= @scans.size
 
-  @scans.last_where(scan => scan.time < time)?.time else 0
+  if step == 0 { 0 } else { @scans[step - 1].time }
 }
 
-// The time of the nearest later scan, or else the end of the night.
-pub fn Night.scan_after(self, time: Time) -> Time {
-  claim result == @end()
-    or (result > time and any scan in @scans { scan.time == result })
-  claim every scan in @scans { not (time < scan.time < result) }
-
-  @scans.get(@step_at(time))?.time else @end()
-}
+pub fn Night.show_step(self, step: Int) -> Text { @show_time(@time_of(step)) }
 
 // Rewinds from a step until the pallet is no longer aboard, which is just before it went in.
 pub spec fn Night.entry_of(self, pallet: Pallet, step: Int) -> Int {

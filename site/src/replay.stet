@@ -1,5 +1,5 @@
-// The replay's state. The picture and the counts are all worked out from the shift and the time,
-// so they can't depend on how that time was reached.
+// The replay's state. The picture and the counts are all worked out from the shift, the time and
+// the step, so they can't depend on how those were reached.
 import ./burials
 import ./clock { Time }
 import ./shifts { Shift }
@@ -11,64 +11,95 @@ pub var shift = Shift.complaint
 
 // The page opens on the trailer as the driver got it.
 pub var time: Time = Shift.complaint.night().end()
+pub var step: Int = Shift.complaint.night().scans.size
 pub var is_playing = false
 pub var speed = 1
-var stop_at: Time = 0
+var stop_time: Time = 0
+var stop_step = 0
 
 pub live night = @shift.night()
 pub live manifest = @night.floors[0].places.keys()
 pub live all_burials = burials.find_all(@night)
-pub live step = @night.step_at(@time)
 pub live floor = @night.floors[@step]
 pub live tally = burials.tally(@night, @step)
 pub live is_over = @time == @night.end()
 
-tested claim if @is_playing { @time <= @stop_at }
+// The step follows from the time, except that it may stop among scans that share one.
+tested claim @step == @night.step_at(@time) or is_at(@step)
+tested claim if @is_playing { @time <= @stop_time and @step <= @stop_step }
+
+// Whether this step has only just been reached.
+pub fn is_at(step: Int) -> Bool { @step == step and @time == @night.time_of(step) }
 
 // Scrubbing makes the same claims about the floor and the counts as playing does, in `advance`.
 pub fn seek(to: Int) {
   spec reached = max(0, min(to, old @night.end()))
   claim @time == reached and @shift == old @shift and not @is_playing
-  claim identical(@floor, @night.floor_at(reached))
+  claim @step == @night.step_at(reached) and identical(@floor, @night.floor_at(reached))
   claim @tally == burials.tally(@night, @night.step_at(reached))
 
   @is_playing = false
   @time = to.clamp(0, @night.end())
+  @step = @night.step_at(@time)
 }
 
-pub fn step_back() {
-  claim @time == @night.scan_before(old @time) and not @is_playing
+// Stops just after a scan, even if the next one has the same time.
+pub fn seek_step(to: Int) {
+  claim is_at(to) and @shift == old @shift and not @is_playing
 
-  seek(@night.scan_before(@time))
+  @is_playing = false
+  @time = @night.time_of(to)
+  @step = to
+}
+
+// From between two scans, this goes back to the latest.
+pub fn step_back() {
+  spec was_at_scan = old @time == (old @night).time_of(old @step)
+  claim @step == if was_at_scan { max(old @step - 1, 0) } else { old @step }
+  claim is_at(@step) and not @is_playing
+
+  seek_step(if is_at(@step) and @step > 0 { @step - 1 } else { @step })
 }
 
 pub fn step_forward() {
-  claim @time == @night.scan_after(old @time) and not @is_playing
+  claim @step == min(old @step + 1, @night.scans.size) and not @is_playing
+  claim if @step > old @step { is_at(@step) } else { @is_over }
 
-  seek(@night.scan_after(@time))
+  if @step < @night.scans.size { seek_step(@step + 1) } else { seek(@night.end()) }
 }
 
 pub fn toggle_play() {
   claim @is_playing != old @is_playing
-  claim @time == if @is_playing and old @time == @night.end() { 0 } else { old @time }
-  claim if @is_playing { @stop_at == @night.end() }
+  claim if @is_playing and old @is_over {
+    is_at(0)
+  } else {
+    @time == old @time and @step == old @step
+  }
 
-  if @is_playing { return seek(@time) }
-  play_between(if @is_over { 0 } else { @time }, @night.end())
+  claim if @is_playing {
+    @stop_time == @night.end() and @stop_step == @night.scans.size
+  }
+
+  if @is_over and not @is_playing { seek_step(0) }
+  @stop_time = @night.end()
+  @stop_step = @night.scans.size
+  @is_playing = not @is_playing
 }
 
-pub fn play_between(from: Int, to: Time) {
-  claim @is_playing and @stop_at == to and @time == max(0, min(from, to))
+pub fn play_to_step(from_time: Int, to: Int) {
+  claim @is_playing and @stop_step == to and @stop_time == @night.time_of(to)
+  claim @time == max(0, min(from_time, @stop_time))
 
-  seek(min(from, to))
-  @stop_at = to
+  @stop_time = @night.time_of(to)
+  @stop_step = to
+  seek(min(from_time, @stop_time))
   @is_playing = true
 }
 
 pub fn set_speed(chosen: Int) { @speed = chosen }
 
 pub fn choose_shift(chosen: Shift) {
-  claim @shift == chosen and @time == @night.end() and not @is_playing
+  claim @shift == chosen and @is_over and @step == @night.scans.size and not @is_playing
 
   @shift = chosen
   seek(@night.end())
@@ -76,14 +107,20 @@ pub fn choose_shift(chosen: Shift) {
 
 // Plays one frame's worth of the night.
 fn advance(seconds: Time) {
-  spec reached = min(old @time + seconds, old @stop_at)
+  spec reached = min(old @time + seconds, old @stop_time)
   claim @time == reached and @shift == old @shift
-  claim @is_playing == (old @is_playing and @time < @stop_at)
-  claim identical(@floor, @night.floor_at(reached))
-  claim @tally == burials.tally(@night, @night.step_at(reached))
+  claim @is_playing == (old @is_playing and @time < @stop_time)
+  claim if @night.step_at(reached) > @stop_step {
+    @step == @stop_step
+  } else {
+    @step == @night.step_at(reached)
+      and identical(@floor, @night.floor_at(reached))
+      and @tally == burials.tally(@night, @night.step_at(reached))
+  }
 
-  @time += min(seconds, @stop_at - @time)
-  if @time == @stop_at { @is_playing = false }
+  @time += min(seconds, @stop_time - @time)
+  @step = min(@night.step_at(@time), @stop_step)
+  if @time == @stop_time { @is_playing = false }
 }
 
 task play {

@@ -7,7 +7,7 @@ test "a scan takes effect at its own time, and not a second sooner" {
 }
 
 test "a scan that's garbled, impossible or out of order is refused" {
-  line = each("22:09 6A sideways", "22:09 6A", "22:09 5A left", "22:05 6A left", "22:04 6A left")
+  line = each("22:09 6A sideways", "22:09 6A", "22:09 5A left", "22:04 6A left")
   expect parse("22:05 6A picked\n{line}") fails BadScan { .. }
 }
 
@@ -25,4 +25,9 @@ test "the replay runs between the whole hours on either side of the scans" {
   parsed = parse("{first} 1A picked\n{last} 1A left")
   expect "{parsed.show_time(0)} to {parsed.show_time(parsed.end())}" == expected
   expect parsed.scans.map(scan => parsed.show_time(scan.time)) == [first, last]
+}
+
+test "a time takes in all the scans that share it" {
+  parsed = parse("22:05 6A picked\n22:05 6A left\n22:06 6A off")
+  expect [299, 300, 359, 360].map(time => parsed.step_at(time)) == [0, 2, 2, 3]
 }

@@ -34,10 +34,10 @@ pub fn toggle_stop(stop: Stop) {
 }
 
 pub fn open_burial(burial: Burial) {
-  claim @subject == :burial(burial) and replay.time == burial.buried_at and not replay.is_playing
+  claim @subject == :burial(burial) and replay.is_at(burial.buried_step) and not replay.is_playing
 
   @subject = :burial(burial)
-  replay.seek(burial.buried_at)
+  replay.seek_step(burial.buried_step)
 }
 
 // Goes forward or back through the night's burials, and round again at the ends.
@@ -49,13 +49,15 @@ pub fn open_neighbor(offset: Int) {
 
 // A buried pallet jumps to the moment that it was buried. Any other leaves the clock alone.
 pub fn open_pallet(chosen: Pallet) {
-  claim match burials.under_way(burials.find_all(old replay.night), chosen, old replay.time) {
+  claim match burials.under_way(burials.find_all(old replay.night), chosen, old replay.step) {
     some(burial) =>
-      @subject == :burial(burial) and replay.time == burial.buried_at and not replay.is_playing
-    none => @subject == :pallet(chosen) and replay.time == old replay.time
+      @subject == :burial(burial) and replay.is_at(burial.buried_step) and not replay.is_playing
+    none => @subject == :pallet(chosen)
+      and replay.time == old replay.time
+      and replay.step == old replay.step
   }
 
-  match burials.under_way(replay.all_burials, chosen, replay.time) {
+  match burials.under_way(replay.all_burials, chosen, replay.step) {
     some(burial) => open_burial(burial)
     none => @subject = :pallet(chosen)
   }

@@ -22,7 +22,7 @@ test "no night blames the loader for passing over a pallet that would have burie
     logged = shift.night()
     for burial in burials.find_all(logged) {
       :passed_over(better) = burial.cause else continue
-      index = logged.step_at(burial.loaded_at) - 1
+      index = burial.loaded_step - 1
       for one in better {
         instead = logged.floors[index].after(one, logged.scans[index].move)
           else panic("it could have gone in")

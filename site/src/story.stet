@@ -2,16 +2,17 @@
 import ./blocking
 import ./burials { Burial }
 import ./causes { Cause }
-import ./clock { Time }
+import ./clock
 import ./night { Night }
 import ./pallets { Pallet }
 import ./words
 
-pub data Beat { key time: Time, text: Text }
+pub data Beat { key step: Int, text: Text }
 
-fn picked_at(night: Night, pallet: Pallet) -> Time {
-  night.scans.first_where(scan => scan.pallet == pallet)?.time
-    else panic("a blocker has been picked")
+fn picked_step(night: Night, pallet: Pallet) -> Int {
+  1
+    + (night.scans.find_where(scan => scan.pallet == pallet)
+      else panic("a blocker has been picked"))
 }
 
 pub table headline(cause: Cause) -> Str {
@@ -34,10 +35,14 @@ pub fn explanation(night: Night, burial: Burial) -> Text {
     :lost_lane(lane) =>
       "The {lane.name} lane was clear for {blocker}, until freight for an earlier stop went in."
     :late_pick => {
-      delay = ((picked_at(night, burial.blocker) - burial.loaded_at) / clock.minute).with_noun(
-        "minute",
-        "minutes",
-      )
+      picked_at = night.time_of(picked_step(night, burial.blocker))
+      minutes = (picked_at - night.time_of(burial.loaded_step)) / clock.minute
+      delay = if minutes == 0 {
+        "less than a minute"
+      } else {
+        minutes.with_noun("minute", "minutes")
+      }
+
       "{blocker} reached the dock {delay} after {buried} went in, and neither lane was clear for it."
     }
   }
@@ -64,19 +69,19 @@ pub fn why_no_better(burial: Burial, waiting: [Pallet]) -> List<Text> {
 pub fn beats(night: Night, burial: Burial) -> List<Beat> {
   (buried, blocker) = (burial.pallet.name(), burial.blocker.name())
   var told: List<Beat> = [
-    Beat { time: picked_at(night, burial.blocker), text: "{blocker} reached the dock" },
-    Beat { time: burial.loaded_at, text: "{buried} went in" },
-    Beat { time: burial.buried_at, text: "{blocker} buried {buried}" },
+    Beat { step: picked_step(night, burial.blocker), text: "{blocker} reached the dock" },
+    Beat { step: burial.loaded_step, text: "{buried} went in" },
+    Beat { step: burial.buried_step, text: "{blocker} buried {buried}" },
   ]
-  if burial.freed_at is some(time) { told.push(Beat { time, text: "{blocker} came back off" }) }
-  told.sorted_by(beat => beat.time)
+  if burial.freed_step is some(step) { told.push(Beat { step, text: "{blocker} came back off" }) }
+  told.sorted_by(beat => beat.step)
 }
 
 pub fn journey(night: Night, pallet: Pallet) -> List<Beat> {
   var told = List<Beat>()
   for index, scan in night.scans {
     if scan.pallet == pallet {
-      told.push(Beat { time: scan.time, text: words.describe_scan(night, index) })
+      told.push(Beat { step: index + 1, text: words.describe_scan(night, index) })
     }
   }
 
@@ -84,7 +89,7 @@ pub fn journey(night: Night, pallet: Pallet) -> List<Beat> {
 }
 
 pub fn outcome(night: Night, burial: Burial) -> Text {
-  if burial.freed_at is some(time) { return "Freed at {night.show_time(time)}" }
+  if burial.freed_step is some(step) { return "Freed at {night.show_step(step)}" }
   blockers = blocking.blockers_of(night.floor_at(night.end()), burial.pallet)
   "Shipped behind {blockers.size.with_noun("pallet", "pallets")}"
 }

@@ -6,7 +6,7 @@ fn told(log: Str) -> List<Text> {
   logged = scan_log.parse(log)
   burial = burials.find_all(logged).last() else panic("the night has a burial")
   var lines: List<Text> = [headline(burial.cause), explanation(logged, burial)]
-  for beat in beats(logged, burial) { lines.push("{logged.show_time(beat.time)} {beat.text}") }
+  for beat in beats(logged, burial) { lines.push("{logged.show_step(beat.step)} {beat.text}") }
   lines.push(outcome(logged, burial))
   lines
 }
@@ -71,10 +71,10 @@ test "the story of a clear lane that was given away" {
 
 test "a pallet's journey has each of its scans, and no other's" {
   expect journey(scan_log.parse(reloading), pallet("5A")) == [
-    Beat { time: 60, text: "5A reached the dock" },
-    Beat { time: 120, text: "5A went into the right lane" },
-    Beat { time: 300, text: "5A came back off" },
-    Beat { time: 480, text: "5A went into the left lane, and blocks 3A" },
+    Beat { step: 1, text: "5A reached the dock" },
+    Beat { step: 2, text: "5A went into the right lane" },
+    Beat { step: 5, text: "5A came back off" },
+    Beat { step: 8, text: "5A went into the left lane, and blocks 3A" },
   ]
 }
 
@@ -84,5 +84,18 @@ test "each waiting pallet that was no better has its own reason" {
   expect why_no_better(burials.find_all(logged)[0], pallets_named("6A 5C 4A")) == [
     "In that spot, 4A would have been buried too.",
     "In that spot, 6A would have blocked more freight.",
+  ]
+}
+
+test "the story of a late pick that's all within a minute" {
+  scans = "3A picked, 3A left, 3B picked, 3B right, 5A picked, 5A left, 5A off"
+  expect told("06:10 {scans.replace(", ", "\n06:10 ")}") == [
+    "No better choice was waiting on the dock.",
+    "5A reached the dock less than a minute after 3A went in, and neither lane was clear for it.",
+    "06:10 3A went in",
+    "06:10 5A reached the dock",
+    "06:10 5A buried 3A",
+    "06:10 5A came back off",
+    "Freed at 06:10",
   ]
 }

@@ -11,10 +11,12 @@ pub view Beats(title: Str, beats: [Beat]) {
         <li>
           <button
             class="plain"
-            aria-pressed={beat.time == replay.time}
-            on.click={replay.seek(beat.time)}
+            aria-pressed={replay.is_at(beat.step)}
+            on.click={replay.seek_step(beat.step)}
           >
-            <time>{replay.night.show_time(beat.time)}</time>" {beat.text}"<Icon name={icons.chevron_right}/>
+            <time>{replay.night.show_step(beat.step)}</time>
+            " {beat.text}"
+            <Icon name={icons.chevron_right}/>
           </button>
         </li>
       }

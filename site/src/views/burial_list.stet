@@ -7,8 +7,8 @@ import ./tags { BlameTag, PalletTag }
 
 pub view BurialList(listed: [Burial]) {
   <ul class="burials">
-    for burial in listed key "{burial.pallet.name()} {burial.buried_at}" {
-      <li class={burial.status(replay.time).name}>
+    for burial in listed key "{burial.pallet.name()} {burial.buried_step}" {
+      <li class={burial.status(replay.step).name}>
         <button
           class="plain"
           data-burial={burial.pallet.name()}
@@ -16,7 +16,9 @@ pub view BurialList(listed: [Burial]) {
         >
           <PalletTag pallet={burial.pallet}/>
           <span class="what">
-            <strong>"{replay.night.show_time(burial.buried_at)} by {burial.blocker.name()}"</strong>
+            <strong>
+              "{replay.night.show_step(burial.buried_step)} by {burial.blocker.name()}"
+            </strong>
             <small>{story.outcome(replay.night, burial)}</small>
           </span>
           <small><BlameTag blame={burial.cause.blame()}/></small>

@@ -11,9 +11,11 @@ import ./tags { BlameTag, PalletHeading, PalletTag }
 const lead_in = 3 * clock.minute
 
 pub view CaseFile(burial: Burial) {
+  live loaded_at = replay.night.time_of(burial.loaded_step)
+
   <PalletHeading
     pallet={burial.pallet}
-    title="Buried at {replay.night.show_time(burial.buried_at)} by {burial.blocker.name()}"
+    title="Buried at {replay.night.show_step(burial.buried_step)} by {burial.blocker.name()}"
     detail="For {pallets.customer(burial.pallet.stop)} · {story.outcome(replay.night, burial)}"
   />
   <div class="verdict blame-{burial.cause.blame().name}" role="status">
@@ -23,13 +25,13 @@ pub view CaseFile(burial: Burial) {
   </div>
   <DockThen burial={burial}/>
   <Beats title="How it happened" beats={story.beats(replay.night, burial)}/>
-  <button on.click={replay.play_between(burial.loaded_at - lead_in, burial.buried_at)}>
+  <button on.click={replay.play_to_step(@loaded_at - lead_in, burial.buried_step)}>
     <Icon name={icons.rotate_ccw}/>"Watch it happen"
   </button>
 }
 
 view DockThen(burial: Burial) {
-  live floor = replay.night.floor_at(burial.loaded_at)
+  live floor = replay.night.floors[burial.loaded_step]
   live waiting = replay.manifest.filter(pallet => @floor.is_on_dock(pallet))
 
   <section>

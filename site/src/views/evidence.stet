@@ -5,7 +5,8 @@ import ../plan { Pose }
 import ../replay
 
 pub view Evidence(burial: Burial) {
-  live is_deciding = burial.loaded_at <= replay.time <= burial.buried_at
+  live is_deciding =
+    burial.loaded_step <= replay.step < burial.buried_step or replay.is_at(burial.buried_step)
   live still_waiting =
     replay.manifest.filter(one => burial.cause.prefers(one) and replay.floor.is_on_dock(one))
   live is_unpicked = replay.floor.places.get(burial.blocker) == :picking
@@ -16,17 +17,20 @@ pub view Evidence(burial: Burial) {
         for index, pallet in @still_waiting key pallet.name() {
           // One label does for them all.
           label = if index + 1 == @still_waiting.size { "Already waiting" } else { "" }
-          <Ring at={motion.pallet_pose(replay.night, replay.time, pallet)} label={label}/>
+          <Ring
+            at={motion.pallet_pose(replay.night, replay.step, replay.time, pallet)}
+            label={label}
+          />
         }
       }
-      :wrong_lane(clear) if replay.time == burial.buried_at => {
+      :wrong_lane(clear) if replay.is_at(burial.buried_step) => {
         at = plan.in_trailer(clear)
         <Ring at={at}/>
         <text class="clear" x={at.x} y={at.y + 5.0} text-anchor="middle">"Clear"</text>
       }
       :late_pick if @is_deciding and @is_unpicked => {
         <Ring
-          at={motion.pallet_pose(replay.night, replay.time, burial.blocker)}
+          at={motion.pallet_pose(replay.night, replay.step, replay.time, burial.blocker)}
           label="Not picked yet"
         />
       }

@@ -6,7 +6,9 @@ pub view Figures() {
   live buried = replay.manifest.count(pallet => blocking.is_buried(replay.floor, pallet))
 
   <dl class="figures">
-    <div class="clock"><dt class="eyebrow">"Dock clock"</dt><dd>{replay.night.show_time(replay.time)}</dd></div>
+    <div class="clock">
+      <dt class="eyebrow">"Dock clock"</dt><dd>{replay.night.show_time(replay.time)}</dd>
+    </div>
     <Count class="harm" label="Pallets buried" count={@buried}/>
     <Count class="cost" label="Extra moves" count={replay.tally.total()}/>
     <Count class="blame-loading" label="From loading mistakes" count={replay.tally.loading}/>

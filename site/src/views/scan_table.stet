@@ -1,17 +1,20 @@
 // The scans so far, newest first.
 import fields
 import extra/data_table
-import ../clock { Time }
 import ../replay
 import ../words
 
-data Entry { time: Time, clock: Text, scan: Text }
+data Entry { step: Int, clock: Text, scan: Text }
 
 Entry is fields.Fields
 
 fn entry(index: Int) -> Entry {
-  time = replay.night.scans[index].time
-  Entry { time, clock: replay.night.show_time(time), scan: words.describe_scan(replay.night, index) }
+  step = index + 1
+  Entry {
+    step,
+    clock: replay.night.show_step(step),
+    scan: words.describe_scan(replay.night, index),
+  }
 }
 
 pub view ScanTable() {
@@ -20,7 +23,7 @@ pub view ScanTable() {
     data_table.column("clock", "Time", sortable: false, width: 64),
     data_table.column("scan", "Scan", sortable: false),
   ]
-  live table = data_table.table(@entries, row => row.clock, @columns, is_paged: false)
+  live table = data_table.table(@entries, row => "{row.step}", @columns, is_paged: false)
 
   <div class="scans">
     <data_table.Search table={@table} label="Search the scans"/>
@@ -33,7 +36,7 @@ pub view ScanTable() {
     >
       view cell(row, field) {
         if field == "clock" {
-          <button class="link" aria-label="Go to {row.clock}" on.click={replay.seek(row.time)}>
+          <button class="link" aria-label="Go to {row.clock}" on.click={replay.seek_step(row.step)}>
             {row.clock}
           </button>
         } else {

@@ -30,7 +30,7 @@ pub view Scene() {
 
 // It's drawn facing right, with the middle of its forks at the origin.
 view Forklift() {
-  live pose = motion.forklift_pose(replay.night, replay.time)
+  live pose = motion.forklift_pose(replay.night, replay.step, replay.time)
 
   <g
     class="forklift"
@@ -47,7 +47,7 @@ view Forklift() {
 view PalletTop(pallet: Pallet, place: Place) {
   live is_buried = blocking.is_buried(replay.floor, pallet)
   live is_blocking = not blocking.buried_by(replay.floor, pallet).is_empty()
-  live pose = motion.pallet_pose(replay.night, replay.time, pallet)
+  live pose = motion.pallet_pose(replay.night, replay.step, replay.time, pallet)
   live is_beside_the_point = selection.subject is :stop(stop)
     and pallet.stop != stop
     and not blocking.in_the_way(replay.floor, stop).has(pallet)

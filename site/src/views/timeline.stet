@@ -41,11 +41,10 @@ pub view Timeline() {
 // Each scan that buried something has a pin, which opens the first of its burials.
 view Pins() {
   <div class="pins">
-    for scan in replay.night.scans key scan.time {
-      together = replay.all_burials.filter(burial => burial.buried_at == scan.time)
+    for index, scan in replay.night.scans key index {
+      together = replay.all_burials.filter(burial => burial.buried_step == index + 1)
       first = together.first() else continue
-      label =
-        "{words.names(together.map(burial => burial.pallet))} buried at {replay.night.show_time(scan.time)}"
+      label = "{words.names(together.map(burial => burial.pallet))} buried at {replay.night.show_time(scan.time)}"
       <button
         class="plain stop-{first.pallet.stop}"
         style.left="{percent(scan.time)}%"
