@@ -35,6 +35,9 @@ html, body { background: var(--night); color: var(--ink); font-variant-numeric: 
 .stop-4 { --stop: #4fd8dc; }
 .stop-5 { --stop: #74a5ff; }
 .stop-6 { --stop: #c29bff; }
+.stop-7 { --stop: #ffa463; }
+.stop-8 { --stop: #e9e6e1; }
+.stop-9 { --stop: #f562f0; }
 
 .blame-loading { --blame: var(--mistake); }
 .blame-picking { --blame: var(--late); }

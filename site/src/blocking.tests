@@ -23,7 +23,7 @@ test "a pallet behind two blockers stays buried when one comes off" {
 // Drives the route with one lane, pulling pallets off by hand and putting the wrong ones back.
 fn moves_on_the_road(take lane: List<Pallet>) -> Int {
   var moves = 0
-  for stop in 1..=6 {
+  for stop in 1..=9 {
     var curb = List<Pallet>()
     while lane.any(aboard => aboard.stop == stop) {
       pulled = lane.pop() else panic("the lane has a pallet")

@@ -35,7 +35,7 @@ pub fn night_with(scans: Str) -> Night {
 }
 
 // There are few pallets to choose from, so that generated attempts often name the same one.
-pub const small_manifest = pallets_named("1A 2A 2B 3A 3B 4A 5A 6A")
+pub const small_manifest = pallets_named("1A 2A 2B 3A 3B 6A 7A 9A")
 pub type Choice = Int where 0 <= it < 8
 pub data Attempt { choice: Choice, lane: Lane }
 

@@ -18,14 +18,25 @@ pub fn in_trailer(spot: Spot) -> Pose {
   Pose { x: 186.0 + 70.0 * F64(spot.row), y, scale: 1.0, heading: -180.0 }
 }
 
-// Each pallet has a bay of its own, in the order that they should be loaded.
-pub fn bay_x(manifest: [Pallet], pallet: Pallet) -> F64 {
-  ahead = manifest.count(other => (-other.stop, other.letter) < (-pallet.stop, pallet.letter))
-  F64(118 + 40 * ahead + 10 * (pallets.stop_count - pallet.stop))
-}
+const bay_width = 40
+const stop_gap = 10
+const dock_length = 970  // This is how far the last bay may be from the first.
+const dock_zigzag = [312.0, 348.0]
+const picking_zigzag = [386.0, 422.0]
 
+// In the warehouse, each pallet has a bay of its own, in the order that they should be loaded. If
+// they won't fit in a row, they close up and zigzag.
 pub fn pose(manifest: [Pallet], pallet: Pallet, place: Place) -> Pose {
   if place is :aboard(spot) { return in_trailer(spot) }
-  y = if place == :dock { dock_y } else { picking_y }
-  Pose { x: bay_x(manifest, pallet), y, scale: warehouse_scale, heading: 90.0 }
+  route = pallets.route(manifest)
+  ahead = manifest.count(other => (-other.stop, other.letter) < (-pallet.stop, pallet.letter))
+  along = bay_width * ahead + stop_gap * route.count(stop => stop > pallet.stop)
+  row_length = bay_width * (manifest.size - 1) + stop_gap * (route.size - 1)
+  (row_y, zigzag) = if place == :dock { (dock_y, dock_zigzag) } else { (picking_y, picking_zigzag) }
+  Pose {
+    x: F64(118 + along * dock_length / max(row_length, dock_length)),
+    y: if row_length <= dock_length { row_y } else { zigzag[ahead % 2] },
+    scale: warehouse_scale,
+    heading: 90.0,
+  }
 }

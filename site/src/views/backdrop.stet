@@ -14,8 +14,8 @@ pub view Warehouse() {
     <Zone label="On the dock" count={@count.dock} y={plan.dock_y}/>
     <Zone label="In picking" count={@count.picking} y={plan.picking_y}/>
     for pallet in replay.manifest key pallet.name() {
-      x = plan.bay_x(replay.manifest, pallet)
-      <rect class="bay" x={x - 17.0} y={plan.dock_y - 17.0} width="34" height="34" rx="4"/>
+      at = plan.pose(replay.manifest, pallet, :dock)
+      <rect class="bay" x={at.x - 17.0} y={at.y - 17.0} width="34" height="34" rx="4"/>
     }
   </g>
 }

@@ -17,7 +17,7 @@ pub view Route() {
         }
       </p>
     </header>
-    for stop in pallets.stops { <StopCard stop={stop}/> }
+    for stop in pallets.route(replay.manifest) { <StopCard stop={stop}/> }
   </section>
 }
 
