@@ -1,28 +1,12 @@
 // Reads a scanner's log, which has a line such as "22:14 6A left" for each scan.
-import ./clock { Time, TimeOfDay }
-import ./floor { Move }
+import ./clock { Time }
+import ./log_line { Written }
 import ./night { Night, Scan }
-import ./pallets { Pallet }
 
 pub data BadScan { line: Text }
 
-table parse_move(word: Str) -> Move? {
-  "picked" => Move.pick
-  "left"   => Move.load(:left)
-  "right"  => Move.load(:right)
-  "off"    => Move.take_off
-  else     => none
-}
-
-data Written { time: TimeOfDay, pallet: Pallet, move: Move }
-
 fn parse_scan(line: Str) -> Written? {
-  [time, name, move] = line.words().list() else return none
-  Written {
-    time: try clock.parse(time),
-    pallet: try Pallet.from_name(name),
-    move: try parse_move(move),
-  }
+  if log_line.parse(line) is :scan(written) { written } else { none }
 }
 
 // The night's pallets are all those that the log names.
