@@ -1,7 +1,6 @@
 import ./floor { Spot }
-import ./helpers { Attempt, evening, night_with, pallet, pallets_named, small_manifest }
+import ./helpers { Attempt, evening, night_from, night_with, pallet, pallets_named, small_manifest }
 import ./night { Scan }
-import ./scan_log
 
 const twice_buried = """
   22:01 3A picked
@@ -17,7 +16,7 @@ const twice_buried = """
   """
 
 test "a pallet that's loaded again is judged by its latest load" {
-  logged = scan_log.parse(twice_buried)
+  logged = night_from(twice_buried)
   (buried, blocker) = (pallet("3A"), pallet("5A"))
   late = Burial {
     pallet: buried,
@@ -46,7 +45,7 @@ test "a pallet that's loaded again is judged by its latest load" {
 
 test "a move that late picking made necessary isn't charged to the loader too" {
   start = twice_buried.lines()[..5].join("\n")
-  logged = scan_log.parse("{start}\n22:06 3C picked\n22:07 3C left\n22:08 5A left")
+  logged = night_from("{start}\n22:06 3C picked\n22:07 3C left\n22:08 5A left")
   expect find_all(logged).map(burial => burial.cause.blame()) == [:picking, :loading]
   expect tally(logged, 8) == Tally { loading: 0, picking: 1 }
 }
@@ -73,18 +72,18 @@ test "a pallet has an open burial just while something blocks it" (attempts: Lis
 
 test "an old blockage keeps its blame, whatever is scanned later" {
   // The right lane was clear for 5A, and is taken afterward.
-  careless = scan_log.parse(
+  careless = night_from(
     "22:01 3A picked\n22:02 3A left\n22:03 5A picked\n22:04 5A left\n22:05 2A picked\n22:06 2A right"
   )
   expect tally(careless, each(4..=6)) == Tally { loading: 1, picking: 0 }
 
   // The right lane was taken, and is cleared afterward.
-  forced = scan_log.parse("{twice_buried.lines()[..6].join("\n")}\n22:07 3B off\n22:08 1A picked")
+  forced = night_from("{twice_buried.lines()[..6].join("\n")}\n22:07 3B off\n22:08 1A picked")
   expect tally(forced, each(6..=8)) == Tally { loading: 0, picking: 1 }
 }
 
 test "a burial involves just its own pallet and those that blocked it while it lasted" {
-  logged = scan_log.parse("""
+  logged = night_from("""
     22:01 2A picked
     22:02 3A picked
     22:03 4A picked
@@ -127,7 +126,7 @@ test "within a minute, the log's order decides the verdict" {
     ("23:59 3A picked\n23:59 1A left", :passed_over([pallet("3A")])),
     ("23:59 1A left\n23:59 3A picked", :wrong_lane(Spot { lane: :right, row: 0 })),
   )
-  logged = scan_log.parse("23:59 1A picked\n{start}\n00:00 3A left\n00:00 3A off\n00:00 3A right")
+  logged = night_from("23:59 1A picked\n{start}\n00:00 3A left\n00:00 3A off\n00:00 3A right")
   expect find_all(logged).map(burial => burial.cause) == [cause]
   expect find_all(logged)[0].buried_step == 4 and find_all(logged)[0].freed_step == 5
 }

@@ -21,6 +21,8 @@ pub fn floor_with(left: Str = "", right: Str = "", dock: Str = "", picking: Str 
   built
 }
 
+pub fn night_from(log: Str) -> Night { scan_log.parse(log).night }
+
 // This is when the made-up nights start.
 pub const evening = 22 * clock.hour
 
@@ -31,7 +33,7 @@ pub fn night_with(scans: Str) -> Night {
     log.add("{clock.show(evening + (index + 1) * clock.minute)} {scan}\n")
   }
 
-  scan_log.parse(log)
+  night_from(log)
 }
 
 // There are few pallets to choose from, so that generated attempts often name the same one.

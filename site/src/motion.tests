@@ -1,9 +1,8 @@
-import ./helpers { pallet }
-import ./scan_log
+import ./helpers { night_from, pallet }
 import ./shifts { Shift }
 
 test "at each scan, every pallet is drawn where the log has it" {
-  hurried = scan_log.parse("23:59 1A picked\n23:59 1A left\n00:00 1A off\n00:00 1A right")
+  hurried = night_from("23:59 1A picked\n23:59 1A left\n00:00 1A off\n00:00 1A right")
   shown = each(Shift.complaint.night(), Shift.short_handed.night(), Shift.clean.night(), hurried)
   for index, scan in shown.scans {
     places = shown.floors[index + 1].places
@@ -32,6 +31,6 @@ test "a pallet on its way in rides on the forklift" {
 }
 
 test "the forklift is parked by the end, even if the last scan is a minute before it" {
-  shown = scan_log.parse("06:00 1A picked\n06:59 1A left")
+  shown = night_from("06:00 1A picked\n06:59 1A left")
   expect forklift_pose(shown, 2, shown.end()) == parked
 }

@@ -28,11 +28,6 @@ pub fn route(manifest: [Pallet]) -> List<Stop> {
   stops.filter(stop => manifest.any(pallet => pallet.stop == stop))
 }
 
-pub table customer(stop: Stop) -> Str {
-  1    => "Alder Street"
-  2    => "Brookside"
-  3    => "Canal Road"
-  4    => "Dunmore"
-  5    => "Eastgate"
-  else => "Fairview"
-}
+pub data Names { trailer: Text? = none, stops: Map<Stop, Text> = Map() }
+
+pub fn Names.of_stop(self, stop: Stop) -> Text { @stops.get(stop) else "Stop {stop}" }

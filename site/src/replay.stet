@@ -17,7 +17,8 @@ pub var speed = 1
 var stop_time: Time = 0
 var stop_step = 0
 
-pub live night = @shift.night()
+pub live log = @shift.log()
+pub live night = @log.night
 pub live manifest = @night.floors[0].places.keys()
 pub live all_burials = burials.find_all(@night)
 pub live floor = @night.floors[@step]

@@ -1,26 +1,84 @@
-// Reads a scanner's log, which has a line such as "22:14 6A left" for each scan.
-import ./clock { Time }
-import ./log_line { Written }
+// Reads a scanner's log whole, or refuses it at its first bad line.
+import ./clock
+import ./log_line { Line, Written }
 import ./night { Night, Scan }
+import ./pallets { Names }
+import ./words
 
-pub data BadScan { line: Text }
+pub const most_pallets = 30
+pub const most_scans = 500
 
-fn parse_scan(line: Str) -> Written? {
-  if log_line.parse(line) is :scan(written) { written } else { none }
+pub data Log { night: Night, names: Names, repeats: Int }
+pub type Refusal = no_scans | bad_line(number: Int, reason: Text)
+
+pub fn Refusal.message(self) -> Text {
+  match self {
+    :no_scans => "This log has no scans. A scan is a line such as “22:14 6A left”."
+    :bad_line(number, reason) => "Line {number}: {reason}"
+  }
 }
 
-// The night's pallets are all those that the log names.
-pub fn parse(log: Str) -> Night {
-  lines = log.lines().filter(line => not line.is_blank() and not line.starts_with("#"))
-  scans = lines.filter_map(parse_scan)
-  var parsed = Night(clock.hour_before(scans.first()?.time else 0), scans.map(scan => scan.pallet))
-  for line in lines {
-    scan = parse_scan(line) else fail BadScan { line }
-    time = Time.of(clock.between(parsed.start, scan.time)) else fail BadScan { line }
-    if not parsed.record(Scan { time, pallet: scan.pallet, move: scan.move }) {
-      fail BadScan { line }
+fn scan_on(line: Line) -> Written? {
+  if line is :scan(written) { written } else { none }
+}
+
+fn why_mistimed(night: Night, written: Written) -> Text {
+  (shown, latest) = (clock.show(written.time), night.time_of_day(night.time_of(night.scans.size)))
+
+  // A log has no dates, so the reason goes by which is nearer, a step back or a leap ahead.
+  if clock.between(latest, written.time) > clock.day / 2 {
+    "{shown} is earlier than the scan before it, at {clock.show(latest)}."
+  } else {
+    "{shown} is 12 hours or more after the first scan, at {night.show_step(1)}."
+  }
+}
+
+// Returns the reason if the scan can't be added.
+fn add_scan(edit night: Night, written: Written) -> Text? {
+  time = clock.between(night.start, written.time)
+  if night.scans.first() is some(first)
+      and not (night.time_of(night.scans.size) <= time < first.time + clock.longest_shift) {
+    return why_mistimed(night, written)
+  }
+
+  if night.scans.size == most_scans {
+    return "A log can have {most_scans} scans, and this is one too many."
+  }
+
+  is_new = written.move == :pick and night.scans.all(scan => scan.pallet != written.pallet)
+  if is_new and night.scans.count(scan => scan.move == :pick) == most_pallets {
+    return "A log can have {most_pallets} pallets, and {written.pallet.name()} is one too many."
+  }
+
+  if night.record(Scan { time, pallet: written.pallet, move: written.move }) { return none }
+  words.why_impossible(night.floors[night.scans.size], written.pallet, written.move)
+}
+
+// The night's pallets are all those that the log scans.
+fn from_lines(lines: [Line]) -> Log {
+  scans = lines.filter_map(scan_on)
+  var night = Night(clock.hour_before(scans.first()?.time else 0), scans.map(scan => scan.pallet))
+  var names = Names {}, repeats = 0
+  var previous: Written? = none
+  for index, line in lines {
+    match line {
+      :ignored => {}
+      :unreadable(reason) => fail Refusal.bad_line(index + 1, reason)
+      :trailer(name) => names.trailer = name
+      :stop(stop, name) => names.stops[stop] = name
+      :scan(written) if previous == written => repeats += 1
+      :scan(written) => {
+        if add_scan(edit night, written) is some(reason) {
+          fail Refusal.bad_line(index + 1, reason)
+        }
+
+        previous = written
+      }
     }
   }
 
-  parsed
+  if night.scans.is_empty() { fail Refusal.no_scans }
+  Log { night, names, repeats }
 }
+
+pub fn parse(text: Str) -> Log { from_lines(text.lines().map(log_line.parse)) }

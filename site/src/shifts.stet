@@ -1,6 +1,7 @@
 // The made-up nights. Their logs are read while the page is built, so a bad scan fails the build.
 import ./night { Night }
-import ./scan_log
+import ./pallets { Names }
+import ./scan_log { Log }
 
 pub table Shift | title: Str         | trailer: Str | driver: Str {
   complaint     | "The complaint"    | "4817"       | "Ray Okafor"
@@ -18,12 +19,22 @@ const complaint_log: Str = embed "logs/complaint.txt"
 const short_handed_log: Str = embed "logs/short_handed.txt"
 const clean_log: Str = embed "logs/clean.txt"
 
-table log_of(shift: Shift) -> Str {
+table text_of(shift: Shift) -> Str {
   :complaint    => complaint_log
   :short_handed => short_handed_log
   :clean        => clean_log
 }
 
-const nights = Shift.all.map(shift => scan_log.parse(log_of(shift)))
+const customers = ["Alder Street", "Brookside", "Canal Road", "Dunmore", "Eastgate", "Fairview"]
 
-pub fn Shift.night(self) -> Night { nights[Int(self)] }
+fn read_log(shift: Shift) -> Log {
+  var names = Names { trailer: shift.trailer }
+  for index, customer in customers { names.stops[index + 1] = customer }
+  Log { ..scan_log.parse(text_of(shift)), names }
+}
+
+const logs = Shift.all.map(shift => read_log(shift))
+
+pub fn Shift.log(self) -> Log { logs[Int(self)] }
+
+pub fn Shift.night(self) -> Night { @log().night }

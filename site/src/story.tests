@@ -1,9 +1,8 @@
-import ./helpers { night_with, pallet, pallets_named }
-import ./scan_log
+import ./helpers { night_from, night_with, pallet, pallets_named }
 
 // All that the panel says about a night's last burial.
 fn told(log: Str) -> List<Text> {
-  logged = scan_log.parse(log)
+  logged = night_from(log)
   burial = burials.find_all(logged).last() else panic("the night has a burial")
   var lines: List<Text> = [headline(burial.cause), explanation(logged, burial)]
   for beat in beats(logged, burial) { lines.push("{logged.show_step(beat.step)} {beat.text}") }
@@ -70,7 +69,7 @@ test "the story of a clear lane that was given away" {
 }
 
 test "a pallet's journey has each of its scans, and no other's" {
-  expect journey(scan_log.parse(reloading), pallet("5A")) == [
+  expect journey(night_from(reloading), pallet("5A")) == [
     Beat { step: 1, text: "5A reached the dock" },
     Beat { step: 2, text: "5A went into the right lane" },
     Beat { step: 5, text: "5A came back off" },

@@ -1,6 +1,6 @@
 // What the page says about pallets and scans.
 import ./blocking
-import ./floor { Floor, Place }
+import ./floor { Floor, Move, Place, lane_length }
 import ./night { Night }
 import ./pallets { Pallet, Stop }
 
@@ -42,9 +42,29 @@ pub fn describe_scan(night: Night, index: Int) -> Text {
   }
 }
 
-pub fn describe_stop(floor: Floor, stop: Stop) -> Text {
+pub fn describe_stop(floor: Floor, stop: Stop, stop_name: Str) -> Text {
   in_the_way = blocking.in_the_way(floor, stop)
-  if in_the_way.is_empty() { return "Nothing is in the way at {pallets.customer(stop)}." }
+  if in_the_way.is_empty() { return "Nothing is in the way at {stop_name}." }
   buried = floor.places.keys().filter(one => one.stop == stop and blocking.is_buried(floor, one))
-  "At {pallets.customer(stop)}, the driver has to move {names(in_the_way)} to reach {names(buried)}."
+  "At {stop_name}, the driver has to move {names(in_the_way)} to reach {names(buried)}."
+}
+
+// This is for a move that the floor has refused.
+pub fn why_impossible(floor: Floor, pallet: Pallet, move: Move) -> Text {
+  name = pallet.name()
+  match (floor.places.get(pallet) else panic("the pallet is on the manifest"), move) {
+    (_, :pick) => "{name} has already been picked."
+    (:picking, _) => "{name} hasn't been picked yet."
+    (:dock, :load(lane)) => "The {lane.name} lane is already full, with {lane_length} pallets."
+    (:dock, :take_off) => "{name} can't come off, because it's on the dock."
+    (:aboard(spot), :load(_)) => "{name} is already in the {spot.lane.name} lane."
+    (:aboard(spot), :take_off) => {
+      nearer = floor.places.keys().filter(one => {
+        floor.spot_of(one) is some(other) and other.lane == spot.lane and other.row > spot.row
+      })
+
+      verb = if nearer.size == 1 { "is" } else { "are" }
+      "{name} can't come off, because {names(nearer)} {verb} in its way."
+    }
+  }
 }

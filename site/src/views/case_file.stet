@@ -2,7 +2,6 @@
 import icons { Icon }
 import ../burials { Burial }
 import ../clock
-import ../pallets
 import ../replay
 import ../story
 import ./beats { Beats }
@@ -11,12 +10,13 @@ import ./tags { BlameTag, PalletHeading, PalletTag }
 const lead_in = 3 * clock.minute
 
 pub view CaseFile(burial: Burial) {
+  live stop_name = replay.log.names.of_stop(burial.pallet.stop)
   live loaded_at = replay.night.time_of(burial.loaded_step)
 
   <PalletHeading
     pallet={burial.pallet}
     title="Buried at {replay.night.show_step(burial.buried_step)} by {burial.blocker.name()}"
-    detail="For {pallets.customer(burial.pallet.stop)} · {story.outcome(replay.night, burial)}"
+    detail="For {@stop_name} · {story.outcome(replay.night, burial)}"
   />
   <div class="verdict blame-{burial.cause.blame().name}" role="status">
     <h3><BlameTag blame={burial.cause.blame()}/></h3>

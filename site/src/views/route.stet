@@ -11,7 +11,7 @@ pub view Route() {
       <h2 class="eyebrow">"The driver's route"</h2>
       <p role="status">
         if selection.subject is :stop(stop) {
-          {words.describe_stop(replay.floor, stop)}
+          {words.describe_stop(replay.floor, stop, replay.log.names.of_stop(stop))}
         } else {
           "Select a stop to see what's in the way there."
         }
@@ -30,7 +30,7 @@ view StopCard(stop: Stop) {
     on.click={selection.toggle_stop(stop)}
   >
     <b>"{stop}"</b>
-    <strong>{pallets.customer(stop)}</strong>
+    <strong>{replay.log.names.of_stop(stop)}</strong>
     <small class.costly={@moves > 0}>
       if @moves == 0 { "Clear" } else { {@moves.with_noun("extra move", "extra moves")} }
     </small>
