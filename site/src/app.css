@@ -24,8 +24,10 @@ main > :global(aside) { grid-row: span 2; }
 
 @media (width < 640px) {
   main { padding: 10px 8px; }
+  header { column-gap: 2px; }
+  h1 { gap: 6px; font-size: 1.05rem; }
   .segmented { order: 1; width: 100%; }
-  .segmented button { flex: auto; }
+  .segmented button { flex: auto; padding-inline: 4px; font-size: 0.8rem; }
 
   /* The controls stick there instead when no pallet is selected. */
   main:not(:has(:global(.detail))) .transport { position: sticky; bottom: 0; background: var(--panel); }

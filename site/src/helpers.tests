@@ -50,3 +50,27 @@ pub fn Attempt.move_on(self, from: Floor) -> (Pallet, Move) {
     else => (chosen, :take_off)
   }
 }
+
+pub const day_shift = """
+  trailer 7702
+  stop 9 Harbor
+  06:00 2A picked
+  06:05 9A picked
+  06:10 2a  LEFT
+  06:10 2A left
+  06:20 9A left
+  06:30 7A picked
+  06:35 7A right
+  07:40 9B picked
+  07:45 9B right
+  08:00 2B picked
+  """
+
+pub const shared_minutes = """
+  23:59 1A picked
+  23:59 3A picked
+  23:59 1A left
+  00:00 3A left
+  00:00 3A off
+  00:00 3A right
+  """

@@ -1,6 +1,6 @@
 // These need a real browser's layout, so they run in Chromium.
 import test_tabs { BrowserTab, css, open_tab, wait }
-import ./reading { figures }
+import ./reading { figures, open_log }
 
 with test_tabs
 
@@ -127,4 +127,13 @@ test "a pallet is in sight once it's selected, however that's done" {
     tab.press_in(way, "enter")
     expect is_in_sight(tab, "[data-pallet='{name}']", height)
   }
+}
+
+test "a refused log's bad line is marked, and brought into view" {
+  tab = open_tab("/")
+  tab.resize(each(390, 1440), 800)
+  open_log(tab, "{"# before\n".repeat(80)}nonsense\n{"# after\n".repeat(80)}")
+  expect tab.texts(css(".is-marked")) == ["nonsense"]
+  expect tab.bounding_box(css(".is-marked"))
+    .overlaps(tab.bounding_box(css("dialog .entry > .frame")))
 }

@@ -23,7 +23,9 @@ expect Pallet.from_name(each("", "5", "0A", "10A", "5b", "5BB")) is none
 
 // The driver only calls where there's freight for him to deliver.
 pub fn route(manifest: [Pallet]) -> List<Stop> {
-  claim every stop: Stop { result.has(stop) == any pallet in manifest { pallet.stop == stop } }
+  claim every stop: Stop {
+    result.has(stop) == any pallet in manifest { pallet.stop == stop }
+  }
 
   stops.filter(stop => manifest.any(pallet => pallet.stop == stop))
 }

@@ -20,3 +20,16 @@ fn time_of_day(text: Str) -> Int { clock.parse(text) else panic("not a time") }
 pub fn scrub(tab: BrowserTab, to: Str) {
   tab.type("Time", "{clock.between(time_of_day(chart_times(tab)[0]), time_of_day(to))}")
 }
+
+pub const log_field = "Paste the scanner's log"
+
+pub fn open_editor(tab: BrowserTab) {
+  tab.click(if tab.is_visible("Your night") { "Edit your log" } else { "Open a log" })
+}
+
+pub fn open_log(tab: BrowserTab, log: Str) {
+  open_editor(tab)
+  tab.type(log_field, "")
+  tab.paste(log_field, log)
+  tab.click("Open this log")
+}

@@ -1,13 +1,13 @@
-// The replay's state. The picture and the counts are all worked out from the shift, the time and
+// The replay's state. The picture and the counts are all worked out from the night, the time and
 // the step, so they can't depend on how those were reached.
 import ./burials
 import ./clock { Time }
-import ./shifts { Shift }
+import ./shifts { Shift, Source }
 
 // At normal speed, this many seconds of the night pass in one of ours.
 const pace = 90.0
 
-pub var shift = Shift.complaint
+pub var source = Source.made_up(:complaint)
 
 // The page opens on the trailer as the driver got it.
 pub var time: Time = Shift.complaint.night().end()
@@ -17,7 +17,7 @@ pub var speed = 1
 var stop_time: Time = 0
 var stop_step = 0
 
-pub live log = @shift.log()
+pub live log = @source.log()
 pub live night = @log.night
 pub live manifest = @night.floors[0].places.keys()
 pub live all_burials = burials.find_all(@night)
@@ -35,7 +35,7 @@ pub fn is_at(step: Int) -> Bool { @step == step and @time == @night.time_of(step
 // Scrubbing makes the same claims about the floor and the counts as playing does, in `advance`.
 pub fn seek(to: Int) {
   spec reached = max(0, min(to, old @night.end()))
-  claim @time == reached and @shift == old @shift and not @is_playing
+  claim @time == reached and identical(@source, old @source) and not @is_playing
   claim @step == @night.step_at(reached) and identical(@floor, @night.floor_at(reached))
   claim @tally == burials.tally(@night, @night.step_at(reached))
 
@@ -46,7 +46,7 @@ pub fn seek(to: Int) {
 
 // Stops just after a scan, even if the next one has the same time.
 pub fn seek_step(to: Int) {
-  claim is_at(to) and @shift == old @shift and not @is_playing
+  claim is_at(to) and identical(@source, old @source) and not @is_playing
 
   @is_playing = false
   @time = @night.time_of(to)
@@ -99,17 +99,17 @@ pub fn play_to_step(from_time: Int, to: Int) {
 
 pub fn set_speed(chosen: Int) { @speed = chosen }
 
-pub fn choose_shift(chosen: Shift) {
-  claim @shift == chosen and @is_over and @step == @night.scans.size and not @is_playing
+pub fn choose_night(chosen: Source) {
+  claim identical(@source, chosen) and @is_over and @step == @night.scans.size and not @is_playing
 
-  @shift = chosen
+  @source = chosen
   seek(@night.end())
 }
 
 // Plays one frame's worth of the night.
 fn advance(seconds: Time) {
   spec reached = min(old @time + seconds, old @stop_time)
-  claim @time == reached and @shift == old @shift
+  claim @time == reached and identical(@source, old @source)
   claim @is_playing == (old @is_playing and @time < @stop_time)
   claim if @night.step_at(reached) > @stop_step {
     @step == @stop_step

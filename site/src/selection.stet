@@ -2,7 +2,7 @@
 import ./burials { Burial }
 import ./pallets { Pallet, Stop }
 import ./replay
-import ./shifts { Shift }
+import ./shifts { Source }
 
 pub type Subject = nothing | burial(Burial) | pallet(Pallet) | stop(Stop)
 
@@ -20,13 +20,20 @@ tested claim if @subject is :pallet(chosen) { replay.manifest.has(chosen) }
 
 pub fn clear() { @subject = :nothing }
 
-pub fn switch_night(chosen: Shift) {
-  claim replay.shift == chosen
-  claim @subject == if chosen == old replay.shift { old @subject } else { :nothing }
+pub fn open_night(chosen: Source) {
+  claim identical(replay.source, chosen) and @subject == :nothing
+  claim replay.is_over and replay.step == replay.night.scans.size and not replay.is_playing
 
-  if chosen == replay.shift { return }
   clear()
-  replay.choose_shift(chosen)
+  replay.choose_night(chosen)
+}
+
+// Choosing the night that's already on show changes nothing.
+pub fn switch_night(chosen: Source) {
+  claim replay.source == chosen
+  claim @subject == if chosen == old replay.source { old @subject } else { :nothing }
+
+  if chosen != replay.source { open_night(chosen) }
 }
 
 pub fn toggle_stop(stop: Stop) {

@@ -38,3 +38,13 @@ const logs = Shift.all.map(shift => read_log(shift))
 pub fn Shift.log(self) -> Log { logs[Int(self)] }
 
 pub fn Shift.night(self) -> Night { @log().night }
+
+// A night that the page can show.
+pub type Source = made_up(Shift) | hers(Log)
+
+pub fn Source.log(self) -> Log {
+  match self {
+    :made_up(shift) => shift.log()
+    :hers(log) => log
+  }
+}

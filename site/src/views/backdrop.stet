@@ -40,7 +40,8 @@ pub view Trailer() {
     }
     <text class="caption" x="142" y="24">"Nose"</text>
     <text class="caption aboard" x="570" y="24" text-anchor="middle">
-      "Trailer {replay.shift.trailer} · {replay.floor.headcount().aboard} of {replay.manifest.size} aboard"
+      if replay.log.names.trailer is some(name) { "Trailer {name} · " }
+      "{replay.floor.headcount().aboard} of {replay.manifest.size} aboard"
     </text>
     <text class="caption" x="994" y="24" text-anchor="end">"Doors"</text>
     <Legend/>

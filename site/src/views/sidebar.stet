@@ -48,10 +48,12 @@ pub view Sidebar() {
 }
 
 view Overview() {
-  <figure>
-    <blockquote>"“{shifts.drivers_note(replay.shift)}”"</blockquote>
-    <figcaption>"{replay.shift.driver}, driver of trailer {replay.shift.trailer}"</figcaption>
-  </figure>
+  if replay.source is :made_up(shift) {
+    <figure>
+      <blockquote>"“{shifts.drivers_note(shift)}”"</blockquote>
+      <figcaption>"{shift.driver}, driver of trailer {shift.trailer}"</figcaption>
+    </figure>
+  }
   <div>
     <tabs.Tabs
       id="listing"

@@ -1,0 +1,212 @@
+import test_tabs { BrowserTab, css, open_tab, wait }
+import ./helpers { day_shift, shared_minutes }
+import ./reading { chart_times, figures, log_field, open_editor, open_log }
+
+with test_tabs
+
+const complaint_log: Str = embed "logs/complaint.txt"
+const bad_log = "# door 4\n\n22:00 1A picked\n22:01 1A left\n22:02 2A picked\n22:03 2A left\n22:04 1A off\nnonsense"
+
+fn nights(tab: BrowserTab) -> Int { tab.count(css("[aria-label=Night] button")) }
+
+fn on_show(tab: BrowserTab) -> Text {
+  tab.texts(css("[aria-label=Night] [aria-pressed=true]")).join("")
+}
+
+fn problem(tab: BrowserTab) -> Text { tab.texts(css("#problem")).join("") }
+
+fn hours(tab: BrowserTab) -> Text {
+  times = chart_times(tab)
+  "{times[0]} to {times[times.size - 1]}"
+}
+
+fn verdicts(tab: BrowserTab) -> List<Text> {
+  var seen = tab.texts(css(".burials li"))
+  tab.click(css("[data-burial='5A']"))
+  for _ in 0..7 {
+    seen.append(tab.texts(css(".verdict, .waiting, .beats")))
+    tab.click("Next burial")
+  }
+
+  seen
+}
+
+test "the complaint's log gives the same night, without its names or its note" {
+  tab = open_tab("/")
+  expect nights(tab) == 3 and tab.count(css("blockquote")) == 1
+  built_in = verdicts(tab)
+  open_log(tab, complaint_log)
+  expect nights(tab) == 4 and on_show(tab) == "Your night"
+  expect hours(tab) == "22:00 to 01:00" and figures(tab) == "01:00 5 11 9 2"
+  expect tab.texts(css(".route strong")) == List.filled_by(6, i => "Stop {i + 1}")
+  expect tab.count(css("blockquote")) == 0 and tab.texts(css(".aboard")) == ["24 of 24 aboard"]
+  expect verdicts(tab) == built_in
+}
+
+test "a day shift can be pasted, or chosen as a Windows file" {
+  tab = open_tab("/")
+  if each(true, false) {
+    open_log(tab, day_shift)
+  } else {
+    tab.add_file("door4.txt", "text/plain", "\u{feff}{day_shift.replace("\n", "\r\n")}\r\n".bytes)
+    open_editor(tab)
+    tab.type(css("input[type=file]"), "door4.txt")
+    wait(1s)
+  }
+
+  expect hours(tab) == "05:00 to 09:00" and figures(tab) == "09:00 2 2 1 1"
+  expect tab.is_visible("Trailer 7702 · 4 of 5 aboard")
+  expect tab.texts(css(".route strong, .route small"))
+    == ["Stop 2", "1 extra move", "Stop 7", "1 extra move", "Harbor", "Clear"]
+  tab.click(css("[data-pallet='2A']"))
+  expect figures(tab) == "06:20 1 1 1 0" and tab.texts(css(".verdict h3")) == ["Loading mistake"]
+  expect tab.texts(css(".waiting .better .tag")) == ["9A"]
+  tab.click("7A buried at 07:45")
+  expect tab.texts(css(".verdict > *")) == [
+    "Late picking",
+    "No better choice was waiting on the dock.",
+    "9B reached the dock 65 minutes after 7A went in, and neither lane was clear for it.",
+  ]
+  tab.click(css("[data-pallet='9A']"))
+  expect tab.is_visible("For stop 9, Harbor")
+  tab.click(css("[data-pallet='2B']"))
+  expect tab.is_visible("For stop 2")
+}
+
+test "a refused log stays to be corrected, and changes nothing" {
+  tab = open_tab("/")
+  open_log(tab, day_shift)
+  tab.click(css("[data-burial='2A']"))
+  before = tab.screen()
+  open_log(tab, bad_log)
+  expect problem(tab) == "Line 7: 1A can't come off, because 2A is in its way."
+  expect tab.value(log_field) == bad_log
+  tab.click("Close")
+  expect tab.screen() == before and figures(tab) == "06:20 1 1 1 0"
+  open_editor(tab)
+  expect tab.value(log_field) == bad_log
+  if each(true, false) {
+    tab.click("Undo changes")
+    expect tab.value(log_field) == day_shift and problem(tab) == ""
+  }
+
+  tab.reload()
+  tab.click("Your night")
+  expect figures(tab) == "09:00 2 2 1 1"
+}
+
+test "a log with no scans is refused, and so is a file that isn't text" {
+  tab = open_tab("/")
+  open_log(tab, "trailer 7702")
+  expect problem(tab) == "This log has no scans. A scan is a line such as “22:14 6A left”."
+  tab.add_file("photo.jpg", "image/jpeg", [0xff, 0xd8, 0xff])
+  tab.type(css("input[type=file]"), "photo.jpg")
+  wait(1s)
+  expect problem(tab).starts_with("That file couldn't be read")
+  expect tab.value(log_field) == "trailer 7702"
+  tab.click("Close")
+  expect nights(tab) == 3
+}
+
+test "a file that's refused can be corrected in the field" {
+  tab = open_tab("/")
+  tab.add_file("bad.txt", "text/plain", bad_log.replace("\n", "\r\n").bytes)
+  open_editor(tab)
+  tab.type(css("input[type=file]"), "bad.txt")
+  wait(1s)
+  expect problem(tab).starts_with("Line 7:") and tab.value(log_field) == bad_log
+  tab.type(log_field, "22:00 1A picked")
+  tab.click("Open this log")
+  expect figures(tab) == "23:00 0 0 0 0"
+}
+
+test "even the same log opens at its end, paused, with nothing selected" {
+  tab = open_tab("/")
+  tab.set_frame_rate(4)
+  open_log(tab, day_shift)
+  tab.click(css("[data-burial='2A']"))
+  tab.click("Play")
+  open_editor(tab)
+  tab.click("Open this log")
+  wait(1s)
+  expect figures(tab) == "09:00 2 2 1 1" and tab.is_visible("Replay the night")
+  expect tab.count(css(".verdict, .pointer")) == 0
+}
+
+test "her latest night outlasts a reload, until she removes it" {
+  tab = open_tab("/")
+  open_log(tab, day_shift)
+  open_log(tab, shared_minutes)
+  tab.reload()
+  expect hours(tab) == "22:00 to 01:00" and figures(tab) == "01:00 5 11 9 2"
+  expect tab.texts(css(".route strong"))
+    == ["Alder Street", "Brookside", "Canal Road", "Dunmore", "Eastgate", "Fairview"]
+  tab.click("Your night")
+  expect hours(tab) == "23:00 to 01:00" and tab.is_visible("2 of 2 aboard")
+  open_editor(tab)
+  expect tab.value(log_field) == shared_minutes
+  tab.click("Remove your night")
+  expect nights(tab) == 3 and on_show(tab) == "The complaint"
+  tab.reload()
+  expect nights(tab) == 3
+  open_editor(tab)
+  expect tab.value(log_field) == ""
+}
+
+test "the sample works" {
+  tab = open_tab("/")
+  open_editor(tab)
+  tab.click("Use the sample")
+  expect tab.value(log_field).words().list() == tab.texts(css(".sample pre"))[0].words().list()
+  tab.click("Open this log")
+  expect on_show(tab) == "Your night" and tab.texts(css(".burials strong")) == ["22:20 by 3A"]
+}
+
+test "a tab that shows her night follows what another tab does with it" {
+  (tab, other) = (open_tab("/"), open_tab("/"))
+  tab.click(css("[data-burial='2A']"))
+  open_log(other, day_shift)
+  wait(1s)
+  expect nights(tab) == 4 and figures(tab) == "22:58 1 1 1 0"
+  tab.click("Your night")
+  tab.click(css("[data-burial='7A']"))
+  open_log(other, shared_minutes)
+  wait(1s)
+  expect figures(tab) == "01:00 0 0 0 0" and tab.count(css(".verdict")) == 0
+  open_editor(other)
+  other.click("Remove your night")
+  wait(1s)
+  expect nights(tab) == 3 and on_show(tab) == "The complaint"
+}
+
+test "a saved log that's been damaged isn't offered, but can be corrected" {
+  tab = open_tab("/")
+  tab.store(:local, "log", `"06:00 1A left"`)
+  tab.reload()
+  expect nights(tab) == 3
+  open_editor(tab)
+  expect tab.value(log_field) == "06:00 1A left"
+}
+
+test "if the browser can't save her night, it's still replayed, and she's told" {
+  tab = open_tab("/")
+  open_log(tab, shared_minutes)
+  tab.set_storage_full(true)
+  open_log(tab, day_shift)
+  expect figures(tab) == "09:00 2 2 1 1"
+  tab.click("The complaint")
+  tab.click("Your night")
+  expect figures(tab) == "09:00 2 2 1 1"
+  expect tab.is_visible("Your changes couldn't be saved on this device.")
+}
+
+test "a log can be typed and opened by keyboard, and its keys don't move the replay" {
+  tab = open_tab("/")
+  tab.press_in("Open a log", "enter")
+  expect tab.is_focused(log_field)
+  tab.type(log_field, "6:00 1a picked")
+  for key in ["left", "home", "tab"] { tab.press(key) }
+  expect figures(tab) == "01:00 5 11 9 2" and tab.value(log_field) == "6:00 1a picked"
+  tab.press("enter")
+  expect figures(tab) == "07:00 0 0 0 0" and tab.is_focused("Edit your log")
+}
