@@ -78,6 +78,15 @@ pub fn Night.time_of(self, step: Int) -> Time {
 
 pub fn Night.show_step(self, step: Int) -> Text { @show_time(@time_of(step)) }
 
+pub fn Night.left_behind(self) -> List<Pallet> {
+  claim every pallet: Pallet {
+    result.has(pallet) == (@floors[@scans.size].places.get(pallet) == Place.dock)
+  }
+
+  last = @floors[@scans.size]
+  last.places.keys().filter(pallet => last.is_on_dock(pallet))
+}
+
 // Rewinds from a step until the pallet is no longer aboard, which is just before it went in.
 pub spec fn Night.entry_of(self, pallet: Pallet, step: Int) -> Int {
   claim 0 <= result <= @scans.size and result <= max(step, 0)

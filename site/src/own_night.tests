@@ -40,6 +40,7 @@ test "the complaint's log gives the same night, without its names or its note" {
   expect hours(tab) == "22:00 to 01:00" and figures(tab) == "01:00 5 11 9 2"
   expect tab.texts(css(".route strong")) == List.filled_by(6, i => "Stop {i + 1}")
   expect tab.count(css("blockquote")) == 0 and tab.texts(css(".aboard")) == ["24 of 24 aboard"]
+  expect tab.texts(css(".summary p")) == ["52 scans were read from your log."]
   expect verdicts(tab) == built_in
 }
 
@@ -56,6 +57,8 @@ test "a day shift can be pasted, or chosen as a Windows file" {
 
   expect hours(tab) == "05:00 to 09:00" and figures(tab) == "09:00 2 2 1 1"
   expect tab.is_visible("Trailer 7702 · 4 of 5 aboard")
+  expect tab.texts(css(".summary p"))
+    == ["Left behind on the dock: 2B", "9 scans were read from your log. 1 repeat was skipped."]
   expect tab.texts(css(".route strong, .route small"))
     == ["Stop 2", "1 extra move", "Stop 7", "1 extra move", "Harbor", "Clear"]
   tab.click(css("[data-pallet='2A']"))
@@ -209,4 +212,16 @@ test "a log can be typed and opened by keyboard, and its keys don't move the rep
   expect figures(tab) == "01:00 5 11 9 2" and tab.value(log_field) == "6:00 1a picked"
   tab.press("enter")
   expect figures(tab) == "07:00 0 0 0 0" and tab.is_focused("Edit your log")
+}
+
+test "a pallet that's taken off for good is left behind too, and costs nothing" {
+  tab = open_tab("/")
+  open_log(tab, shared_minutes.replace("3A right", "9A picked"))
+  expect tab.is_visible("Left behind on the dock: 3A and 9A") and figures(tab) == "01:00 0 0 0 0"
+}
+
+test "a night with no burials isn't said to have been loaded in order" {
+  tab = open_tab("/")
+  open_log(tab, "06:00 1A picked\n06:01 1A left\n06:02 9A picked\n06:03 9A right")
+  expect tab.texts(css("aside .empty")) == ["Nothing was buried."]
 }

@@ -5,8 +5,9 @@ aside > :global(*) { min-width: 0; }
 nav { display: flex; align-items: center; gap: 6px; }
 .back { margin: 0 auto 0 -8px; }
 
-figure { display: grid; gap: 6px; margin: 0; }
+figure, .summary { display: grid; gap: 6px; margin: 0; }
 blockquote { margin: 0; padding: 0; border: 0; color: var(--ink); font-size: 1.1rem; line-height: 1.4; }
+.left-behind { margin: 0; color: var(--hazard); font-weight: 600; }
 figcaption, .hint { margin: 0; color: var(--dim); font-size: 0.8rem; }
 
 aside :global([role="tabpanel"]) { padding-top: 12px; }

@@ -5,6 +5,7 @@ import ../burials { Burial }
 import ../replay
 import ../selection
 import ../shifts
+import ../words
 import ./burial_list { BurialList }
 import ./case_file { CaseFile }
 import ./pallet_file { PalletFile }
@@ -53,6 +54,8 @@ view Overview() {
       <blockquote>"“{shifts.drivers_note(shift)}”"</blockquote>
       <figcaption>"{shift.driver}, driver of trailer {shift.trailer}"</figcaption>
     </figure>
+  } else {
+    <LogSummary/>
   }
   <div>
     <tabs.Tabs
@@ -73,10 +76,29 @@ view Overview() {
   </div>
 }
 
+view LogSummary() {
+  live left_behind = replay.night.left_behind()
+
+  <div class="summary">
+    if not @left_behind.is_empty() {
+      <p class="left-behind">"Left behind on the dock: {words.names(@left_behind)}"</p>
+    }
+    <p class="hint">
+      "{replay.night.scans.size.with_noun("scan was", "scans were")} read from your log."
+      if replay.log.repeats > 0 {
+        " {replay.log.repeats.with_noun("repeat was", "repeats were")} skipped."
+      }
+    </p>
+  </div>
+}
+
 view AllBurials() {
   if replay.all_burials.is_empty() {
     <p class="empty">
-      "Nothing was buried. The last stop went in first, and the first went in last."
+      "Nothing was buried."
+      if replay.source == :made_up(:clean) {
+        " The last stop went in first, and the first went in last."
+      }
     </p>
   } else {
     <p class="hint">"Select a buried pallet, here or in the trailer, to see how it happened."</p>
