@@ -1,11 +1,12 @@
 import test_tabs { BrowserTab, css, open_tab, role, wait }
-import ./reading { drawn, figures, position, scrub }
+import ./helpers { day_shift }
+import ./reading { drawn, figures, open_log, position, scrub }
 import ./shifts { Shift }
 
 with test_tabs
 
-fn picture(tab: BrowserTab, shift: Shift) -> List<Text?> {
-  var seen = shift.night().floors[0].places.keys().map(one => position(tab, one.name()))
+fn picture(tab: BrowserTab) -> List<Text?> {
+  var seen = tab.texts(css(".pallet")).map(name => position(tab, name))
   for kind in ["buried", "blocking", "unpicked", "faded"] { seen.push(drawn(tab, kind)) }
   for marked in [".burials .buried", ".burials .freed", "[aria-pressed=true]", ".evidence > g"] {
     seen.push(tab.texts(css(marked)).map(text => "[{text}]").join(""))
@@ -16,12 +17,12 @@ fn picture(tab: BrowserTab, shift: Shift) -> List<Text?> {
 }
 
 // Pauses ten times as the replay plays on, and then scrubs back through those moments.
-fn expect_scrubbing_to_match(tab: BrowserTab, shift: Shift, gap: Duration) {
+fn expect_scrubbing_to_match(tab: BrowserTab, gap: Duration) {
   var played = List<(Text, List<Text?>)>()
   for _ in 0..10 {
     wait(gap)
     tab.click("Pause")
-    played.push((tab.value("Time"), picture(tab, shift)))
+    played.push((tab.value("Time"), picture(tab)))
     tab.click("Play")
   }
 
@@ -30,7 +31,7 @@ fn expect_scrubbing_to_match(tab: BrowserTab, shift: Shift, gap: Duration) {
   for (time, seen) in played.reversed() {
     tab.type("Time", time)
     wait(1s)
-    expect picture(tab, shift) == seen
+    expect picture(tab) == seen
   }
 }
 
@@ -54,7 +55,7 @@ test "scrubbing back gives the same picture and counts as playing" {
   tab.click(shift.title)
   tab.click("4×")
   tab.click("Replay the night")
-  expect_scrubbing_to_match(tab, shift, 2900ms)
+  expect_scrubbing_to_match(tab, 2900ms)
 }
 
 test "scrubbing matches playing with a burial, a pallet or a stop selected" {
@@ -72,7 +73,7 @@ test "scrubbing matches playing with a burial, a pallet or a stop selected" {
   scrub(tab, "22:00")
   tab.click("4×")
   tab.click("Play")
-  expect_scrubbing_to_match(tab, shift, 2900ms)
+  expect_scrubbing_to_match(tab, 2900ms)
 }
 
 test "scrubbing matches playing while a burial's evidence comes and goes" {
@@ -80,7 +81,19 @@ test "scrubbing matches playing while a burial's evidence comes and goes" {
   tab.set_frame_rate(4)
   tab.click(css("[data-burial='2A']"))
   tab.click("Watch it happen")
-  expect_scrubbing_to_match(tab, :complaint, 1100ms)
+  expect_scrubbing_to_match(tab, 1100ms)
+}
+
+test "scrubbing matches playing on her night too" {
+  set_time_limit(120s)
+  tab = open_tab("/")
+  tab.set_frame_rate(4)
+  open_log(tab, day_shift.replace("06:20 9A left", "06:20 9A left\n06:20 9A off\n06:20 9A right"))
+  tab.click(css("[data-burial='2A']"))
+  scrub(tab, "06:00")
+  tab.click("4×")
+  tab.click("Play")
+  expect_scrubbing_to_match(tab, 2s)
 }
 
 test "while the night plays, any tooltip that shows is true of that moment" {
