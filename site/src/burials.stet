@@ -341,3 +341,24 @@ pub fn tally(night: Night, step: Int) -> Tally {
   picking = moves.count(move => blame_for(night, step, move) == :picking)
   Tally { loading: moves.size - picking, picking }
 }
+
+// The tally at every step. Judging a move means looking back through the night, so this only judges
+// those of the pallet that was just scanned.
+pub fn tallies(night: Night) -> List<Tally> {
+  claim result.size == night.floors.size
+  claim every step, counted in result { counted == tally(night, step) }
+
+  var counts: List<Tally> = [tally(night, 0)]
+  var late = List<ExtraMove>()
+  for index, scan in night.scans {
+    moves = blocking.extra_moves(night.floors[index + 1])
+    late = moves.filter(move => {
+      if move.pallet != scan.pallet { return late.has(move) }
+      blame_for(night, index + 1, move) == :picking
+    })
+
+    counts.push(Tally { loading: moves.size - late.size, picking: late.size })
+  }
+
+  counts
+}

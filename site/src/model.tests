@@ -138,10 +138,12 @@ fn Clerk.tally(self) -> Tally {
 
 fn compare_with_clerk(logged: Night) -> List<Burial> {
   manifest = logged.floors[0].places.keys()
+  tallies = burials.tallies(logged)
   var clerk = Clerk { manifest, unpicked: manifest }
   for index, scan in logged.scans {
     clerk.see(scan)
     expect burials.tally(logged, index + 1) == clerk.tally()
+    expect tallies[index + 1] == clerk.tally()
   }
 
   expect burials.find_all(logged) == clerk.noted

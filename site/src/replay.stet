@@ -22,7 +22,8 @@ pub live night = @log.night
 pub live manifest = @night.floors[0].places.keys()
 pub live all_burials = burials.find_all(@night)
 pub live floor = @night.floors[@step]
-pub live tally = burials.tally(@night, @step)
+pub live tallies = burials.tallies(@night)
+pub live tally = @tallies[@step]
 pub live is_over = @time == @night.end()
 
 // The step follows from the time, except that it may stop among scans that share one.

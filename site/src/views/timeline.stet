@@ -1,12 +1,10 @@
 // A chart of the extra moves through the night, which is also the slider that scrubs it.
-import ../burials
 import ../clock
 import ../replay
 import ../selection
 import ../words
 
-live tallies = List.filled_by(replay.night.floors.size, step => burials.tally(replay.night, step))
-live peak = @tallies.map(tally => tally.total()).max() else panic("a night has a first floor")
+live peak = replay.tallies.map(tally => tally.total()).max() else panic("a night has a first floor")
 
 fn percent(time: Int) -> F64 { F64(time) * 100.0 / F64(replay.night.end()) }
 
@@ -67,7 +65,7 @@ view Chart() {
     aria-hidden="true"
   >
     for index, scan in replay.night.scans key index {
-      tally = @tallies[index + 1]
+      tally = replay.tallies[index + 1]
       width = (replay.night.scans.get(index + 1)?.time else replay.night.end()) - scan.time
       <rect
         class="blame-loading"
