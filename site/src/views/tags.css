@@ -14,4 +14,4 @@
 
 header { display: flex; align-items: center; gap: 12px; font-size: 1.25rem; }
 h2 { margin: 0; font-size: 1.2rem; }
-hgroup p { margin: 0; color: var(--dim); font-size: 0.8rem; }
+hgroup p { margin: 0; color: var(--dim); font-size: 0.8rem; overflow-wrap: anywhere; }

@@ -32,6 +32,7 @@ input::-moz-range-thumb { width: 2px; height: 98px; border: 0; }
 .pins { position: relative; height: 28px; }
 .pins button {
   position: absolute;
+  left: clamp(12px, var(--at), 100% - 12px);
   padding: 2px 6px;
   border-radius: 5px;
   background: var(--stop);
@@ -52,6 +53,6 @@ input::-moz-range-thumb { width: 2px; height: 98px; border: 0; }
 
 @media (width < 640px) {
   .track { height: 48px; }
-  .pins button { padding-inline: 3px; }
+  .pins button { left: var(--at); padding-inline: 3px; }
   .others, .ticks span:nth-child(even):not(:last-child) { display: none; }
 }

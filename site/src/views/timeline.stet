@@ -1,8 +1,8 @@
 // A chart of the extra moves through the night, which is also the slider that scrubs it.
 import ../clock
+import ../pins
 import ../replay
 import ../selection
-import ../words
 
 live peak = replay.tallies.map(tally => tally.total()).max() else panic("a night has a first floor")
 
@@ -36,22 +36,20 @@ pub view Timeline() {
   </div>
 }
 
-// Each scan that buried something has a pin, which opens the first of its burials.
+// A pin opens the first of its burials.
 view Pins() {
   <div class="pins">
-    for index, scan in replay.night.scans key index {
-      together = replay.all_burials.filter(burial => burial.buried_step == index + 1)
-      first = together.first() else continue
-      label = "{words.names(together.map(burial => burial.pallet))} buried at {replay.night.show_time(scan.time)}"
+    for pin in pins.gather(replay.night, replay.all_burials) {
+      first = pin.burials[0]
       <button
         class="plain stop-{first.pallet.stop}"
-        style.left="{percent(scan.time)}%"
-        aria-label={label}
-        data-tip={label}
+        style.--at="{percent(pin.time)}%"
+        aria-label={pin.label(replay.night)}
+        data-tip={pin.label(replay.night)}
         on.click={selection.open_burial(first)}
       >
         {first.pallet.name()}
-        if together.size > 1 { <span class="others">" +{together.size - 1}"</span> }
+        if pin.burials.size > 1 { <span class="others">" +{pin.burials.size - 1}"</span> }
       </button>
     }
   </div>
