@@ -24,7 +24,7 @@ test "each count stands under its own heading" {
     "From loading mistakes: 3",
     "From late picking: 2",
   ]
-  expect tab.texts(css(".scene text[x='16']")) == ["On the dock", "2", "In picking", "8"]
+  expect tab.texts(css(".captions .dock, .captions .picking")) == ["On the dock 2", "In picking 8"]
 }
 
 test "selecting a second stop replaces the first" {

@@ -63,6 +63,8 @@ test "its pallets, stops, times and pins all stand apart" {
   scrub(tab, "19:12")
   expect tab.texts(css(".headcount")) == ["30", "0"] and tab.count(css(".pallet")) == 30
   expect_apart(tab, ".scene", manifest.map(name => "[data-pallet='{name}']"))
+  captions = [".dock", ".picking", ".aboard span", ".legend", ".nose", ".doors"]
+  expect_apart(tab, ".scene", captions.map(caption => ".captions {caption}"))
   cards = List.filled_by(9, i => ".route .stop-{i + 1}")
   expect_apart(tab, ".route", cards)
   expect not cards.any(card => tab.overflows_horizontally(css(card)))

@@ -137,3 +137,18 @@ test "a refused log's bad line is marked, and brought into view" {
   expect tab.bounding_box(css(".is-marked"))
     .overlaps(tab.bounding_box(css("dialog .entry > .frame")))
 }
+
+test "on a phone, the scene's captions and counts are upright, readable and clear of the pallets" {
+  tab = open_tab("/")
+  tab.resize(390, 800)
+  tab.click("2A buried at 22:58")
+  covered = tab.texts(css(".pallet")).map(name => tab.bounding_box(css("[data-pallet='{name}']")))
+  for caption in [".nose", ".doors", ".aboard span", ".key-buried", ".dock b", ".picking b"] {
+    box = tab.bounding_box(css(".captions {caption}"))
+    expect box.width > box.height >= 14.0 and not covered.any(pallet => box.overlaps(pallet))
+  }
+
+  waiting = tab.bounding_box(css(".across text:last-child"))
+  tab.click("Previous burial")
+  for box in [waiting, tab.bounding_box(css(".clear"))] { expect box.width > box.height >= 12.0 }
+}

@@ -4,25 +4,16 @@ import ../plan
 import ../replay
 
 pub view Warehouse() {
-  live count = replay.floor.headcount()
-
   <g>
     <path class="slab" d="M1004 0 H1120 V440 H0 V238 H1004 Z"/>
     <path class="wall" d="M1004 0 V40 M1004 204 V238 H0"/>
     <path class="aisle" d="M20 272 H1030 Q1062 272 1062 240 V30"/>
     <rect class="racks" x="0" y="369" width={plan.width} height="71"/>
-    <Zone label="On the dock" count={@count.dock} y={plan.dock_y}/>
-    <Zone label="In picking" count={@count.picking} y={plan.picking_y}/>
     for pallet in replay.manifest key pallet.name() {
       at = plan.pose(replay.manifest, pallet, :dock)
       <rect class="bay" x={at.x - 17.0} y={at.y - 17.0} width="34" height="34" rx="4"/>
     }
   </g>
-}
-
-view Zone(label: Str, count: Int, y: F64) {
-  <text class="caption" x="16" y={y - 8.0}>{label}</text>
-  <text class="headcount" x="16" y={y + 16.0}>"{count}"</text>
 }
 
 pub view Trailer() {
@@ -38,13 +29,6 @@ pub view Trailer() {
         <rect class="bay" x={at.x - 29.0} y={at.y - 29.0} width="58" height="58" rx="6"/>
       }
     }
-    <text class="caption" x="142" y="24">"Nose"</text>
-    <text class="caption aboard" x="570" y="24" text-anchor="middle">
-      if replay.log.names.trailer is some(name) { "Trailer {name} · " }
-      "{replay.floor.headcount().aboard} of {replay.manifest.size} aboard"
-    </text>
-    <text class="caption" x="994" y="24" text-anchor="end">"Doors"</text>
-    <Legend/>
   </g>
 }
 
@@ -56,17 +40,5 @@ view Tractor() {
     <rect class="cab" x="68" y="58" width="62" height="128" rx="12"/>
     <path class="windshield" d="M78 68 L92 74 V170 L78 176 Q70 122 78 68 Z"/>
     <path class="trim" d="M30 106 H62 M30 138 H62 M82 58 V46 M82 186 V198"/>
-  </g>
-}
-
-view Legend() {
-  <g transform="translate(142 226)">
-    <rect class="key-buried" x="1" y="-11" width="13" height="13" rx="3"/>
-    <text class="caption" x="22">"Buried"</text>
-    <path class="key-blocking" d="M92 -12 v15"/>
-    <text class="caption" x="103">"Blocking an earlier stop"</text>
-    <text class="caption" x="852" text-anchor="end">
-      "Each number is a stop, and stop 1 comes off first."
-    </text>
   </g>
 }

@@ -16,7 +16,7 @@ pub view Evidence(burial: Burial) {
       :passed_over(_) if @is_deciding => {
         for index, pallet in @still_waiting key pallet.name() {
           // One label does for them all.
-          label = if index + 1 == @still_waiting.size { "Already waiting" } else { "" }
+          label = if index + 1 == @still_waiting.size { some(("Already", "waiting")) } else { none }
           <Ring
             at={motion.pallet_pose(replay.night, replay.step, replay.time, pallet)}
             label={label}
@@ -26,12 +26,12 @@ pub view Evidence(burial: Burial) {
       :wrong_lane(clear) if replay.is_at(burial.buried_step) => {
         at = plan.in_trailer(clear)
         <Ring at={at}/>
-        <text class="clear" x={at.x} y={at.y + 5.0} text-anchor="middle">"Clear"</text>
+        <text class="clear" x={at.x} y={at.y} text-anchor="middle">"Clear"</text>
       }
       :late_pick if @is_deciding and @is_unpicked => {
         <Ring
           at={motion.pallet_pose(replay.night, replay.step, replay.time, burial.blocker)}
-          label="Not picked yet"
+          label={("Not", "picked yet")}
         />
       }
       else => {}
@@ -39,16 +39,26 @@ pub view Evidence(burial: Burial) {
   </g>
 }
 
-view Ring(at: Pose, label: Str = "") {
+// A label is in two parts, since it takes two lines on a phone.
+view Ring(at: Pose, label: (Str, Str)? = none) {
   live reach = 33.0 * at.scale
 
   <g transform="translate({at.x} {at.y})">
     <rect class="ring" x={-@reach} y={-@reach} width={2.0 * @reach} height={2.0 * @reach} rx="7"/>
-    if not label.is_empty() {
+    if label is some((start, end)) {
+      // The label slides along so as not to run off the end of the dock.
+      slide = min(0.0, F64(plan.width) - 70.0 - at.x)
       <g transform="translate(0 {-@reach - 4.0})">
         <path d="M0 0 l-6 -7 h12 Z"/>
-        <rect x="-68" y="-30" width="136" height="24" rx="12"/>
-        <text y="-13.5" text-anchor="middle">{label}</text>
+        <g class="along" transform="translate({slide} 0)">
+          <rect x="-68" y="-30" width="136" height="24" rx="12"/>
+          <text y="-13.5" text-anchor="middle">"{start} {end}"</text>
+        </g>
+        <g class="across" transform="translate(0 -55) rotate(-90)">
+          <rect x="-52" y="-29" width="104" height="58" rx="12"/>
+          <text y="-5" text-anchor="middle">{start}</text>
+          <text y="19" text-anchor="middle">{end}</text>
+        </g>
       </g>
     }
   </g>

@@ -18,6 +18,7 @@ footer { flex-wrap: wrap; }
 .remove { margin-right: auto; }
 
 @media (width < 640px) {
+  .sample :disabled { display: none; }
   .opener { padding-inline: 8px; }
   .opener :global(svg) { display: none; }
   .sides { grid-template-columns: minmax(0, 1fr); gap: 10px; }

@@ -1,4 +1,4 @@
-.scene { background: #0c121b; }
+.scene { --unit: calc(100cqw / 1120); position: relative; container-type: inline-size; background: #0c121b; }
 svg { display: block; width: 100%; user-select: none; }
 
 .pallet { cursor: pointer; transition: opacity 0.25s; }
@@ -36,9 +36,11 @@ tspan { font-size: 18px; font-weight: 500; }
 
 /* On a phone the scene is turned so that the nose is at the top, and the numbers are turned back. */
 @media (width < 640px) {
-  .scene { --across: 245px; --along: calc(var(--across) * 1120 / 440); }
-  .scene { position: relative; height: var(--along); }
-  svg { position: absolute; top: 50%; left: 50%; width: var(--along); max-width: none; }
-  svg { translate: -50% -50%; rotate: 90deg; }
+  .scene { --unit: calc(245px / 440); height: calc(1120 * var(--unit)); }
+  .scene { border-inline: max(0px, 50vw - 200px) solid transparent; }
+  svg { position: absolute; top: 50%; left: calc(220 * var(--unit)); width: calc(1120 * var(--unit)); }
+  svg { max-width: none; translate: -50% -50%; rotate: 90deg; }
   text { rotate: -90deg; }
+  .in-bay text { font-size: 33px; translate: 1px 2px; }
+  .in-bay tspan { font-size: 31px; }
 }

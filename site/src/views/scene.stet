@@ -8,6 +8,7 @@ import ../replay
 import ../selection
 import ../words
 import ./backdrop { Trailer, Warehouse }
+import ./captions { Captions }
 import ./evidence { Evidence }
 
 pub view Scene() {
@@ -25,6 +26,7 @@ pub view Scene() {
       }
       if selection.subject is :burial(burial) { <Evidence burial={burial}/> }
     </svg>
+    <Captions/>
   </div>
 }
 
@@ -56,6 +58,7 @@ view PalletTop(pallet: Pallet, place: Place) {
   <g
     class="pallet stop-{pallet.stop}"
     class.unpicked={place == :picking}
+    class.in-bay={place is not :aboard(_)}
     class.faded={@is_beside_the_point}
     class.buried={@is_buried}
     class.blocking={@is_blocking}

@@ -1,7 +1,7 @@
 .timeline { padding: 0 18px 8px; }
 .track { position: relative; height: 78px; border-bottom: 1px solid var(--steel); background: #0c121b; }
 .track:has(:focus-visible) { outline: 2px solid var(--ring); outline-offset: 2px; }
-.eyebrow { position: absolute; top: 6px; left: 10px; }
+.eyebrow { position: absolute; top: 6px; left: 10px; text-shadow: 0 0 3px var(--night), 0 0 3px var(--night); }
 
 svg { position: absolute; bottom: 0; width: 100%; height: calc(100% - 6px); }
 rect { fill: color-mix(in srgb, var(--blame) 72%, var(--night)); shape-rendering: crispEdges; }
