@@ -86,6 +86,7 @@ test "each of its burials can be selected" {
     tab.click(css(".burials li:nth-child({index + 1}) button"))
     expect tab.texts(css("hgroup h2")) == ["Buried at {entry}"]
       and figures(tab).ends_with(" 1 1 1 0")
+    expect 0.0 < tab.bounding_box(css("aside nav")).y < 600.0
     tab.click("Whole night")
   }
 }

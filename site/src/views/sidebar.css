@@ -12,6 +12,11 @@ figcaption, .hint { margin: 0; color: var(--dim); font-size: 0.8rem; }
 
 aside :global([role="tabpanel"]) { padding-top: 12px; }
 
+/* A long route can make the page scroll, and the top of a verdict shouldn't go with it. */
+@media (width >= 1060px) {
+  aside { position: sticky; top: 12px; max-height: calc(100dvh - 24px); }
+}
+
 @media (width < 1060px) {
   aside { contain: none; }
 
