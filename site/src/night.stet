@@ -3,7 +3,10 @@ import ./clock { Time, TimeOfDay, hour }
 import ./floor { Floor, Move, Place }
 import ./pallets { Pallet }
 
-pub data Scan { time: Time, pallet: Pallet, move: Move }
+// Even the longest replay ends after its last scan.
+pub type ScanTime = Int where 0 <= it < clock.longest_replay
+
+pub data Scan { time: ScanTime, pallet: Pallet, move: Move }
 
 // A step is a number of scans that have happened. So scan i leads from floor i to floor i + 1.
 pub type Night {

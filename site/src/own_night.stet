@@ -11,6 +11,23 @@ pub live log: Log? = some(scan_log.parse(@text)) catch _ { none }
 
 // This fails if the log is refused.
 pub fn open(text: Str) {
+  claim if fails {
+    identical(replay.source, old replay.source)
+      and replay.time == old replay.time
+      and replay.step == old replay.step
+      and replay.is_playing == old replay.is_playing
+      and selection.subject == old selection.subject
+      and Storage.set never called
+  }
+
+  claim if succeeds {
+    scan_log.parse(text) returns accepted and identical(replay.source, :hers(accepted))
+  }
+
+  claim if succeeds {
+    replay.is_over and not replay.is_playing and selection.subject == :nothing
+  }
+
   accepted = scan_log.parse(text)
   @saved.set(text)
   selection.open_night(:hers(accepted))

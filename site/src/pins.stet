@@ -10,8 +10,13 @@ const most_pins = 14
 pub data Pin { key time: Time, burials: List<Burial> }
 
 pub fn gather(night: Night, found: [Burial]) -> List<Pin> {
+  // Every burial has just one pin.
+  claim result.flat_map(pin => pin.burials) == found
+
   var pins = List<Pin>()
-  for burial in found {
+  for at, burial in found {
+    invariant pins.flat_map(pin => pin.burials) == found[..at]
+
     time = night.time_of(burial.buried_step)
     if pins.last() is some(last) and (time - last.time) * most_pins < night.end() {
       pins[pins.size - 1].burials.push(burial)

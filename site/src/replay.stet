@@ -31,14 +31,17 @@ tested claim @step == @night.step_at(@time) or is_at(@step)
 tested claim if @is_playing { @time <= @stop_time and @step <= @stop_step }
 
 // Whether this step has only just been reached.
-pub fn is_at(step: Int) -> Bool { @step == step and @time == @night.time_of(step) }
+pub fn is_at(step: Int) -> Bool {
+  @step == step and 0 <= step <= @night.scans.size and @time == @night.time_of(step)
+}
 
 // Scrubbing makes the same claims about the floor and the counts as playing does, in `advance`.
 pub fn seek(to: Int) {
-  spec reached = max(0, min(to, old @night.end()))
-  claim @time == reached and identical(@source, old @source) and not @is_playing
-  claim @step == @night.step_at(reached) and identical(@floor, @night.floor_at(reached))
-  claim @tally == burials.tally(@night, @night.step_at(reached))
+  claim @time == max(0, min(to, @night.end()))
+    and identical(@source, old @source)
+    and not @is_playing
+  claim @step == @night.step_at(@time) and identical(@floor, @night.floor_at(@time))
+  claim burials.is_tally(@night, @night.step_at(@time), @tally)
 
   @is_playing = false
   @time = to.clamp(0, @night.end())
@@ -58,7 +61,7 @@ pub fn seek_step(to: Int) {
 pub fn step_back() {
   spec was_at_scan = old @time == (old @night).time_of(old @step)
   claim @step == if was_at_scan { max(old @step - 1, 0) } else { old @step }
-  claim is_at(@step) and not @is_playing
+  claim @time == @night.time_of(@step) and not @is_playing
 
   seek_step(if is_at(@step) and @step > 0 { @step - 1 } else { @step })
 }
@@ -117,7 +120,7 @@ fn advance(seconds: Time) {
   } else {
     @step == @night.step_at(reached)
       and identical(@floor, @night.floor_at(reached))
-      and @tally == burials.tally(@night, @night.step_at(reached))
+      and burials.is_tally(@night, @night.step_at(reached), @tally)
   }
 
   @time += min(seconds, @stop_time - @time)

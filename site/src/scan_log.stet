@@ -33,8 +33,45 @@ fn why_mistimed(night: Night, written: Written) -> Text {
   }
 }
 
+// The scans on the first lines, in order, without any that's the same as the one before it.
+spec fn without_repeats(lines: [Line], count: Int) -> [Written] {
+  if count <= 0 or count > lines.size { return [] }
+  earlier = without_repeats(lines, count - 1)
+  if lines[count - 1] is :scan(written) and earlier.last() != written {
+    earlier + [written]
+  } else {
+    earlier
+  }
+}
+
+// The night has just these scans, in this order, and its clock shows each one's time.
+spec fn replays(night: Night, written: [Written]) -> Bool {
+  night.scans.size == written.size and every index, scan in night.scans {
+    night.time_of_day(scan.time) == written[index].time
+      and scan.pallet == written[index].pallet
+      and scan.move == written[index].move
+  }
+}
+
+spec fn is_within_limits(night: Night) -> Bool {
+  night.scans.size <= 500
+    and night.scans.count(scan => scan.move == :pick) <= 30
+    and every scan in night.scans { scan.time < night.scans[0].time + 12 * clock.hour }
+}
+
 // Returns the reason if the scan can't be added.
 fn add_scan(edit night: Night, written: Written) -> Text? {
+  claim night.start == old night.start and identical(night.floors[0], old night.floors[0])
+  claim if result is none {
+    night.scans.last() is some(scan)
+      and night.scans == old night.scans + [scan]
+      and night.time_of_day(scan.time) == written.time
+      and scan.pallet == written.pallet
+      and scan.move == written.move
+  }
+
+  claim if is_within_limits(old night) { is_within_limits(night) }
+
   time = clock.between(night.start, written.time)
   if night.scans.first() is some(first)
       and not (night.time_of(night.scans.size) <= time < first.time + clock.longest_shift) {
@@ -45,7 +82,8 @@ fn add_scan(edit night: Night, written: Written) -> Text? {
     return "A log can have {most_scans} scans, and this is one too many."
   }
 
-  is_new = written.move == :pick and night.scans.all(scan => scan.pallet != written.pallet)
+  is_new =
+    written.move == :pick and night.floors[night.scans.size].places.get(written.pallet) == :picking
   if is_new and night.scans.count(scan => scan.move == :pick) == most_pallets {
     return "A log can have {most_pallets} pallets, and {written.pallet.name()} is one too many."
   }
@@ -56,11 +94,33 @@ fn add_scan(edit night: Night, written: Written) -> Text? {
 
 // The night's pallets are all those that the log scans.
 fn from_lines(lines: [Line]) -> Log {
+  // Apart from repeats, no scan is dropped, added or put out of order.
+  claim if succeeds { replays(result.night, without_repeats(lines, lines.size)) }
+  claim if succeeds {
+    result.night.scans.size + result.repeats == lines.count(line => line is :scan(_))
+  }
+
+  claim if succeeds {
+    every line in lines { line is not :unreadable(_) }
+  }
+
+  claim if succeeds {
+    result.night.scans.size > 0 and is_within_limits(result.night)
+  }
+
+  claim if fails :bad_line(number, _) {
+    1 <= number <= lines.size and lines[number - 1] is :scan(_) | :unreadable(_)
+  }
+
   scans = lines.filter_map(scan_on)
   var night = Night(clock.hour_before(scans.first()?.time else 0), scans.map(scan => scan.pallet))
   var names = Names {}, repeats = 0
   var previous: Written? = none
   for index, line in lines {
+    invariant replays(night, without_repeats(lines, index)) and is_within_limits(night)
+    invariant previous == without_repeats(lines, index).last()
+    invariant night.scans.size + repeats == lines[..index].count(one => one is :scan(_))
+
     match line {
       :ignored => {}
       :unreadable(reason) => fail Refusal.bad_line(index + 1, reason)
