@@ -218,6 +218,7 @@ pub fn find_all(night: Night) -> List<Burial> {
 
   var found = List<Burial>()
   for index, scan in night.scans {
+    // The claims above hold for the scans so far.
     invariant every burial in found { happened(night, burial) }
     invariant every earlier in 0..index { lists_those_of(night, earlier, found) }
 
@@ -417,6 +418,7 @@ pub fn tallies(night: Night) -> List<Tally> {
   var counts: List<Tally> = [tally(night, 0)]
   var late = List<ExtraMove>()
   for index in 0..night.scans.size {
+    // The tallies so far are right, and `late` has the moves that the latest put down to picking.
     invariant counts.size == index + 1
     invariant every step, counted in counts { is_tally(night, step, counted) }
     invariant are_late_moves(night, index, late)
