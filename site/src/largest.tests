@@ -90,3 +90,26 @@ test "each of its burials can be selected" {
     tab.click("Whole night")
   }
 }
+
+test "the findings start at their top when a log replaces another" {
+  set_time_limit(120s)
+  tab = open_tab("/")
+  tab.resize(1440, 900)
+  open_log(tab, largest_log())
+  tab.scroll_by(css("aside"), 0.0, 300.0)
+  expect tab.bounding_box(css(".summary")).y < 0.0
+  open_log(tab, "{largest_log()}trailer 7702")
+  expect tab.bounding_box(css(".summary")).y > 0.0
+}
+
+test "on a crowded dock, the label doesn't cover a better choice" {
+  tab = open_tab("/")
+  tab.resize(1440, 900)
+  picks = manifest.map(name => "06:00 {name} picked\n").join("")
+  open_log(tab, "{picks}06:10 1A left\n06:20 9C left")
+  tab.click(css("[data-burial='1A']"))
+  label = tab.bounding_box(css(".along"))
+  for name in ["9A", "9B"] {
+    expect not label.overlaps(tab.bounding_box(css("[data-pallet='{name}']")))
+  }
+}

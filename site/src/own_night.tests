@@ -77,6 +77,7 @@ test "a day shift can be pasted, or chosen as a Windows file" {
 }
 
 test "a refused log stays to be corrected, and changes nothing" {
+  set_time_limit(120s)
   tab = open_tab("/")
   open_log(tab, day_shift)
   tab.click(css("[data-burial='2A']"))
@@ -84,7 +85,7 @@ test "a refused log stays to be corrected, and changes nothing" {
   open_log(tab, bad_log)
   expect problem(tab) == "Line 7: 1A can't come off, because 2A is in its way."
   expect tab.value(log_field) == bad_log
-  tab.click("Close")
+  if each(true, false) { tab.click("Close") } else { tab.press("escape") }
   expect tab.screen() == before and figures(tab) == "06:20 1 1 1 0"
   open_editor(tab)
   expect tab.value(log_field) == bad_log

@@ -14,9 +14,10 @@ pub view Evidence(burial: Burial) {
   <g class="evidence {burial.cause.blame().name}">
     match burial.cause {
       :passed_over(_) if @is_deciding => {
-        for index, pallet in @still_waiting key pallet.name() {
-          // One label does for them all.
-          label = if index + 1 == @still_waiting.size { some(("Already", "waiting")) } else { none }
+        // One label does for them all. In the front of a zigzag, it covers none of the others.
+        labeled = @still_waiting.reversed().min_by(one => plan.pose(replay.manifest, one, :dock).y)
+        for pallet in @still_waiting key pallet.name() {
+          label = if labeled == pallet { some(("Already", "waiting")) } else { none }
           <Ring
             at={motion.pallet_pose(replay.night, replay.step, replay.time, pallet)}
             label={label}

@@ -21,7 +21,7 @@ var listing = Listing.burials
 pub view Sidebar() {
   task show_selection {
     run while selection.subject is not :stop(_)  // Selecting a stop doesn't open a file.
-    restart on selection.subject
+    restart on selection.subject, replay.source
 
     Window.scroll("findings", 0, 0)
     if selection.pallet is some(pallet) { Window.scroll_into_view("pallet-{pallet.name()}") }
