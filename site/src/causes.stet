@@ -56,10 +56,12 @@ fn better_choices(floor: Floor, load: Scan, blocker: Pallet) -> List<Pallet> {
   })
 }
 
-// The spot that the pallet would take in this lane, if it would block nothing there.
+// The spot that a waiting pallet would take in this lane, if it would block nothing there. The
+// loader isn't expected to move one that's aboard.
 fn clear_spot(floor: Floor, pallet: Pallet, lane: Lane) -> Spot? {
   claim (result is not none) == was_clear(floor, pallet, lane)
 
+  if not floor.is_on_dock(pallet) { return none }
   loaded = try floor.after(pallet, :load(lane))
   if blocking.buried_by(loaded, pallet).is_empty() { loaded.spot_of(pallet) } else { none }
 }
@@ -90,7 +92,8 @@ spec fn was_better_choice(floor: Floor, load: Scan, pallet: Pallet, blocker: Pal
 }
 
 spec fn was_clear(floor: Floor, pallet: Pallet, lane: Lane) -> Bool {
-  floor.after(pallet, :load(lane)) is some(loaded)
+  floor.places.get(pallet) == Place.dock
+    and floor.after(pallet, :load(lane)) is some(loaded)
     and every other: Pallet { not blocking.blocks(loaded, pallet, other) }
 }
 

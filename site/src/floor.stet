@@ -11,6 +11,8 @@ pub type Row = Int where 0 <= it < lane_length
 
 pub data Spot { lane: Lane, row: Row }
 pub type Place = picking | dock | aboard(Spot)
+
+// Loading a pallet that's in the other lane moves it across.
 pub type Move = pick | load(Lane) | take_off
 
 // A map has one value for each key, so a pallet can't be in two places.
@@ -75,12 +77,16 @@ pub fn Floor.next_spot(self, lane: Lane) -> Spot? {
   Spot { lane, row: try Row.of(@rows_filled(lane)) }
 }
 
+pub fn Floor.is_last(self, spot: Spot) -> Bool { spot.row + 1 == @rows_filled(spot.lane) }
+
 // Where a move would leave the pallet, or none if no forklift could make it.
 fn Floor.destination(self, pallet: Pallet, move: Move) -> Place? {
   match (try @places.get(pallet), move) {
     (:picking, :pick) => Place.dock
     (:dock, :load(lane)) => Place.aboard(try @next_spot(lane))
-    (:aboard(spot), :take_off) if spot.row + 1 == @rows_filled(spot.lane) => Place.dock
+    (:aboard(spot), :load(lane)) if lane != spot.lane and @is_last(spot) =>
+      Place.aboard(try @next_spot(lane))
+    (:aboard(spot), :take_off) if @is_last(spot) => Place.dock
     else => none
   }
 }
@@ -91,11 +97,19 @@ spec fn Floor.is_open_from(self, lane: Lane, row: Int) -> Bool {
   }
 }
 
+// The pallet is on the dock, or is the last one in the other lane.
+spec fn Floor.can_be_brought_to(self, pallet: Pallet, lane: Lane) -> Bool {
+  @places.get(pallet) == Place.dock
+    or (@spot_of(pallet) is some(spot)
+      and spot.lane != lane
+      and @is_open_from(spot.lane, spot.row + 1))
+}
+
 // The floor after a move, or none if no forklift could make it.
 pub fn Floor.after(self, pallet: Pallet, move: Move) -> Floor? {
   claim (result is not none) == match move {
     :pick => @places.get(pallet) == Place.picking
-    :load(lane) => @places.get(pallet) == Place.dock and @is_open_from(lane, lane_length - 1)
+    :load(lane) => @can_be_brought_to(pallet, lane) and @is_open_from(lane, lane_length - 1)
     :take_off => @spot_of(pallet) is some(spot) and @is_open_from(spot.lane, spot.row + 1)
   }
 
@@ -107,11 +121,11 @@ pub fn Floor.after(self, pallet: Pallet, move: Move) -> Floor? {
     }
   }
 
-  // The pallet goes from picking to the dock, from the dock into its lane, or back to the dock.
+  // The pallet goes from picking to the dock, into its lane, or back to the dock.
   claim if result is some(next) {
     match move {
       :pick => @places.get(pallet) == Place.picking and next.places.get(pallet) == Place.dock
-      :load(lane) => @places.get(pallet) == Place.dock and next.spot_of(pallet)?.lane == lane
+      :load(lane) => @can_be_brought_to(pallet, lane) and next.spot_of(pallet)?.lane == lane
       :take_off => @spot_of(pallet) is not none and next.places.get(pallet) == Place.dock
     }
   }

@@ -11,7 +11,8 @@ test "each lane fills from the nose" {
 test "a move has to start where the pallet is" {
   start = floor_with(left: "6A", dock: "5A", picking: "4A")
   expect start.after(pallet(each("6A", "5A", "1Z")), :pick) is none
-  expect start.after(pallet(each("6A", "4A", "1Z")), :load(:right)) is none
+  expect start.after(pallet(each("4A", "1Z")), :load(:right)) is none
+  expect start.after(pallet("6A"), :load(:left)) is none
   expect start.after(pallet(each("5A", "4A", "1Z")), :take_off) is none
 }
 
@@ -21,8 +22,18 @@ test "only the last pallet in a lane can come off, and its spot is used again" {
   expect moved(start, "5A", :take_off).next_spot(:left) == Spot { lane: :left, row: 1 }
 }
 
+test "only the last pallet in a lane can move across, and it takes the first free row" {
+  start = floor_with(left: "6A", right: "6B 5B 4A", dock: "3A")
+  expect start.after(pallet(each("6B", "5B")), :load(:left)) is none
+  across = moved(start, "4A", :load(:left))
+  expect across.spot_of(pallet("4A")) == Spot { lane: :left, row: 1 }
+  expect across.next_spot(:right) == Spot { lane: :right, row: 2 }
+  expect across.headcount() == start.headcount()
+}
+
 test "a full lane takes no more" {
   full = floor_with(left: "6A 6B 6C 6D 6E 6F 6G 6H 6I 6J 6K 6L", dock: "5A")
   expect full.after(pallet("5A"), :load(:left)) is none
   expect full.after(pallet("5A"), :load(:right)) is not none
+  expect moved(full, "5A", :load(:right)).after(pallet("5A"), :load(:left)) is none
 }

@@ -24,6 +24,8 @@ fn Scanner.can_move(self, name: Str, move: Str) -> Bool {
   match move {
     "picked" => not @picked.has(name)
     "off" => @lanes.any(lane => lane.last() == name)
+    "left" if @lanes[1].last() == name => true
+    "right" if @lanes[0].last() == name => true
     else => @picked.has(name) and not @lanes.any(lane => lane.has(name))
   }
 }
@@ -44,11 +46,12 @@ fn Scanner.scan(edit self, minute: Int, name: Str, move: Str) {
   @write(scan.lower_ascii(), is_good: is_in_time and @can_move(name, move))
   @scans.push(scan)
   @minutes.push(minute)
+  @lanes = @lanes.map(lane => lane.filter(other => other != name))
   match move {
     "picked" => @picked.push(name)
     "left" => @lanes[0].push(name)
     "right" => @lanes[1].push(name)
-    else => @lanes = @lanes.map(lane => lane.filter(other => other != name))
+    else => {}
   }
 }
 

@@ -81,6 +81,10 @@ pub fn Night.time_of(self, step: Int) -> Time {
 
 pub fn Night.show_step(self, step: Int) -> Text { @show_time(@time_of(step)) }
 
+pub fn Night.is_move_across(self, index: Int) -> Bool {
+  @scans[index].move is :load(_) and @floors[index].spot_of(@scans[index].pallet) is not none
+}
+
 pub fn Night.left_behind(self) -> List<Pallet> {
   claim every pallet: Pallet {
     result.has(pallet) == (@floors[@scans.size].places.get(pallet) == Place.dock)

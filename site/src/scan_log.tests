@@ -48,7 +48,7 @@ test "a scan that's mistimed or impossible has its own reason" {
     ("06:01 1A off", "Line 2: 1A can't come off, because it's on the dock."),
     ("06:01 0A picked", "Line 2: “0A” isn't a pallet, which is a stop from 1 to 9 and a letter."),
     ("stop 10 Harbor", "Line 2: “10” isn't a stop from 1 to 9."),
-    ("07:00 1A left\n07:00 1A right", "Line 3: 1A is already in the left lane."),
+    ("07:00 1A left\n07:01 1A left", "Line 3: 1A is already in the left lane."),
     ("07:00 1A left\n06:30 1A off", "Line 3: 06:30 is earlier than the scan before it, at 07:00."),
     (
       "17:00 1A left\n01:00 1A off",
@@ -96,4 +96,16 @@ test "a lane takes 12 pallets, and a log 30 pallets and 500 scans, not counting 
   expect parse(full).night.scans.size == 500 and parse(full).repeats == 235
   expect refusal("{full}06:00 1A left")
     == "Line 736: A log can have 500 scans, and this is one too many."
+}
+
+test "a move across is refused if the pallet can't be reached, or the other lane is full" {
+  three = scans_for(3, "picked") + scans_for(3, "left")
+  expect refusal("{three}06:01 1A right")
+    == "Line 7: 1A can't move across, because 1B and 1C are in its way."
+  expect refusal("{three}06:01 1B right")
+    == "Line 7: 1B can't move across, because 1C is in its way."
+  expect refusal("{three}06:01 1B left") == "Line 7: 1B is already in the left lane."
+  expect refusal("{three}06:01 1C right") == "accepted"
+  expect refusal("{scans_for(13, "picked")}{scans_for(12, "left")}06:01 2C right\n06:02 2C left")
+    == "Line 27: The left lane is already full, with 12 pallets."
 }

@@ -77,6 +77,20 @@ test "a pallet's journey has each of its scans, and no other's" {
   ]
 }
 
+test "a move across says what it no longer blocks, and what it now blocks" {
+  start = "4A picked, 4A left, 4A right, 1A picked, 1A left, 4A left, 4A right, 4A left"
+  logged = night_with("{start}, 2A picked, 2A right, 3A picked, 3A right, 4A right")
+  expect journey(logged, pallet("4A")).map(beat => beat.text) == [
+    "4A reached the dock",
+    "4A went into the left lane",
+    "4A moved across to the right lane",
+    "4A moved across to the left lane, and blocks 1A",
+    "4A moved across to the right lane, and no longer blocks 1A",
+    "4A moved across to the left lane, and blocks 1A",
+    "4A moved across to the right lane, and no longer blocks 1A, but blocks 2A and 3A",
+  ]
+}
+
 test "each waiting pallet that was no better has its own reason" {
   ready = "6A picked, 5C picked, 4A picked, 3A picked"
   logged = night_with("5B picked, 5B left, {ready}, 3A left, 5A picked, 5A left")

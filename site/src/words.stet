@@ -1,6 +1,6 @@
 // What the page says about pallets and scans.
 import ./blocking
-import ./floor { Floor, Move, Place, lane_length }
+import ./floor { Floor, Move, Place, Spot, lane_length }
 import ./night { Night }
 import ./pallets { Pallet, Stop }
 
@@ -35,6 +35,15 @@ pub fn describe_scan(night: Night, index: Int) -> Text {
   blocked = names(blocking.buried_by(night.floors[index + 1], scan.pallet))
   match scan.move {
     :pick => "{name} reached the dock"
+    :load(lane) if night.is_move_across(index) => {
+      moved = "{name} moved across to the {lane.name} lane"
+      match (cleared.is_empty(), blocked.is_empty()) {
+        (true, true) => moved
+        (false, true) => "{moved}, and no longer blocks {cleared}"
+        (true, false) => "{moved}, and blocks {blocked}"
+        (false, false) => "{moved}, and no longer blocks {cleared}, but blocks {blocked}"
+      }
+    }
     :load(lane) if blocked.is_empty() => "{name} went into the {lane.name} lane"
     :load(lane) => "{name} went into the {lane.name} lane, and blocks {blocked}"
     :take_off if cleared.is_empty() => "{name} came back off"
@@ -49,22 +58,26 @@ pub fn describe_stop(floor: Floor, stop: Stop, stop_name: Str) -> Text {
   "At {stop_name}, the driver has to move {names(in_the_way)} to reach {names(buried)}."
 }
 
+fn why_stuck(floor: Floor, spot: Spot) -> Text {
+  nearer = floor.places.keys().filter(one => {
+    floor.spot_of(one) is some(other) and other.lane == spot.lane and other.row > spot.row
+  })
+
+  verb = if nearer.size == 1 { "is" } else { "are" }
+  "{names(nearer)} {verb} in its way"
+}
+
 // This is for a move that the floor has refused.
 pub fn why_impossible(floor: Floor, pallet: Pallet, move: Move) -> Text {
   name = pallet.name()
   match (floor.places.get(pallet) else panic("the pallet is on the manifest"), move) {
     (_, :pick) => "{name} has already been picked."
     (:picking, _) => "{name} hasn't been picked yet."
-    (:dock, :load(lane)) => "The {lane.name} lane is already full, with {lane_length} pallets."
     (:dock, :take_off) => "{name} can't come off, because it's on the dock."
-    (:aboard(spot), :load(_)) => "{name} is already in the {spot.lane.name} lane."
-    (:aboard(spot), :take_off) => {
-      nearer = floor.places.keys().filter(one => {
-        floor.spot_of(one) is some(other) and other.lane == spot.lane and other.row > spot.row
-      })
-
-      verb = if nearer.size == 1 { "is" } else { "are" }
-      "{name} can't come off, because {names(nearer)} {verb} in its way."
-    }
+    (:aboard(spot), :take_off) => "{name} can't come off, because {why_stuck(floor, spot)}."
+    (:aboard(spot), :load(lane)) if lane == spot.lane => "{name} is already in the {lane.name} lane."
+    (:aboard(spot), :load(_)) if not floor.is_last(spot) =>
+      "{name} can't move across, because {why_stuck(floor, spot)}."
+    (_, :load(lane)) => "The {lane.name} lane is already full, with {lane_length} pallets."
   }
 }
