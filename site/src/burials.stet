@@ -46,10 +46,10 @@ fn load_of(night: Night, pallet: Pallet, step: Int) -> Int {
 spec fn verdict(night: Night, step: Int, blocker: Pallet, buried: Pallet) -> Cause {
   (first, second) = (night.entry_of(buried, step), night.entry_of(blocker, step))
   causes.judge(
-    night.floors[first],
+    night.judged_from[first],
     night.scans[first],
-    night.floors[..second],
-    night.floors[second],
+    night.judged_from[..second],
+    night.judged_from[second],
     blocker,
   )
 }
@@ -116,10 +116,10 @@ fn cause_at(night: Night, step: Int, blocker: Pallet, buried: Pallet) -> Cause {
 
   (first, second) = (load_of(night, buried, step), load_of(night, blocker, step))
   causes.judge(
-    night.floors[first],
+    night.judged_from[first],
     night.scans[first],
-    night.floors[..second],
-    night.floors[second],
+    night.judged_from[..second],
+    night.judged_from[second],
     blocker,
   )
 }

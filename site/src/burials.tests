@@ -1,5 +1,7 @@
 import ./floor { Spot }
-import ./helpers { Attempt, evening, night_from, night_with, pallet, pallets_named, small_manifest }
+import ./helpers {
+  Attempt, evening, frees_and_buries, night_from, night_with, pallet, pallets_named, small_manifest,
+}
 import ./night { Scan }
 
 const twice_buried = """
@@ -129,4 +131,32 @@ test "within a minute, the log's order decides the verdict" {
   logged = night_from("23:59 1A picked\n{start}\n00:00 3A left\n00:00 3A off\n00:00 3A right")
   expect find_all(logged).map(burial => burial.cause) == [cause]
   expect find_all(logged)[0].buried_step == 4 and find_all(logged)[0].freed_step == 5
+}
+
+test "one move across may free a pallet and bury another" {
+  logged = night_from(frees_and_buries)
+  (blocker, cause) = (pallet("4A"), Cause.late_pick)
+  expect find_all(logged) == [
+    Burial { pallet: pallet("1A"), blocker, loaded_step: 3, buried_step: 6, freed_step: 7, cause },
+    Burial {
+      pallet: pallet("2A"),
+      blocker,
+      loaded_step: 4,
+      buried_step: 7,
+      freed_step: none,
+      cause,
+    },
+  ]
+  expect tallies(logged)[each(6, 7)] == Tally { loading: 0, picking: 1 }
+}
+
+test "a lane that was clear only while the blocker stood aboard counts if it was moved across" {
+  start = "3A picked, 3A left, 3B picked, 3B right, 5A picked, 5A left, 3B off"
+  (meanwhile, cause) = each<(Str, Cause)>(
+    ("3B right, 5A off", :late_pick),
+    ("3B right, 5A right", :late_pick),
+    ("5A right, 5A left, 3B right, 5A right", :lost_lane(:right)),
+  )
+  found = find_all(night_with("{start}, {meanwhile}, 5A left"))
+  expect found.last() is some(burial) and burial.pallet == pallet("3A") and burial.cause == cause
 }

@@ -104,7 +104,8 @@ spec fn was_once_clear(earlier: [Floor], floor: Floor, pallet: Pallet, lane: Lan
 
 // It takes two choices to make a blockage. `first` is the floor just before `load` put the buried
 // pallet in, and `second` is the floor just before the blocker went in. `earlier` has all the
-// night's floors before that.
+// night's floors before that. Each is as it's judged, with a pallet that's about to move across on
+// the dock.
 pub fn judge(first: Floor, load: Scan, earlier: [Floor], second: Floor, blocker: Pallet) -> Cause {
   spec had_better_pallet = any pallet: Pallet { was_better_choice(first, load, pallet, blocker) }
   spec had_clear_lane = was_clear(second, blocker, :left) or was_clear(second, blocker, :right)

@@ -142,6 +142,12 @@ pub fn Floor.after(self, pallet: Pallet, move: Move) -> Floor? {
   Floor { places }
 }
 
+// The floor that a move is judged from. A pallet that's moved across counts as having come off
+// first.
+pub fn Floor.as_judged(self, pallet: Pallet, move: Move) -> Floor {
+  if move is :load(_) and @after(pallet, :take_off) is some(lifted) { lifted } else { self }
+}
+
 pub data Headcount { picking: Int, dock: Int, aboard: Int }
 
 pub fn Floor.headcount(self) -> Headcount {

@@ -39,15 +39,15 @@ pub fn night_with(scans: Str) -> Night {
 // There are few pallets to choose from, so that generated attempts often name the same one.
 pub const small_manifest = pallets_named("1A 2A 2B 3A 3B 6A 7A 9A")
 pub type Choice = Int where 0 <= it < 8
-pub data Attempt { choice: Choice, lane: Lane }
+pub data Attempt { choice: Choice, lane: Lane, stays_aboard: Bool }
 
-// Moves the chosen pallet on from wherever it is. Taking it off may not be possible.
+// Moves the chosen pallet on from wherever it is. Taking it off, or across, may not be possible.
 pub fn Attempt.move_on(self, from: Floor) -> (Pallet, Move) {
   chosen = small_manifest[@choice]
   match from.places.get(chosen) {
     some(:picking) => (chosen, :pick)
     some(:dock) => (chosen, :load(@lane))
-    else => (chosen, :take_off)
+    else => (chosen, if @stays_aboard { :load(@lane) } else { :take_off })
   }
 }
 
@@ -73,4 +73,14 @@ pub const shared_minutes = """
   00:00 3A left
   00:00 3A off
   00:00 3A right
+  """
+
+pub const frees_and_buries = """
+  06:00 1A picked
+  06:02 2A picked
+  06:05 1A left
+  06:10 2A right
+  06:30 4A picked
+  06:35 4A left
+  06:40 4A right
   """

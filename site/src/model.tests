@@ -100,6 +100,16 @@ fn Clerk.see_load(edit self, scan: Scan, lane: Lane) {
 
 fn Clerk.see(edit self, scan: Scan) {
   @scans_seen += 1
+
+  // To him, a pallet that's moved across has come off and gone straight back in.
+  if scan.move is :load(_) and not @dock().has(scan.pallet) {
+    @see_move(Scan { ..scan, move: :take_off })
+  }
+
+  @see_move(scan)
+}
+
+fn Clerk.see_move(edit self, scan: Scan) {
   for one in @dock() { @chances.append(@clear_lanes(one).map(lane => (one, lane))) }
 
   match scan.move {
@@ -176,21 +186,54 @@ test "the clerk agrees about generated nights" (attempts: List<Attempt>) {
   _ = compare_with_clerk(night_of(attempts))
 }
 
-test "the clerk agrees about long nights, which have every kind of cause" {
-  var rng = random.new(1), seen = List<Cause>()
+fn long_nights(with_moves_across: Bool) -> List<Night> {
+  var rng = random.new(1), nights = List<Night>()
   for _ in 0..100 {
     var attempts = List<Attempt>()
     for _ in 0..30 {
       // A pallet is usually moved twice running, or the dock would always have a better choice.
       choice = rng.below(8)
       for _ in 0..min(1 + rng.below(4), 2) {
-        attempts.push(Attempt { choice, lane: Lane.all[rng.below(2)] })
+        stays_aboard = with_moves_across and rng.below(3) > 0
+        attempts.push(Attempt { choice, lane: Lane.all[rng.below(2)], stays_aboard })
       }
     }
 
-    seen.append(compare_with_clerk(night_of(attempts)).map(burial => burial.cause))
+    nights.push(night_of(attempts))
   }
+
+  nights
+}
+
+test "the clerk agrees about long nights, where loads and moves across have every kind of cause" {
+  is_across = each(false, true)
+  seen = long_nights(is_across).flat_map(logged => {
+    compare_with_clerk(logged)
+      .filter(burial => logged.is_move_across(burial.buried_step - 1) == is_across)
+      .map(burial => burial.cause)
+  })
 
   expect seen.any(cause => cause is :passed_over(_)) and seen.any(cause => cause is :wrong_lane(_))
   expect seen.has(:reloaded) and seen.has(:late_pick) and seen.any(cause => cause is :lost_lane(_))
+}
+
+test "an off scan before each move across changes no burial and no blame" {
+  for moved in long_nights(true) {
+    var spelled_out = Night(evening, small_manifest)
+    var steps: List<Int> = [0]  // These are the longer night's, for each of the shorter one's.
+    for index, scan in moved.scans {
+      if moved.is_move_across(index) { expect spelled_out.record(Scan { ..scan, move: :take_off }) }
+      expect spelled_out.record(scan)
+      steps.push(spelled_out.scans.size)
+    }
+
+    tallies = burials.tallies(spelled_out)
+    expect burials.tallies(moved) == steps.map(step => tallies[step])
+    expect burials.find_all(spelled_out) == burials.find_all(moved).map(burial => Burial {
+      ..burial,
+      loaded_step: steps[burial.loaded_step],
+      buried_step: steps[burial.buried_step],
+      freed_step: burial.freed_step.map(step => steps[step - 1] + 1),  // The off scan frees it.
+    })
+  }
 }

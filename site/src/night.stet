@@ -13,11 +13,16 @@ pub type Night {
   pub readonly start: TimeOfDay,
   pub readonly scans: List<Scan>,
   pub readonly floors: List<Floor>,
+  pub readonly judged_from: List<Floor>,  // There's one for each scan. They're for blame, and never shown.
 }
   claim @floors.size == @scans.size + 1
   claim every _, place in @floors[0].places { place == :picking }
   claim every i in 0..@scans.size {
     identical(@floors[i].after(@scans[i].pallet, @scans[i].move), some(@floors[i + 1]))
+  }
+  claim @judged_from.size == @scans.size
+  claim every i in 0..@scans.size {
+    identical(@judged_from[i], @floors[i].as_judged(@scans[i].pallet, @scans[i].move))
   }
   // Times never go back. Scans may share one, so only a step says which came first.
   claim every later in 0..@scans.size {
@@ -28,7 +33,7 @@ pub fn Night.new(start: TimeOfDay, manifest: [Pallet]) -> Night {
   claim result.start == start and result.scans.is_empty()
   claim every pallet: Pallet { result.floors[0].places.has(pallet) == manifest.has(pallet) }
 
-  Night { start, scans: [], floors: [Floor(manifest)] }
+  Night { start, scans: [], floors: [Floor(manifest)], judged_from: [] }
 }
 
 // The first whole hour that's strictly after the last scan.
@@ -53,6 +58,7 @@ pub fn Night.record(edit self, scan: Scan) -> Bool {
 
   if @scans.any(earlier => earlier.time > scan.time) { return false }
   next = @floors[@scans.size].after(scan.pallet, scan.move) else return false
+  @judged_from.push(@floors[@scans.size].as_judged(scan.pallet, scan.move))
   @scans.push(scan)
   @floors.push(next)
   true
@@ -94,12 +100,14 @@ pub fn Night.left_behind(self) -> List<Pallet> {
   last.places.keys().filter(pallet => last.is_on_dock(pallet))
 }
 
-// Rewinds from a step until the pallet is no longer aboard, which is just before it went in.
+// Rewinds from a step until the pallet is no longer in its spot, which is just before it went in or
+// last moved across.
 pub spec fn Night.entry_of(self, pallet: Pallet, step: Int) -> Int {
   claim 0 <= result <= @scans.size and result <= max(step, 0)
 
   if step <= 0 or step > @scans.size { return 0 }
-  if @floors[step].spot_of(pallet) is none { step } else { @entry_of(pallet, step - 1) }
+  spot = @floors[step].spot_of(pallet) else return step
+  if @floors[step - 1].spot_of(pallet) == spot { @entry_of(pallet, step - 1) } else { step - 1 }
 }
 
 pub proof fn entry_is_a_load(night: Night, pallet: Pallet, step: Int) {
@@ -125,7 +133,7 @@ pub proof fn unpicked_until_scanned(night: Night, pallet: Pallet, step: Int) {
   if step > 0 { unpicked_until_scanned(night, pallet, step - 1) }
 }
 
-// The latest scan before this step that put the pallet aboard.
+// The latest scan before this step that put the pallet aboard, or moved it across.
 pub fn Night.last_load(self, pallet: Pallet, step: Int) -> Int? {
   require 0 <= step <= @scans.size
   claim if @floors[step].spot_of(pallet) is not none {
