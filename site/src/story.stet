@@ -31,6 +31,8 @@ pub fn explanation(night: Night, burial: Burial) -> Text {
       "{words.names(better)} {verb} ready when {buried} went in, and should have gone in first."
     }
     :wrong_lane(clear) => "{blocker} would have blocked nothing in the {clear.lane.name} lane."
+    :reloaded if night.is_move_across(burial.buried_step - 1) =>
+      "{blocker} was moved across, into the way of {buried}."
     :reloaded => "{blocker} was taken off, and then put back in the way of {buried}."
     :lost_lane(lane) =>
       "The {lane.name} lane was clear for {blocker}, until freight for an earlier stop went in."
@@ -68,12 +70,17 @@ pub fn why_no_better(burial: Burial, waiting: [Pallet]) -> List<Text> {
 // The order of these is the evidence: did the blocker arrive before the pallet went in, or after?
 pub fn beats(night: Night, burial: Burial) -> List<Beat> {
   (buried, blocker) = (burial.pallet.name(), burial.blocker.name())
+  how = if night.is_move_across(burial.loaded_step - 1) { " (moved across)" } else { "" }
   var told: List<Beat> = [
     Beat { step: picked_step(night, burial.blocker), text: "{blocker} reached the dock" },
-    Beat { step: burial.loaded_step, text: "{buried} went in" },
+    Beat { step: burial.loaded_step, text: "{buried} went in{how}" },
     Beat { step: burial.buried_step, text: "{blocker} buried {buried}" },
   ]
-  if burial.freed_step is some(step) { told.push(Beat { step, text: "{blocker} came back off" }) }
+  if burial.freed_step is some(step) {
+    went = if night.is_move_across(step - 1) { "moved across" } else { "came back off" }
+    told.push(Beat { step, text: "{blocker} {went}" })
+  }
+
   told.sorted_by(beat => beat.step)
 }
 

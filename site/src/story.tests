@@ -112,3 +112,42 @@ test "the story of a late pick that's all within a minute" {
     "Freed at 06:10",
   ]
 }
+
+test "the story of a blocker that was moved across, and then back" {
+  expect told("""
+    22:01 3B picked
+    22:02 3B right
+    22:03 5A picked
+    22:04 5A right
+    22:05 3A picked
+    22:06 3A left
+    22:07 5A left
+    22:08 3B off
+    22:09 5A right
+    """)
+    == [
+      "No better pallet was waiting, but the blocker had already been loaded.",
+      "5A was moved across, into the way of 3A.",
+      "22:03 5A reached the dock",
+      "22:06 3A went in",
+      "22:07 5A buried 3A",
+      "22:09 5A moved across",
+      "Freed at 22:09",
+    ]
+}
+
+test "a blocker that was moved across, and later did come off, is said to have" {
+  start = "3B picked, 3B right, 5A picked, 5A left, 5A right, 3A picked, 3A left"
+  logged = night_with("{start}, 5A off, 5A left, 5A off")
+  burial = burials.find_all(logged)[1]
+  expect explanation(logged, burial) == "5A was taken off, and then put back in the way of 3A."
+  expect beats(logged, burial).last()?.text == "5A came back off"
+}
+
+test "a late pick is timed from when the buried pallet last moved across" {
+  logged = night_with("3A picked, 3A left, 3A right, 3B picked, 3B left, 5A picked, 5A right")
+  burial = burials.find_all(logged)[0]
+  expect explanation(logged, burial)
+    == "5A reached the dock 3 minutes after 3A went in, and neither lane was clear for it."
+  expect beats(logged, burial)[0] == Beat { step: 3, text: "3A went in (moved across)" }
+}
