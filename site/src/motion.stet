@@ -35,7 +35,16 @@ fn way_to_parking(from: Pose) -> List<Pose> {
 // The pose that's this part of the way through a drive.
 fn drive(from: Pose, to: Pose, part: F64) -> Pose {
   if from == to { return from }
-  way = way_to_parking(from) + way_to_parking(to).reversed()
+  along(way_to_parking(from) + way_to_parking(to).reversed(), part)
+}
+
+// It crosses at whichever of the two rows is nearer the doors, where both lanes are free.
+fn drive_across(from: Pose, to: Pose, part: F64) -> Pose {
+  x = max(from.x, to.x)
+  along([from, Pose { ..from, x }, Pose { ..to, x }, to], part)
+}
+
+fn along(way: [Pose], part: F64) -> Pose {
   legs = List.filled_by(way.size - 1, i => (way[i + 1].x - way[i].x).hypot(way[i + 1].y - way[i].y))
   var distance = legs.sum() * part
   for i, leg in legs {
@@ -43,7 +52,7 @@ fn drive(from: Pose, to: Pose, part: F64) -> Pose {
     distance -= leg
   }
 
-  to
+  way[way.size - 1]
 }
 
 // This goes from 0 to 1, and starts and stops gently.
@@ -82,6 +91,7 @@ pub fn pallet_pose(night: Night, step: Int, time: Time, pallet: Pallet) -> Pose 
   if next.pallet != pallet { return from }
   to = resting(night, step + 1, pallet)
   part = progress(time, departure(night, step), next.time)
+  if night.is_move_across(step) { return drive_across(from, to, part) }
   if next.move == :pick { between(from, to, part) } else { drive(from, to, part) }
 }
 

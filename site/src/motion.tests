@@ -1,4 +1,4 @@
-import ./helpers { night_from, pallet }
+import ./helpers { night_from, night_with, pallet, pallets_named }
 import ./shifts { Shift }
 
 test "at each scan, every pallet is drawn where the log has it" {
@@ -33,4 +33,24 @@ test "a pallet on its way in rides on the forklift" {
 test "the forklift is parked by the end, even if the last scan is a minute before it" {
   shown = night_from("06:00 1A picked\n06:59 1A left")
   expect forklift_pose(shown, 2, shown.end()) == parked
+}
+
+test "a pallet that's moved across rides on the forklift, inside the trailer and clear of the others" {
+  start = "6A picked, 6A left, 6B picked, 6B left, 3A picked, 3A left"
+  shown = night_with("{start}, 3A right, 3A left")
+  step = each(6, 7)
+  var last = resting(shown, step, pallet("3A"))
+  for time in shown.time_of(step)..=shown.time_of(step + 1) {
+    now = pallet_pose(shown, step, time, pallet("3A"))
+    expect now == forklift_pose(shown, step, time)
+    expect 186.0 <= now.x <= 326.0 and 85.0 <= now.y <= 159.0 and now.scale == 1.0
+    expect (now.x - last.x).hypot(now.y - last.y) < 20.0
+    for other in pallets_named("6A 6B").map(one => resting(shown, step, one)) {
+      expect max((now.x - other.x).abs(), (now.y - other.y).abs()) >= 70.0
+    }
+
+    last = now
+  }
+
+  expect last == resting(shown, step + 1, pallet("3A"))
 }
