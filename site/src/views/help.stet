@@ -35,7 +35,8 @@ view Rules() {
     <strong>"Loading mistake. "</strong>
     "When the buried pallet went in, the blocker had already been picked, or freight for as late "
     "a stop was on the dock and would have blocked nothing more in that spot. Or else the blocker "
-    "had a lane where it would have blocked nothing, and that lane still had room when it went in."
+    "had a lane where it would have blocked nothing, and that lane still had room when it went in. "
+    "A pallet that's moved across to the other lane counts as going in again."
   </p>
   <p>
     <strong>"Late picking. "</strong>

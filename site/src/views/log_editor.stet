@@ -147,6 +147,7 @@ view Sample(can_use: Bool, on.use) {
     <h3 class="eyebrow">"A sample"</h3>
     <pre>{sample}</pre>
     <p>"A scan is a time, a pallet, and picked, left, right or off. Names are optional."</p>
+    <p>"If a pallet was moved across to the other lane, its scan is just the new lane."</p>
     <p>"Your log never leaves this browser."</p>
     <button class="small" disabled={not can_use} on.click={on.use()}>"Use the sample"</button>
   </div>
