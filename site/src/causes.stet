@@ -62,8 +62,11 @@ fn clear_spot(floor: Floor, pallet: Pallet, lane: Lane) -> Spot? {
   claim (result is not none) == was_clear(floor, pallet, lane)
 
   if not floor.is_on_dock(pallet) { return none }
-  loaded = try floor.after(pallet, :load(lane))
-  if blocking.buried_by(loaded, pallet).is_empty() { loaded.spot_of(pallet) } else { none }
+  has_earlier_stop = floor.places.any((other, place) => {
+    other.stop < pallet.stop and place is :aboard(spot) and spot.lane == lane
+  })
+
+  if has_earlier_stop { none } else { floor.next_spot(lane) }
 }
 
 // Whether the lane was once clear for the pallet, and still has room for it.
