@@ -91,7 +91,7 @@ pub proof fn picking_changes_none(floor: Floor, picked: Pallet, a: Pallet, b: Pa
   claim if floor.after(picked, :pick) is some(next) { blocks(next, a, b) == blocks(floor, a, b) }
 }
 
-// Loading a pallet clears nothing, and any blockage that it makes is its own.
+// Loading a pallet, or moving it across, changes no blockage but its own.
 pub proof fn loading_adds_only_its_own(
   floor: Floor,
   loaded: Pallet,
@@ -101,5 +101,20 @@ pub proof fn loading_adds_only_its_own(
 ) {
   claim if floor.after(loaded, :load(lane)) is some(next) and a != loaded {
     blocks(next, a, b) == blocks(floor, a, b)
+  }
+}
+
+// A pallet can move across just when it could come off and go into that lane, and both leave every
+// pallet in the same place. So they free and bury the same ones.
+pub proof fn moving_across_is_off_and_in(floor: Floor, pallet: Pallet, lane: Lane) {
+  require floor.spot_of(pallet) is some(spot) and spot.lane != lane
+  claim match floor.after(pallet, :take_off) {
+    some(lifted) => identical(floor.after(pallet, :load(lane)), lifted.after(pallet, :load(lane)))
+    none => floor.after(pallet, :load(lane)) is none
+  }
+
+  maps_go_by_entries()
+  if floor.after(pallet, :take_off) is some(lifted) {
+    prove lifted.next_spot(lane) == floor.next_spot(lane)
   }
 }

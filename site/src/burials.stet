@@ -72,7 +72,9 @@ pub proof fn a_better_choice_is_no_worse(night: Night, step: Int, blocker: Palle
   claim if cause_at(night, step, blocker, buried) returns :passed_over(better) {
     every choice in better {
       if choice != blocker
-          and night.floors[entry].after(choice, night.scans[entry].move) returns some(instead) {
+          and night.judged_from[entry].after(choice, night.scans[entry].move) returns some(
+            instead
+          ) {
         every other: Pallet {
           if blocking.blocks(instead, choice, other) {
             blocking.blocks(night.floors[entry + 1], buried, other)
@@ -83,10 +85,19 @@ pub proof fn a_better_choice_is_no_worse(night: Night, step: Int, blocker: Palle
   }
 
   entry_is_a_load(night, buried, step)
+  if night.scans[entry].move is :load(lane) {
+    prove every other: Pallet {
+      other == buried
+        or night.judged_from[entry].places.get(other) == night.floors[entry].places.get(other)
+    }
+
+    prove night.judged_from[entry].next_spot(lane) == night.floors[entry].next_spot(lane)
+  }
 }
 
 // The pickers are only blamed if the blocker would have blocked something whenever and wherever it
-// went in. A lane that has filled up since doesn't count, as other freight needed the room.
+// went in, from the dock or at a move across. A lane that has filled up since doesn't count, as
+// other freight needed the room.
 pub proof fn a_late_pick_had_no_clear_lane(
   night: Night,
   step: Int,
@@ -99,8 +110,9 @@ pub proof fn a_late_pick_had_no_clear_lane(
   claim if cause_at(night, step, blocker, buried) returns cause and cause.blame() == :picking {
     every sooner in 0..=entry {
       every lane: Lane {
-        if night.floors[entry].after(blocker, :load(lane)) returns some(_)
-            and night.floors[sooner].after(blocker, :load(lane)) returns some(instead) {
+        if night.judged_from[entry].after(blocker, :load(lane)) returns some(_)
+            and night.judged_from[sooner].is_on_dock(blocker)
+            and night.judged_from[sooner].after(blocker, :load(lane)) returns some(instead) {
           any other: Pallet { blocking.blocks(instead, blocker, other) }
         }
       }

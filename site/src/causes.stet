@@ -66,7 +66,7 @@ fn clear_spot(floor: Floor, pallet: Pallet, lane: Lane) -> Spot? {
     other.stop < pallet.stop and place is :aboard(spot) and spot.lane == lane
   })
 
-  if has_earlier_stop { none } else { floor.next_spot(lane) }
+  if has_earlier_stop { none } else { (try floor.after(pallet, :load(lane))).spot_of(pallet) }
 }
 
 // Whether the lane was once clear for the pallet, and still has room for it.

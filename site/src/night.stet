@@ -13,16 +13,22 @@ pub type Night {
   pub readonly start: TimeOfDay,
   pub readonly scans: List<Scan>,
   pub readonly floors: List<Floor>,
-  pub readonly judged_from: List<Floor>,  // There's one for each scan. They're for blame, and never shown.
+  // There's one for each scan. They're for blame, and never shown.
+  pub readonly judged_from: List<Floor>,
 }
   claim @floors.size == @scans.size + 1
   claim every _, place in @floors[0].places { place == :picking }
   claim every i in 0..@scans.size {
     identical(@floors[i].after(@scans[i].pallet, @scans[i].move), some(@floors[i + 1]))
   }
+  // A move across is judged as if its pallet had come off, and any other scan as things stood.
   claim @judged_from.size == @scans.size
   claim every i in 0..@scans.size {
-    identical(@judged_from[i], @floors[i].as_judged(@scans[i].pallet, @scans[i].move))
+    if @scans[i].move is :load(_) and @floors[i].spot_of(@scans[i].pallet) is not none {
+      identical(@floors[i].after(@scans[i].pallet, :take_off), some(@judged_from[i]))
+    } else {
+      identical(@floors[i], @judged_from[i])
+    }
   }
   // Times never go back. Scans may share one, so only a step says which came first.
   claim every later in 0..@scans.size {
@@ -117,7 +123,7 @@ pub proof fn entry_is_a_load(night: Night, pallet: Pallet, step: Int) {
   claim entry < step and night.scans[entry].pallet == pallet and night.scans[entry].move is :load(_)
   claim every later in entry + 1..step { night.scans[later].pallet != pallet }
 
-  if step > 0 and night.floors[step - 1].spot_of(pallet) is not none {
+  if step > 0 and night.floors[step - 1].spot_of(pallet) == night.floors[step].spot_of(pallet) {
     entry_is_a_load(night, pallet, step - 1)
   }
 }

@@ -75,7 +75,8 @@ pub fn why_impossible(floor: Floor, pallet: Pallet, move: Move) -> Text {
     (:picking, _) => "{name} hasn't been picked yet."
     (:dock, :take_off) => "{name} can't come off, because it's on the dock."
     (:aboard(spot), :take_off) => "{name} can't come off, because {why_stuck(floor, spot)}."
-    (:aboard(spot), :load(lane)) if lane == spot.lane => "{name} is already in the {lane.name} lane."
+    (:aboard(spot), :load(lane)) if lane == spot.lane =>
+      "{name} is already in the {lane.name} lane."
     (:aboard(spot), :load(_)) if not floor.is_last(spot) =>
       "{name} can't move across, because {why_stuck(floor, spot)}."
     (_, :load(lane)) => "The {lane.name} lane is already full, with {lane_length} pallets."
