@@ -120,7 +120,7 @@ pub proof fn a_late_pick_had_no_clear_lane(
   }
 }
 
-fn cause_at(night: Night, step: Int, blocker: Pallet, buried: Pallet) -> Cause {
+pub fn cause_at(night: Night, step: Int, blocker: Pallet, buried: Pallet) -> Cause {
   require 0 <= step <= night.scans.size
   claim if blocking.blocks(night.floors[step], blocker, buried) {
     result == verdict(night, step, blocker, buried)

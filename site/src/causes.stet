@@ -94,7 +94,7 @@ spec fn was_better_choice(floor: Floor, load: Scan, pallet: Pallet, blocker: Pal
       or (pallet.stop >= blocker.stop and not blocks_more(floor, load, pallet)))
 }
 
-spec fn was_clear(floor: Floor, pallet: Pallet, lane: Lane) -> Bool {
+pub spec fn was_clear(floor: Floor, pallet: Pallet, lane: Lane) -> Bool {
   floor.places.get(pallet) == Place.dock
     and floor.after(pallet, :load(lane)) is some(loaded)
     and every other: Pallet { not blocking.blocks(loaded, pallet, other) }

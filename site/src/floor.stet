@@ -138,7 +138,8 @@ pub fn Floor.after(self, pallet: Pallet, move: Move) -> Floor? {
 
   place = try @destination(pallet, move)
   var places = @places
-  places[pallet] = place
+  edit entry = try places.get(pallet)  // This can't grow the map, so proofs know that it returns.
+  entry = place
   Floor { places }
 }
 
