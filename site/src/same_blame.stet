@@ -84,11 +84,7 @@ proof fn same_clear_lanes(short: Night, long: Night, at: Int, step: Int, one: Pa
 
   if step == at + 1 {
     same_floor(short, long, at, at)
-    prove identical(long.judged_from[at], short.floors[at])
     taking_off_keeps_a_lane_clear(short.floors[at], short.scans[at].pallet, one, lane)
-    prove if was_clear(long.judged_from[at], one, lane) {
-      was_clear(short.judged_from[at], one, lane)
-    }
   }
 }
 
