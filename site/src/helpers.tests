@@ -84,3 +84,6 @@ pub const frees_and_buries = """
   06:35 4A left
   06:40 4A right
   """
+
+// Commas stand for line breaks.
+pub fn log_of(scans: Str) -> Text { scans.replace(", ", "\n") }
