@@ -95,6 +95,16 @@ pub proof fn a_better_choice_is_no_worse(night: Night, step: Int, blocker: Palle
   }
 }
 
+// The loader is never told to have used a pallet that no scan ever puts aboard.
+pub proof fn a_better_choice_was_loaded(night: Night, step: Int, blocker: Pallet, buried: Pallet) {
+  require 0 <= step <= night.scans.size and blocking.blocks(night.floors[step], blocker, buried)
+  claim if cause_at(night, step, blocker, buried) returns :passed_over(better) {
+    every choice in better {
+      any scan in night.scans { scan.pallet == choice and scan.move is :load(_) }
+    }
+  }
+}
+
 // The pickers are only blamed if the blocker would have blocked something whenever and wherever it
 // went in, from the dock or at a move across. A lane that has filled up since doesn't count, as
 // other freight needed the room.

@@ -237,3 +237,26 @@ test "an off scan before each move across changes no burial and no blame" {
     })
   }
 }
+
+test "a pallet that's picked and never loaded changes no burial and no blame" {
+  var rng = random.new(2)
+  for logged in long_nights(true) + Shift.all.map(shift => shift.night()) {
+    stray = Pallet { stop: pallets.stops[rng.below(pallets.stop_count)], letter: 'Z' }
+    at = rng.below(logged.scans.size + 1)
+    var scans = copy logged.scans
+    scans.insert(at, Scan { time: logged.time_of(at), pallet: stray, move: :pick })
+    var longer = Night(logged.start, [stray] + logged.floors[0].places.keys())
+    for scan in scans { expect longer.record(scan) }
+
+    // These are the longer night's steps, for each of the shorter one's.
+    steps = List.filled_by(logged.floors.size, step => if step > at { step + 1 } else { step })
+    tallies = burials.tallies(longer)
+    expect burials.tallies(logged) == steps.map(step => tallies[step])
+    expect burials.find_all(longer) == burials.find_all(logged).map(burial => Burial {
+      ..burial,
+      loaded_step: steps[burial.loaded_step],
+      buried_step: steps[burial.buried_step],
+      freed_step: burial.freed_step.map(step => steps[step]),
+    })
+  }
+}
