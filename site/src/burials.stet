@@ -51,10 +51,11 @@ spec fn verdict(night: Night, step: Int, blocker: Pallet, buried: Pallet) -> Cau
     night.judged_from[..second],
     night.judged_from[second],
     blocker,
+    night.ever_loaded,
   )
 }
 
-// While a blockage lasts, no later scan can shift the blame for it.
+// While a blockage lasts, it has the same verdict at every step of the night.
 pub proof fn a_verdict_stands(night: Night, step: Int, blocker: Pallet, buried: Pallet) {
   require 0 <= step < night.scans.size
   claim if blocking.blocks(night.floors[step + 1], blocker, buried)
@@ -143,6 +144,7 @@ pub fn cause_at(night: Night, step: Int, blocker: Pallet, buried: Pallet) -> Cau
     night.judged_from[..second],
     night.judged_from[second],
     blocker,
+    night.ever_loaded,
   )
 }
 

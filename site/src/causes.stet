@@ -43,14 +43,21 @@ fn would_block_more(floor: Floor, load: Scan, pallet: Pallet) -> Bool {
   would_block(floor, pallet, load.move).any(other => not blocked_anyway.has(other))
 }
 
-// The pallets on the dock that should have had this load's spot.
-fn better_choices(floor: Floor, load: Scan, blocker: Pallet) -> List<Pallet> {
+// The pallets on the dock that should have had this load's spot. One that's never loaded may have
+// been damaged, and a log can't say.
+fn better_choices(
+  floor: Floor,
+  load: Scan,
+  blocker: Pallet,
+  ever_loaded: Set<Pallet>,
+) -> List<Pallet> {
   claim every pallet: Pallet {
-    result.has(pallet) == was_better_choice(floor, load, pallet, blocker)
+    result.has(pallet) == was_better_choice(floor, load, pallet, blocker, ever_loaded)
   }
 
   floor.places.keys().filter(pallet => {
     floor.is_on_dock(pallet)
+      and ever_loaded.has(pallet)
       and pallet.stop >= blocker.stop
       and (pallet == blocker or not would_block_more(floor, load, pallet))
   })
@@ -88,8 +95,15 @@ spec fn blocks_more(floor: Floor, load: Scan, pallet: Pallet) -> Bool {
   }
 }
 
-spec fn was_better_choice(floor: Floor, load: Scan, pallet: Pallet, blocker: Pallet) -> Bool {
+spec fn was_better_choice(
+  floor: Floor,
+  load: Scan,
+  pallet: Pallet,
+  blocker: Pallet,
+  ever_loaded: Set<Pallet>,
+) -> Bool {
   floor.places.get(pallet) == Place.dock
+    and ever_loaded.has(pallet)
     and (pallet == blocker
       or (pallet.stop >= blocker.stop and not blocks_more(floor, load, pallet)))
 }
@@ -108,9 +122,19 @@ spec fn was_once_clear(earlier: [Floor], floor: Floor, pallet: Pallet, lane: Lan
 // It takes two choices to make a blockage. `first` is the floor just before `load` put the buried
 // pallet in, and `second` is the floor just before the blocker went in. `earlier` has all the
 // night's floors before that. Each is as it's judged, with a pallet that's about to move across on
-// the dock.
-pub fn judge(first: Floor, load: Scan, earlier: [Floor], second: Floor, blocker: Pallet) -> Cause {
-  spec had_better_pallet = any pallet: Pallet { was_better_choice(first, load, pallet, blocker) }
+// the dock. `ever_loaded` is all that's known of the rest of the night.
+pub fn judge(
+  first: Floor,
+  load: Scan,
+  earlier: [Floor],
+  second: Floor,
+  blocker: Pallet,
+  ever_loaded: Set<Pallet>,
+) -> Cause {
+  spec had_better_pallet = any pallet: Pallet {
+    was_better_choice(first, load, pallet, blocker, ever_loaded)
+  }
+
   spec had_clear_lane = was_clear(second, blocker, :left) or was_clear(second, blocker, :right)
   spec had_one_earlier = was_once_clear(earlier, second, blocker, :left)
     or was_once_clear(earlier, second, blocker, :right)
@@ -118,12 +142,12 @@ pub fn judge(first: Floor, load: Scan, earlier: [Floor], second: Floor, blocker:
   claim (result is :passed_over(_)) == had_better_pallet
   claim if result is :passed_over(better) {
     every pallet: Pallet {
-      better.has(pallet) == was_better_choice(first, load, pallet, blocker)
+      better.has(pallet) == was_better_choice(first, load, pallet, blocker, ever_loaded)
     }
   }
 
   claim every pallet: Pallet {
-    result.prefers(pallet) == was_better_choice(first, load, pallet, blocker)
+    result.prefers(pallet) == was_better_choice(first, load, pallet, blocker, ever_loaded)
   }
 
   claim (result is :wrong_lane(_)) == (had_clear_lane and not had_better_pallet)
@@ -150,7 +174,7 @@ pub fn judge(first: Floor, load: Scan, earlier: [Floor], second: Floor, blocker:
     result.blame() == :picking
   }
 
-  better = better_choices(first, load, blocker)
+  better = better_choices(first, load, blocker, ever_loaded)
   if not better.is_empty() { return :passed_over(better) }
   if clear_spot(second, blocker, :left) is some(spot) { return :wrong_lane(spot) }
   if clear_spot(second, blocker, :right) is some(spot) { return :wrong_lane(spot) }

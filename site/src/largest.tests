@@ -106,7 +106,7 @@ test "on a crowded dock, the label doesn't cover a better choice" {
   tab = open_tab("/")
   tab.resize(1440, 900)
   picks = manifest.map(name => "06:00 {name} picked\n").join("")
-  open_log(tab, "{picks}06:10 1A left\n06:20 9C left")
+  open_log(tab, "{picks}06:10 1A left\n06:20 9C left\n06:30 9A right\n06:40 9B right")
   tab.click(css("[data-burial='1A']"))
   label = tab.bounding_box(css(".along"))
   for name in ["9A", "9B"] {

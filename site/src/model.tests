@@ -14,7 +14,7 @@ data Stowed {
   scan: Scan,
   step: Int,
   deeper: List<Pallet>,
-  dock: List<Pallet>,
+  choices: List<Pallet>,
   unpicked: List<Pallet>,
   clear: Spot?,
   once_clear: Lane?,
@@ -23,6 +23,7 @@ data Stowed {
 data Clerk {
   manifest: List<Pallet>,
   unpicked: List<Pallet>,
+  never_loaded: List<Pallet>,  // He's told of these in advance.
   scans_seen: Int = 0,
   lanes: List<List<Stowed>> = [[], []],
   chances: List<(Pallet, Lane)> = [],  // Each is a lane that was clear for a pallet on the dock.
@@ -34,7 +35,7 @@ fn cause_of(inner: Stowed, outer: Stowed) -> Cause {
   within_reach = inner.deeper.filter(one => one.stop >= inner.scan.pallet.stop)
   latest_stop = within_reach.map(one => Int(one.stop)).min() else pallets.stop_count
   blocker = outer.scan.pallet
-  better = inner.dock.filter(one => one == blocker or blocker.stop <= one.stop <= latest_stop)
+  better = inner.choices.filter(one => one == blocker or blocker.stop <= one.stop <= latest_stop)
   if not better.is_empty() { return :passed_over(better) }
   if outer.clear is some(spot) { return :wrong_lane(spot) }
   if not inner.unpicked.has(blocker) { return :reloaded }
@@ -60,7 +61,7 @@ fn Clerk.look_around(self, scan: Scan, into: Lane) -> Stowed {
     scan,
     step: @scans_seen,
     deeper: @lanes[Int(into)].map(one => one.scan.pallet),
-    dock: @dock(),
+    choices: @dock().filter(one => not @never_loaded.has(one)),
     unpicked: @unpicked,
     clear: @clear_lanes(scan.pallet)
       .first()
@@ -149,7 +150,8 @@ fn Clerk.tally(self) -> Tally {
 fn compare_with_clerk(logged: Night) -> List<Burial> {
   manifest = logged.floors[0].places.keys()
   tallies = burials.tallies(logged)
-  var clerk = Clerk { manifest, unpicked: manifest }
+  never_loaded = manifest.filter(one => logged.floors.all(floor => floor.spot_of(one) is none))
+  var clerk = Clerk { manifest, unpicked: manifest, never_loaded }
   for index, scan in logged.scans {
     clerk.see(scan)
     expect burials.tally(logged, index + 1) == clerk.tally()

@@ -15,6 +15,7 @@ pub type Night {
   pub readonly floors: List<Floor>,
   // There's one for each scan. They're for blame, and never shown.
   pub readonly judged_from: List<Floor>,
+  pub readonly ever_loaded: Set<Pallet>,
 }
   claim @floors.size == @scans.size + 1
   claim every _, place in @floors[0].places { place == :picking }
@@ -30,6 +31,11 @@ pub type Night {
       identical(@floors[i], @judged_from[i])
     }
   }
+  // A pallet counts as loaded if any scan puts it aboard, even if it comes off again.
+  claim every pallet: Pallet {
+    @ever_loaded.has(pallet)
+      == any scan in @scans { scan.pallet == pallet and scan.move is :load(_) }
+  }
   // Times never go back. Scans may share one, so only a step says which came first.
   claim every later in 0..@scans.size {
     every earlier in 0..later { @scans[earlier].time <= @scans[later].time }
@@ -39,7 +45,7 @@ pub fn Night.new(start: TimeOfDay, manifest: [Pallet]) -> Night {
   claim result.start == start and result.scans.is_empty()
   claim every pallet: Pallet { result.floors[0].places.has(pallet) == manifest.has(pallet) }
 
-  Night { start, scans: [], floors: [Floor(manifest)], judged_from: [] }
+  Night { start, scans: [], floors: [Floor(manifest)], judged_from: [], ever_loaded: Set() }
 }
 
 // The first whole hour that's strictly after the last scan.
@@ -65,6 +71,7 @@ pub fn Night.record(edit self, scan: Scan) -> Bool {
   if @scans.any(earlier => earlier.time > scan.time) { return false }
   next = @floors[@scans.size].after(scan.pallet, scan.move) else return false
   @judged_from.push(@floors[@scans.size].as_judged(scan.pallet, scan.move))
+  if scan.move is :load(_) { @ever_loaded.add(scan.pallet) }
   @scans.push(scan)
   @floors.push(next)
   true

@@ -51,8 +51,10 @@ pub fn explanation(night: Night, burial: Burial) -> Text {
 }
 
 // Says what was wrong with the waiting pallets that weren't better choices.
-pub fn why_no_better(burial: Burial, waiting: [Pallet]) -> List<Text> {
-  others = waiting.filter(pallet => not burial.cause.prefers(pallet))
+pub fn why_no_better(night: Night, burial: Burial, waiting: [Pallet]) -> List<Text> {
+  never_loaded = waiting.filter(pallet => not night.ever_loaded.has(pallet))
+  others =
+    waiting.filter(pallet => not burial.cause.prefers(pallet) and not never_loaded.has(pallet))
   sooner = words.names(others.filter(pallet => pallet.stop < burial.blocker.stop))
   later = words.names(others.filter(pallet => pallet.stop >= burial.blocker.stop))
   var told = List<Text>()
@@ -62,6 +64,16 @@ pub fn why_no_better(burial: Burial, waiting: [Pallet]) -> List<Text> {
 
   if not later.is_empty() {
     told.push("In that spot, {later} would have blocked more freight.")
+  }
+
+  if not never_loaded.is_empty() {
+    why = if never_loaded.size == 1 {
+      "was never loaded, so it doesn't count as a better choice"
+    } else {
+      "were never loaded, so they don't count as better choices"
+    }
+
+    told.push("{words.names(never_loaded)} {why}.")
   }
 
   told

@@ -33,15 +33,15 @@ test "the story of a blocker that was reloaded" {
 }
 
 test "the story of one better pallet, which isn't the blocker" {
-  expect told("22:01 6A picked\n22:02 3A picked\n22:03 3A left\n22:04 5A picked\n22:05 5A left")
-    == [
-      "A better choice was waiting on the dock.",
-      "6A was ready when 3A went in, and should have gone in first.",
-      "22:03 3A went in",
-      "22:04 5A reached the dock",
-      "22:05 5A buried 3A",
-      "Shipped behind 1 pallet",
-    ]
+  start = "22:01 6A picked\n22:02 3A picked\n22:03 3A left"
+  expect told("{start}\n22:04 5A picked\n22:05 5A left\n22:06 6A right") == [
+    "A better choice was waiting on the dock.",
+    "6A was ready when 3A went in, and should have gone in first.",
+    "22:03 3A went in",
+    "22:04 5A reached the dock",
+    "22:05 5A buried 3A",
+    "Shipped behind 1 pallet",
+  ]
 }
 
 test "the story of a wrong lane that was put right" {
@@ -92,11 +92,13 @@ test "a move across says what it no longer blocks, and what it now blocks" {
 }
 
 test "each waiting pallet that was no better has its own reason" {
-  ready = "6A picked, 5C picked, 4A picked, 3A picked"
-  logged = night_with("5B picked, 5B left, {ready}, 3A left, 5A picked, 5A left")
-  expect why_no_better(burials.find_all(logged)[0], pallets_named("6A 5C 4A")) == [
+  ready = "6A picked, 5C picked, 4A picked, 6Z picked, 5Z picked, 4Z picked, 3A picked"
+  rest = "6A right, 5C right, 4A right"
+  logged = night_with("5B picked, 5B left, {ready}, 3A left, 5A picked, 5A left, {rest}")
+  expect why_no_better(logged, burials.find_all(logged)[0], pallets_named("6A 5C 4A 6Z 5Z 4Z")) == [
     "In that spot, 4A would have been buried too.",
     "In that spot, 6A would have blocked more freight.",
+    "4Z, 5Z and 6Z were never loaded, so they don't count as better choices.",
   ]
 }
 

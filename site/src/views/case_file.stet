@@ -49,7 +49,7 @@ view DockThen(burial: Burial) {
         }
       </ul>
     }
-    for reason in story.why_no_better(burial, @waiting) {
+    for reason in story.why_no_better(replay.night, burial, @waiting) {
       <small class="muted">{reason}</small>
     }
   </section>

@@ -36,6 +36,7 @@ view Rules() {
     "When the buried pallet went in, the blocker had already been picked, or freight for as late "
     "a stop was on the dock and would have blocked nothing more in that spot. Or else the blocker "
     "had a lane where it would have blocked nothing, and that lane still had room when it went in. "
+    "A pallet that's never loaded anywhere in the log is never a better choice. "
     "A pallet that's moved across to the other lane counts as going in again."
   </p>
   <p>
