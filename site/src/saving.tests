@@ -1,0 +1,69 @@
+// Her log isn't lost, to another tab's old text or to a browser that can't save.
+import test_tabs { BrowserTab, css, open_tab, wait }
+import ./helpers { log_of }
+import ./reading { figures, log_field, open_editor, open_log }
+
+with test_tabs
+
+const four_scans = log_of("22:00 1A picked, 22:02 3A picked, 22:05 1A left, 22:10 3A left")
+const corrected = "{four_scans}\n22:15 3A right"
+
+// The first tab has the four scans in its editor.
+fn two_tabs() -> (BrowserTab, BrowserTab) {
+  tab = open_tab("/")
+  open_log(tab, four_scans)
+  tab.click("Edit your log")
+  (tab, open_tab("/"))
+}
+
+test "text that she hasn't changed follows another tab's correction" {
+  (tab, other) = two_tabs()
+  open_log(other, corrected)
+  wait(1s)
+  expect tab.value(log_field) == corrected and not tab.is_visible("Undo changes")
+  tab.click("Close")
+  tab.click("Edit your log")
+  expect tab.value(log_field) == corrected
+  tab.type(log_field, "{tab.value(log_field)}\ntrailer 7702")
+  tab.click("Open this log")
+  wait(1s)
+  for one in [tab, other] {
+    expect figures(one) == "23:00 0 0 0 0"
+    one.reload()
+    one.click("Your night")
+    expect figures(one) == "23:00 0 0 0 0" and one.is_visible("Trailer 7702 · 2 of 2 aboard")
+  }
+}
+
+test "text that she has changed stays, until she undoes her changes" {
+  (tab, other) = two_tabs()
+  tab.type(log_field, "{four_scans}\n# checked")
+  is_closed = each(false, true)
+  if is_closed { tab.click("Close") }
+  open_log(other, corrected)
+  wait(1s)
+  if is_closed { tab.click("Edit your log") }
+  expect tab.value(log_field) == "{four_scans}\n# checked"
+  tab.click("Undo changes")
+  expect tab.value(log_field) == corrected
+}
+
+test "text that she hasn't changed goes when another tab removes her night" {
+  (tab, other) = two_tabs()
+  open_editor(other)
+  other.click("Remove your night")
+  wait(1s)
+  expect tab.value(log_field) == ""
+}
+
+test "a complaint about a damaged log goes when another tab replaces it" {
+  tab = open_tab("/")
+  tab.store(:local, "log", `"06:00 1A left"`)
+  open_editor(tab)
+  tab.click("Open this log")
+  expect tab.texts(css("#problem")) == ["Line 1: 1A hasn't been picked yet."]
+  open_log(open_tab("/"), four_scans)
+  wait(1s)
+  expect tab.value(log_field) == four_scans
+  expect tab.texts(css("#problem, .is-marked")).join("") == ""
+}
