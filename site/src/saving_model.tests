@@ -1,0 +1,65 @@
+// Draws what she might do in two tabs, and compares the page with what README.md promises her.
+import random
+import test_tabs { BrowserTab, open_tab }
+import ./reading { log_field, open_editor }
+
+with test_tabs
+
+type Deed = toggle_editor | type_log | type_note | undo | submit | remove
+
+// `typed` is text that she has changed there, and hasn't had accepted.
+data Desk { tab: BrowserTab, is_editing: Bool = false, typed: Text? = none }
+
+fn Desk.field(self, night: Str) -> Text { @typed else night }
+
+fn Desk.type(edit self, text: Text) {
+  @tab.type(log_field, text)
+  @typed = text
+}
+
+// `night` is the text of her night, and `count` makes each thing that she types different.
+fn Desk.act(edit self, deed: Deed, count: Int, edit night: Text) {
+  if not @is_editing {
+    open_editor(@tab)
+    @is_editing = true
+    return
+  }
+
+  match deed {
+    :toggle_editor => {
+      @tab.click("Close")
+      @is_editing = false
+    }
+    :type_log => @type("6:00 1A picked\n#{count}")
+    :type_note if not @field(night).is_empty() => @type("{@field(night)}{count}")
+    :undo if not night.is_empty() and @field(night) != night => {
+      @tab.click("Undo changes")
+      @typed = none
+    }
+    :submit if not @field(night).is_empty() => {
+      @tab.click("Open this log")
+      night = @field(night)
+      self = Desk { tab: @tab }
+    }
+    :remove if not night.is_empty() => {
+      @tab.click("Remove your night")
+      night = ""
+      self = Desk { tab: @tab }
+    }
+    else => {}
+  }
+}
+
+test "in either tab, the field has what she typed there, or else her night as it is now" {
+  set_time_limit(120s)
+  var rng = random.new(each(1, 2))
+  var desks = [Desk { tab: open_tab("/") }, Desk { tab: open_tab("/") }]
+  var night = ""
+  for count in 0..120 {
+    desks[rng.below(2)].act(Deed.all[rng.below(Deed.all.size)], count, edit night)
+    for desk in desks {
+      expect desk.tab.is_visible("Your night") == not night.is_empty()
+      if desk.is_editing { expect desk.tab.value(log_field) == desk.field(night) }
+    }
+  }
+}
