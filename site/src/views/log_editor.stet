@@ -9,8 +9,8 @@ const sample: Str = embed "../logs/sample.txt"
 
 pub view LogEditor() {
   var is_open = false
-  var text = ""
-  var has_draft = false  // Text that she hasn't had accepted is kept while the dialog is closed.
+  var text = own_night.text
+  var last_seen = own_night.text
   var problem = ""
   var mark: code_view.Mark? = none
   live label = if own_night.log is none { "Open a log" } else { "Edit your log" }
@@ -25,14 +25,18 @@ pub view LogEditor() {
     forget_problem()
   }
 
-  fn open() {
-    if not @has_draft { start_from(own_night.text) }
-    @is_open = true
+  // Text that she hasn't changed follows her night, whether or not the dialog is open.
+  task follow_her_night {
+    restart on own_night.text
+
+    if @text == @last_seen { start_from(own_night.text) }
+    @last_seen = own_night.text
   }
 
+  // Text that she has changed, and hasn't had accepted, is kept while the dialog is closed.
   fn close() {
     read_file.stop()
-    @has_draft = @text != own_night.text and not @text.is_blank()
+    if @text == own_night.text or @text.is_blank() { start_from(own_night.text) }
     @is_open = false
   }
 
@@ -73,7 +77,7 @@ pub view LogEditor() {
     }
   }
 
-  <button class="opener" on.click={open()}><Icon name={icons.file_text}/>{@label}</button>
+  <button class="opener" on.click={@is_open = true}><Icon name={icons.file_text}/>{@label}</button>
   if @is_open {
     <dialog.Dialog class="editor" aria-label="Your own night" on.close={close()}>
       <h2>"Replay a night of your own"</h2>
