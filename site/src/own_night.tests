@@ -1,6 +1,6 @@
 import test_tabs { BrowserTab, css, open_tab, wait }
 import ./helpers { day_shift, shared_minutes }
-import ./reading { chart_times, figures, log_field, open_editor, open_log }
+import ./reading { chart_times, figures, log_field, open_editor, open_log, save_warning }
 
 with test_tabs
 
@@ -201,7 +201,7 @@ test "if the browser can't save her night, it's still replayed, and she's told" 
   tab.click("The complaint")
   tab.click("Your night")
   expect figures(tab) == "09:00 2 2 1 1"
-  expect tab.is_visible("Your changes couldn't be saved on this device.")
+  expect tab.is_visible(save_warning)
 }
 
 test "a log can be typed and opened by keyboard, and its keys don't move the replay" {

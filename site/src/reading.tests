@@ -23,6 +23,8 @@ pub fn scrub(tab: BrowserTab, to: Str) {
 
 pub const log_field = "Paste the scanner's log"
 
+pub const save_warning = "Your changes couldn't be saved on this device."
+
 pub fn open_editor(tab: BrowserTab) {
   tab.click(if tab.is_visible("Your night") { "Edit your log" } else { "Open a log" })
 }

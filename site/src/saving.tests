@@ -1,7 +1,7 @@
 // Her log isn't lost, to another tab's old text or to a browser that can't save.
 import test_tabs { BrowserTab, css, open_tab, wait }
 import ./helpers { log_of }
-import ./reading { figures, log_field, open_editor, open_log }
+import ./reading { figures, log_field, open_editor, open_log, save_warning }
 
 with test_tabs
 
@@ -66,4 +66,39 @@ test "a complaint about a damaged log goes when another tab replaces it" {
   wait(1s)
   expect tab.value(log_field) == four_scans
   expect tab.texts(css("#problem, .is-marked")).join("") == ""
+}
+
+test "she's told of each log that isn't saved, and the warning goes once one is" {
+  second = log_of("06:00 2A picked, 06:05 2A left")
+  tab = open_tab("/")
+  tab.set_storage_full(true)
+  open_log(tab, four_scans)
+  expect tab.is_visible(save_warning)
+  tab.click("Dismiss")
+  expect not tab.is_visible(save_warning)
+  open_log(tab, second)
+  expect figures(tab) == "07:00 0 0 0 0" and tab.is_visible(save_warning)
+  wait(10m)
+  expect tab.is_visible(save_warning)
+  if each(true, false) { tab.click("Dismiss") }
+  tab.set_storage_full(false)
+  open_editor(tab)
+  tab.click("Open this log")
+  expect not tab.is_visible(save_warning)
+  tab.reload()
+  tab.click("Your night")
+  expect figures(tab) == "07:00 0 0 0 0"
+}
+
+test "she's told if her night couldn't be removed, even after dismissing a warning" {
+  tab = open_tab("/")
+  open_log(tab, four_scans)
+  tab.set_storage_full(true)
+  open_log(tab, corrected)
+  tab.click("Dismiss")
+  open_editor(tab)
+  tab.click("Remove your night")
+  expect tab.is_visible(save_warning)
+  tab.reload()
+  expect tab.is_visible("Your night")
 }
