@@ -1,7 +1,8 @@
-// Draws what she might do in two tabs, and compares the page with what README.md promises her.
+// Draws what she might do with her log, and compares the page with what README.md promises her.
+import json
 import random
 import test_tabs { BrowserTab, open_tab }
-import ./reading { log_field, open_editor }
+import ./reading { log_field, open_editor, open_log, save_warning }
 
 with test_tabs
 
@@ -60,6 +61,34 @@ test "in either tab, the field has what she typed there, or else her night as it
     for desk in desks {
       expect desk.tab.is_visible("Your night") == not night.is_empty()
       if desk.is_editing { expect desk.tab.value(log_field) == desk.field(night) }
+    }
+  }
+}
+
+test "each save either reaches the browser, or gets a warning, whatever came before it" {
+  set_time_limit(120s)
+  var rng = random.new(1)
+  tab = open_tab("/")
+  var night = ""
+  for count in 0..40 {
+    is_full = rng.below(3) > 0
+    tab.set_storage_full(is_full)
+    if night.is_empty() or rng.below(2) == 0 {
+      night = "6:00 1A picked\n#{count}"
+      open_log(tab, night)
+    } else {
+      is_removal = rng.below(2) == 0
+      open_editor(tab)
+      tab.click(if is_removal { "Remove your night" } else { "Open this log" })
+      if is_removal { night = "" }
+    }
+
+    is_saved = (tab.stored(:local, "log") else `""`) == json.encode(night)
+    expect is_saved or is_full
+    expect tab.is_visible(save_warning) == not is_saved
+    if not is_saved and rng.below(2) == 0 {
+      tab.click("Dismiss")
+      expect not tab.is_visible(save_warning)
     }
   }
 }
