@@ -52,3 +52,6 @@ html, body { background: var(--night); color: var(--ink); font-variant-numeric: 
   letter-spacing: 0.08em;
   text-transform: uppercase;
 }
+
+/* The page's only toast has a Dismiss button of its own, so it needs no × as well. */
+.toast-dismiss { display: none; }

@@ -1,4 +1,5 @@
 import icons { Icon }
+import widgets/toasts { ToastList }
 import widgets/tooltips { Tooltips }
 import ./keys
 import ./own_night
@@ -37,6 +38,7 @@ view Page() {
     <Route/>
     // A tooltip reads its text only once, so it starts over with each scan.
     <Tooltips key={replay.step}/>
+    <ToastList/>
   </main>
 }
 

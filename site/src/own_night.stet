@@ -1,10 +1,13 @@
 // The supervisor's own night. Only its text is saved, and that's read again on each visit.
 import storage
+import widgets/toasts
 import ./replay
 import ./scan_log { Log }
 import ./selection
 
-live saved = storage.slot<Text>("log", "", on.outside_change: follow_other_tab())
+// The slot's own notice doesn't come back once it's dismissed, however many more saves fail.
+live saved =
+  storage.slot<Text>("log", "", shows_notice: false, on.outside_change: follow_other_tab())
 
 pub live text = @saved.value
 pub live log: Log? = some(scan_log.parse(@text)) catch _ { none }
@@ -29,13 +32,26 @@ pub fn open(text: Str) {
   }
 
   accepted = scan_log.parse(text)
-  @saved.set(text)
+  save(text)
   selection.open_night(:hers(accepted))
 }
 
 pub fn remove() {
-  @saved.set("")
+  save("")
   selection.open_night(:made_up(:complaint))
+}
+
+fn save(text: Str) {
+  @saved.set(text)
+  if @saved.has_failed { warn_unsaved() } else { warn_unsaved.stop() }
+}
+
+// Only a toast with a button can be taken down again, which stopping this does.
+action warn_unsaved() {
+  restart if running
+
+  warning = "Your changes couldn't be saved on this device."
+  _ = await toasts.show_with_button(warning, "Dismiss", kind: :error, duration: 0s)
 }
 
 fn follow_other_tab() {

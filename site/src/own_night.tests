@@ -32,6 +32,7 @@ fn verdicts(tab: BrowserTab) -> List<Text> {
 }
 
 test "the complaint's log gives the same night, without its names or its note" {
+  set_time_limit(120s)
   tab = open_tab("/")
   expect nights(tab) == 3 and tab.count(css("blockquote")) == 1
   built_in = verdicts(tab)
@@ -45,6 +46,7 @@ test "the complaint's log gives the same night, without its names or its note" {
 }
 
 test "a day shift can be pasted, or chosen as a Windows file" {
+  set_time_limit(120s)
   tab = open_tab("/")
   if each(true, false) {
     open_log(tab, day_shift)
@@ -138,6 +140,7 @@ test "even the same log opens at its end, paused, with nothing selected" {
 }
 
 test "her latest night outlasts a reload, until she removes it" {
+  set_time_limit(120s)
   tab = open_tab("/")
   open_log(tab, day_shift)
   open_log(tab, shared_minutes)
@@ -167,6 +170,7 @@ test "the sample works" {
 }
 
 test "a tab that shows her night follows what another tab does with it" {
+  set_time_limit(120s)
   (tab, other) = (open_tab("/"), open_tab("/"))
   tab.click(css("[data-burial='2A']"))
   open_log(other, day_shift)

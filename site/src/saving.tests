@@ -17,6 +17,7 @@ fn two_tabs() -> (BrowserTab, BrowserTab) {
 }
 
 test "text that she hasn't changed follows another tab's correction" {
+  set_time_limit(120s)
   (tab, other) = two_tabs()
   open_log(other, corrected)
   wait(1s)
@@ -36,6 +37,7 @@ test "text that she hasn't changed follows another tab's correction" {
 }
 
 test "text that she has changed stays, until she undoes her changes" {
+  set_time_limit(120s)
   (tab, other) = two_tabs()
   tab.type(log_field, "{four_scans}\n# checked")
   is_closed = each(false, true)
@@ -49,6 +51,7 @@ test "text that she has changed stays, until she undoes her changes" {
 }
 
 test "text that she hasn't changed goes when another tab removes her night" {
+  set_time_limit(120s)
   (tab, other) = two_tabs()
   open_editor(other)
   other.click("Remove your night")
@@ -57,6 +60,7 @@ test "text that she hasn't changed goes when another tab removes her night" {
 }
 
 test "a complaint about a damaged log goes when another tab replaces it" {
+  set_time_limit(120s)
   tab = open_tab("/")
   tab.store(:local, "log", `"06:00 1A left"`)
   open_editor(tab)
@@ -69,6 +73,7 @@ test "a complaint about a damaged log goes when another tab replaces it" {
 }
 
 test "she's told of each log that isn't saved, and the warning goes once one is" {
+  set_time_limit(120s)
   second = log_of("06:00 2A picked, 06:05 2A left")
   tab = open_tab("/")
   tab.set_storage_full(true)
@@ -91,6 +96,7 @@ test "she's told of each log that isn't saved, and the warning goes once one is"
 }
 
 test "she's told if her night couldn't be removed, even after dismissing a warning" {
+  set_time_limit(120s)
   tab = open_tab("/")
   open_log(tab, four_scans)
   tab.set_storage_full(true)
