@@ -1,6 +1,7 @@
+import random
 import ./clock
 import ./floor { Floor, Lane, Move }
-import ./night { Night }
+import ./night { Night, Scan }
 import ./pallets { Pallet }
 import ./scan_log
 
@@ -49,6 +50,37 @@ pub fn Attempt.move_on(self, from: Floor) -> (Pallet, Move) {
     some(:dock) => (chosen, :load(@lane))
     else => (chosen, if @stays_aboard { :load(@lane) } else { :take_off })
   }
+}
+
+pub fn night_of(attempts: [Attempt]) -> Night {
+  var made = Night(evening, small_manifest)
+  for attempt in attempts {
+    (pallet, move) = attempt.move_on(made.floors[made.scans.size])
+
+    // Scans share a time in threes, so that a time can't stand in for a step.
+    _ = made.record(Scan { time: 5 + 7 * (made.scans.size / 3), pallet, move })
+  }
+
+  made
+}
+
+pub fn long_nights(with_moves_across: Bool) -> List<Night> {
+  var rng = random.new(1), nights = List<Night>()
+  for _ in 0..100 {
+    var attempts = List<Attempt>()
+    for _ in 0..30 {
+      // A pallet is usually moved twice running, or the dock would always have a better choice.
+      choice = rng.below(8)
+      for _ in 0..min(1 + rng.below(4), 2) {
+        stays_aboard = with_moves_across and rng.below(3) > 0
+        attempts.push(Attempt { choice, lane: Lane.all[rng.below(2)], stays_aboard })
+      }
+    }
+
+    nights.push(night_of(attempts))
+  }
+
+  nights
 }
 
 pub const day_shift = """

@@ -1,6 +1,8 @@
 // The page, for burials that had more blockers after their first.
 import test_tabs { BrowserTab, css, open_tab }
-import ./helpers { log_of }
+import ./blocking
+import ./helpers { log_of, long_nights }
+import ./night { Night }
 import ./reading { figures, open_log }
 
 with test_tabs
@@ -58,5 +60,58 @@ test "in the complaint, 2A has eight later blockers, and the other burials have 
   for _ in 0..6 {
     tab.click("Next burial")
     expect tab.count(css(".verdict")) == 1 and tab.count(css(".later")) == 0
+  }
+}
+
+fn written_out(drawn: Night) -> Text {
+  lines = drawn.scans.map(scan => {
+    move = match scan.move {
+      :pick => "picked"
+      :load(lane) => lane.name
+      :take_off => "off"
+    }
+
+    "06:00 {scan.pallet.name()} {move}"
+  })
+
+  lines.join("\n")
+}
+
+// The last verdict that the page gives for each buried pallet and blocker, by their names.
+fn read_verdicts(tab: BrowserTab) -> Map<(Text, Text), Text> {
+  var verdicts = Map<(Text, Text), Text>()
+  count = tab.count(css(".burials li"))
+  tab.click(css(".burials li:first-child button"))
+  for _ in 0..count {
+    buried = tab.texts(css("aside header .tag"))[0]
+    for pair in tab.texts(css("hgroup h2, .later strong, aside .blame")).chunks(2) {
+      verdicts[(buried, pair[0].cut_last(' ').1 else panic("it names the blocker"))] = pair[1]
+    }
+
+    tab.click("Next burial")
+  }
+
+  verdicts
+}
+
+test "she can work out each side's extra moves from the verdicts on the page" {
+  set_time_limit(120s)
+  tab = open_tab("/")
+  by_cost = long_nights(true).sorted_by(one => -blocking.extra_moves(one.floor_at(one.end())).size)
+  for drawn in by_cost[..6] {
+    open_log(tab, written_out(drawn))
+    shares = tab.texts(css(".figures dd"))[3..].join(" ")
+    verdicts = read_verdicts(tab)
+    shipped = drawn.floor_at(drawn.end())
+    moves = blocking.extra_moves(shipped)
+    var picking = 0
+    for move in moves {
+      covered = blocking.buried_by(shipped, move.pallet).filter(one => one.stop == move.stop)
+      told = covered.filter_map(one => verdicts.get((one.name(), move.pallet.name())))
+      expect told.size == covered.size
+      if told.has("Late picking") { picking += 1 }
+    }
+
+    expect shares == "{moves.size - picking} {picking}"
   }
 }

@@ -4,7 +4,7 @@ import random
 import ./burials { Burial, Tally }
 import ./causes { Cause }
 import ./floor { Lane, Spot }
-import ./helpers { Attempt, evening, small_manifest }
+import ./helpers { Attempt, evening, long_nights, night_of, small_manifest }
 import ./night { Night, Scan }
 import ./pallets { Pallet }
 import ./shifts { Shift }
@@ -168,43 +168,12 @@ fn compare_with_clerk(logged: Night) -> List<Burial> {
   clerk.noted
 }
 
-fn night_of(attempts: [Attempt]) -> Night {
-  var made = Night(evening, small_manifest)
-  for attempt in attempts {
-    (pallet, move) = attempt.move_on(made.floors[made.scans.size])
-
-    // Scans share a time in threes, so that a time can't stand in for a step.
-    _ = made.record(Scan { time: 5 + 7 * (made.scans.size / 3), pallet, move })
-  }
-
-  made
-}
-
 test "the clerk agrees about the three nights" {
   for shift in Shift.all { _ = compare_with_clerk(shift.night()) }
 }
 
 test "the clerk agrees about generated nights" (attempts: List<Attempt>) {
   _ = compare_with_clerk(night_of(attempts))
-}
-
-fn long_nights(with_moves_across: Bool) -> List<Night> {
-  var rng = random.new(1), nights = List<Night>()
-  for _ in 0..100 {
-    var attempts = List<Attempt>()
-    for _ in 0..30 {
-      // A pallet is usually moved twice running, or the dock would always have a better choice.
-      choice = rng.below(8)
-      for _ in 0..min(1 + rng.below(4), 2) {
-        stays_aboard = with_moves_across and rng.below(3) > 0
-        attempts.push(Attempt { choice, lane: Lane.all[rng.below(2)], stays_aboard })
-      }
-    }
-
-    nights.push(night_of(attempts))
-  }
-
-  nights
 }
 
 test "the clerk agrees about long nights, where loads and moves across have every kind of cause" {
