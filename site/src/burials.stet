@@ -148,6 +148,27 @@ pub fn cause_at(night: Night, step: Int, blocker: Pallet, buried: Pallet) -> Cau
   )
 }
 
+// One scan that put a blocker in a buried pallet's way. The step is the one just after it.
+pub data Blockage { key step: Int, blocker: Pallet, cause: Cause }
+
+pub fn Burial.first_blockage(self) -> Blockage {
+  Blockage { step: @buried_step, blocker: @blocker, cause: @cause }
+}
+
+// A blocker that's put in the way twice has two. A log can have thousands of burials, so these are
+// only worked out for the one that's selected.
+pub fn Burial.later_blockages(self, night: Night) -> List<Blockage> {
+  var later = List<Blockage>()
+  for step in @buried_step + 1..(@freed_step else night.floors.size) {
+    blocker = night.scans[step - 1].pallet
+    if blocking.blocks(night.floors[step], blocker, @pallet) {
+      later.push(Blockage { step, blocker, cause: cause_at(night, step, blocker, @pallet) })
+    }
+  }
+
+  later
+}
+
 // The pallet was within reach before this scan, and isn't after it.
 spec fn buries(night: Night, index: Int, pallet: Pallet) -> Bool {
   0 <= index < night.scans.size

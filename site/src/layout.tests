@@ -9,6 +9,11 @@ fn is_in_panel(tab: BrowserTab, selector: Str) -> Bool {
   panel.y <= box.y and box.y + box.height <= panel.y + panel.height
 }
 
+fn is_in_window(tab: BrowserTab, selector: Str, window_height: Int) -> Bool {
+  box = tab.bounding_box(css(selector))
+  0.0 <= box.y and box.y + box.height <= F64(window_height)
+}
+
 // The element is in the window, and under neither of the parts that stick to its bottom.
 fn is_in_sight(tab: BrowserTab, selector: Str, window_height: Int) -> Bool {
   box = tab.bounding_box(css(selector))
@@ -60,6 +65,26 @@ test "a burial that's chosen at the foot of a pallet's file shows its verdict" {
   tab.click(css("[data-pallet='5E']"))
   tab.click(css("[data-burial='3A']"))
   expect is_in_panel(tab, ".verdict")
+}
+
+test "a verdict is in sight above its later blockers, and scrolling shows each of those" {
+  set_time_limit(120s)
+  (width, height) = each((1440, 900), (390, 800))
+  tab = open_tab("/")
+  tab.resize(width, height)
+  tab.click(css("[data-pallet='2A']"))
+  expect is_in_panel(tab, ".verdict") and is_in_window(tab, ".verdict", height)
+  expect tab.bounding_box(css(".later")).y > tab.bounding_box("Watch it happen").y
+  expect not tab.overflows_horizontally(css("aside"))
+  for number in 1..=8 {
+    entry = ".later li:nth-child({number})"
+    for _ in 0..20 {
+      if is_in_panel(tab, entry) { break }
+      tab.scroll_by(css("aside"), 0.0, 80.0)
+    }
+
+    expect is_in_panel(tab, entry) and is_in_window(tab, entry, height)
+  }
 }
 
 test "whatever is selected next, the panel shows it from the top" {

@@ -1,7 +1,7 @@
 // Compares the rules with a clerk who stands on the dock and writes down what happens. He follows
 // README.md with plain lists, never looks back, and calls none of the code that he checks.
 import random
-import ./burials { Burial, Tally }
+import ./burials { Blockage, Burial, Tally }
 import ./causes { Cause }
 import ./floor { Lane, Spot }
 import ./helpers { Attempt, evening, long_nights, night_of, small_manifest }
@@ -28,7 +28,9 @@ data Clerk {
   lanes: List<List<Stowed>> = [[], []],
   chances: List<(Pallet, Lane)> = [],  // Each is a lane that was clear for a pallet on the dock.
   noted: List<Burial> = [],
-  involved: List<List<Pallet>> = [],  // There's one list for each noted burial.
+  // Each of these has one list for each noted burial.
+  involved: List<List<Pallet>> = [],
+  later: List<List<Blockage>> = [],
 }
 
 fn cause_of(inner: Stowed, outer: Stowed) -> Cause {
@@ -82,10 +84,13 @@ fn Clerk.see_load(edit self, scan: Scan, lane: Lane) {
   for inner in covered.sorted_by(one => @manifest.find(one.scan.pallet) else panic("it's listed")) {
     if @open_note(inner.scan.pallet) is some(index) {
       @involved[index].push(scan.pallet)
+      cause = cause_of(inner, outer)
+      @later[index].push(Blockage { step: @scans_seen, blocker: scan.pallet, cause })
       continue
     }
 
     @involved.push([inner.scan.pallet, scan.pallet])
+    @later.push([])
     @noted.push(Burial {
       pallet: inner.scan.pallet,
       blocker: scan.pallet,
@@ -160,6 +165,7 @@ fn compare_with_clerk(logged: Night) -> List<Burial> {
 
   expect burials.find_all(logged) == clerk.noted
   for index, burial in clerk.noted {
+    expect burial.later_blockages(logged) == clerk.later[index]
     for one in manifest {
       expect burial.involves(logged, one) == clerk.involved[index].has(one)
     }

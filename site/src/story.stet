@@ -1,6 +1,6 @@
 // Tells the story of one burial, or of one pallet.
 import ./blocking
-import ./burials { Burial }
+import ./burials { Blockage, Burial }
 import ./causes { Cause }
 import ./clock
 import ./night { Night }
@@ -23,21 +23,22 @@ pub table headline(cause: Cause) -> Str {
   :late_pick      => "No better choice was waiting on the dock."
 }
 
-pub fn explanation(night: Night, burial: Burial) -> Text {
-  (buried, blocker) = (burial.pallet.name(), burial.blocker.name())
-  match burial.cause {
+// The reason for the verdict on one of the burial's blockages.
+pub fn explanation(night: Night, burial: Burial, blockage: Blockage) -> Text {
+  (buried, blocker) = (burial.pallet.name(), blockage.blocker.name())
+  match blockage.cause {
     :passed_over(better) => {
       verb = if better.size == 1 { "was" } else { "were" }
       "{words.names(better)} {verb} ready when {buried} went in, and should have gone in first."
     }
     :wrong_lane(clear) => "{blocker} would have blocked nothing in the {clear.lane.name} lane."
-    :reloaded if night.is_move_across(burial.buried_step - 1) =>
+    :reloaded if night.is_move_across(blockage.step - 1) =>
       "{blocker} was moved across, into the way of {buried}."
     :reloaded => "{blocker} was taken off, and then put back in the way of {buried}."
     :lost_lane(lane) =>
       "The {lane.name} lane was clear for {blocker}, until freight for an earlier stop went in."
     :late_pick => {
-      picked_at = night.time_of(picked_step(night, burial.blocker))
+      picked_at = night.time_of(picked_step(night, blockage.blocker))
       minutes = (picked_at - night.time_of(burial.loaded_step)) / clock.minute
       delay = if minutes == 0 {
         "less than a minute"

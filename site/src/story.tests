@@ -4,7 +4,10 @@ import ./helpers { night_from, night_with, pallet, pallets_named }
 fn told(log: Str) -> List<Text> {
   logged = night_from(log)
   burial = burials.find_all(logged).last() else panic("the night has a burial")
-  var lines: List<Text> = [headline(burial.cause), explanation(logged, burial)]
+  var lines: List<Text> = [
+    headline(burial.cause),
+    explanation(logged, burial, burial.first_blockage()),
+  ]
   for beat in beats(logged, burial) { lines.push("{logged.show_step(beat.step)} {beat.text}") }
   lines.push(outcome(logged, burial))
   lines
@@ -142,14 +145,28 @@ test "a blocker that was moved across, and later did come off, is said to have" 
   start = "3B picked, 3B right, 5A picked, 5A left, 5A right, 3A picked, 3A left"
   logged = night_with("{start}, 5A off, 5A left, 5A off")
   burial = burials.find_all(logged)[1]
-  expect explanation(logged, burial) == "5A was taken off, and then put back in the way of 3A."
+  expect explanation(logged, burial, burial.first_blockage())
+    == "5A was taken off, and then put back in the way of 3A."
   expect beats(logged, burial).last()?.text == "5A came back off"
 }
 
 test "a late pick is timed from when the buried pallet last moved across" {
   logged = night_with("3A picked, 3A left, 3A right, 3B picked, 3B left, 5A picked, 5A right")
   burial = burials.find_all(logged)[0]
-  expect explanation(logged, burial)
+  expect explanation(logged, burial, burial.first_blockage())
     == "5A reached the dock 3 minutes after 3A went in, and neither lane was clear for it."
   expect beats(logged, burial)[0] == Beat { step: 3, text: "3A went in (moved across)" }
+}
+
+test "a blocker is listed each time that it's put in the way, with that scan's own reason" {
+  start = "3B picked, 3B right, 5A picked, 5A right, 3A picked, 3A left, 4A picked, 4A left"
+  again = "5A left, 5A off, 5A left, 5A right, 3C picked, 3C left, 3C off, 4A off, 5A left"
+  logged = night_with("{start}, {again}")
+  burial = burials.find_all(logged).first_where(one => one.pallet == pallet("3A"))
+    else panic("3A was buried")
+  expect burial.later_blockages(logged).map(one => (one.step, explanation(logged, burial, one)))
+    == [
+      (9, "5A was moved across, into the way of 3A."),
+      (11, "5A was taken off, and then put back in the way of 3A."),
+    ]
 }

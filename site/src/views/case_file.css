@@ -1,4 +1,4 @@
-h3, p, ul { margin: 0; padding: 0; list-style: none; }
+h3, p, ul, ol { margin: 0; padding: 0; list-style: none; }
 section { display: grid; gap: 10px; }
 
 .verdict {
@@ -16,3 +16,9 @@ section { display: grid; gap: 10px; }
 .waiting li { display: grid; justify-items: center; gap: 7px; margin: 0; }
 .better small { color: var(--better); font-weight: 600; }
 .better :global(.tag) { outline: 2px solid var(--better); outline-offset: 2px; }
+
+.later { display: grid; gap: 12px; }
+.later li { display: grid; grid-template-columns: auto 1fr auto; align-items: start; gap: 2px 12px; margin: 0; }
+.later :global(.tag) { grid-row: span 2; }
+.later small { font-size: 0.76rem; }
+.later p { grid-column: span 2; color: var(--dim); font-size: 0.8rem; }

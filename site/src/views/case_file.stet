@@ -21,13 +21,14 @@ pub view CaseFile(burial: Burial) {
   <div class="verdict blame-{burial.cause.blame().name}" role="status">
     <h3><BlameTag blame={burial.cause.blame()}/></h3>
     <p><strong>{story.headline(burial.cause)}</strong></p>
-    <p>{story.explanation(replay.night, burial)}</p>
+    <p>{story.explanation(replay.night, burial, burial.first_blockage())}</p>
   </div>
   <DockThen burial={burial}/>
   <Beats title="How it happened" beats={story.beats(replay.night, burial)}/>
   <button on.click={replay.play_to_step(@loaded_at - lead_in, burial.buried_step)}>
     <Icon name={icons.rotate_ccw}/>"Watch it happen"
   </button>
+  <LaterBlockers burial={burial}/>
 }
 
 view DockThen(burial: Burial) {
@@ -53,4 +54,24 @@ view DockThen(burial: Burial) {
       <small class="muted">{reason}</small>
     }
   </section>
+}
+
+view LaterBlockers(burial: Burial) {
+  live blockages = burial.later_blockages(replay.night)
+
+  if not @blockages.is_empty() {
+    <section>
+      <h3 class="eyebrow">"Later blockers"</h3>
+      <ol class="later">
+        for blockage in @blockages {
+          <li>
+            <PalletTag pallet={blockage.blocker}/>
+            <strong>"{replay.night.show_step(blockage.step)} by {blockage.blocker.name()}"</strong>
+            <small><BlameTag blame={blockage.cause.blame()}/></small>
+            <p>{story.explanation(replay.night, burial, blockage)}</p>
+          </li>
+        }
+      </ol>
+    </section>
+  }
 }
