@@ -52,8 +52,13 @@ pub fn Attempt.move_on(self, from: Floor) -> (Pallet, Move) {
   }
 }
 
-pub fn night_of(attempts: [Attempt]) -> Night {
-  var made = Night(evening, small_manifest)
+// The night begins with `stowed` going into one lane.
+pub fn night_of(attempts: [Attempt], stowed: [Pallet] = [], into: Lane = :left) -> Night {
+  var made = Night(evening, small_manifest + stowed)
+  for one in stowed {
+    for move in [Move.pick, :load(into)] { _ = made.record(Scan { time: 0, pallet: one, move }) }
+  }
+
   for attempt in attempts {
     (pallet, move) = attempt.move_on(made.floors[made.scans.size])
 
@@ -64,9 +69,11 @@ pub fn night_of(attempts: [Attempt]) -> Night {
   made
 }
 
-pub fn long_nights(with_moves_across: Bool) -> List<Night> {
+// If `is_crowded`, one lane starts with just one to three spots left.
+pub fn long_nights(with_moves_across: Bool, is_crowded: Bool = false) -> List<Night> {
   var rng = random.new(1), nights = List<Night>()
-  for _ in 0..100 {
+  filler = pallets_named("9P 9Q 9R 9S 9T 9U 9V 9W 9X 9Y 9Z")
+  for count in 0..100 {
     var attempts = List<Attempt>()
     for _ in 0..30 {
       // A pallet is usually moved twice running, or the dock would always have a better choice.
@@ -77,7 +84,8 @@ pub fn long_nights(with_moves_across: Bool) -> List<Night> {
       }
     }
 
-    nights.push(night_of(attempts))
+    stowed = if is_crowded { filler[count % 3..] } else { [] }
+    nights.push(night_of(attempts, stowed: stowed, into: Lane.all[count % 2]))
   }
 
   nights
