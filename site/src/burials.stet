@@ -347,7 +347,7 @@ spec fn is_from_late_picking(night: Night, step: Int, move: ExtraMove) -> Bool {
   0 <= step <= night.scans.size and any buried: Pallet {
     buried.stop == move.stop
       and blocking.blocks(night.floors[step], move.pallet, buried)
-      and verdict(night, step, move.pallet, buried) is :late_pick
+      and verdict(night, step, move.pallet, buried) is :late_pick(_)
   }
 }
 
@@ -359,7 +359,7 @@ fn blame_for(night: Night, step: Int, move: ExtraMove) -> Blame {
 
   uncovered =
     blocking.buried_by(night.floors[step], move.pallet).filter(one => one.stop == move.stop)
-  was_late = uncovered.any(buried => cause_at(night, step, move.pallet, buried) is :late_pick)
+  was_late = uncovered.any(buried => cause_at(night, step, move.pallet, buried) is :late_pick(_))
   prove every buried: Pallet {
     if buried.stop == move.stop and blocking.blocks(night.floors[step], move.pallet, buried) {
       uncovered.has(buried)

@@ -26,7 +26,7 @@ test "a pallet that's loaded again is judged by its latest load" {
     loaded_step: 3,
     buried_step: 6,
     freed_step: 7,
-    cause: :late_pick,
+    cause: :late_pick(none),
   }
 
   again = Burial {
@@ -113,7 +113,7 @@ test "the loader isn't blamed for passing over a pallet that would have cost mor
   swapped = night_with("{lane}, {ready}, 6A left, 1A right, {late}")
   expect tally(swapped, 16).total() == 4
   expect tally(logged, 16) == Tally { loading: 0, picking: 1 }
-  expect find_all(logged).map(burial => burial.cause) == [:late_pick]
+  expect find_all(logged).map(burial => burial.cause) == [:late_pick(none)]
 }
 
 test "the pickers aren't blamed if the loader gave away a late pallet's clear lane" {
@@ -135,7 +135,7 @@ test "within a minute, the log's order decides the verdict" {
 
 test "one move across may free a pallet and bury another" {
   logged = night_from(frees_and_buries)
-  (blocker, cause) = (pallet("4A"), Cause.late_pick)
+  (blocker, cause) = (pallet("4A"), Cause.late_pick(none))
   expect find_all(logged) == [
     Burial { pallet: pallet("1A"), blocker, loaded_step: 3, buried_step: 6, freed_step: 7, cause },
     Burial {
@@ -153,8 +153,8 @@ test "one move across may free a pallet and bury another" {
 test "a lane that was clear only while the blocker stood aboard counts if it was moved across" {
   start = "3A picked, 3A left, 3B picked, 3B right, 5A picked, 5A left, 3B off"
   (meanwhile, cause) = each<(Str, Cause)>(
-    ("3B right, 5A off", :late_pick),
-    ("3B right, 5A right", :late_pick),
+    ("3B right, 5A off", :late_pick(none)),
+    ("3B right, 5A right", :late_pick(none)),
     ("5A right, 5A left, 3B right, 5A right", :lost_lane(:right)),
   )
   found = find_all(night_with("{start}, {meanwhile}, 5A left"))

@@ -9,7 +9,7 @@ pub type Cause =
   | wrong_lane(clear: Spot)
   | reloaded
   | lost_lane(Lane)
-  | late_pick
+  | late_pick(filled: Lane?)  // This lane was clear for the blocker, but was full when it went in.
 
 pub table Blame | label: Str {
   loading       | "Loading mistake"
@@ -20,7 +20,7 @@ pub fn Cause.blame(self) -> Blame {
   claim (result == :loading)
     == (self is :passed_over(_) | :wrong_lane(_) | :reloaded | :lost_lane(_))
 
-  if self is :late_pick { :picking } else { :loading }
+  if self is :late_pick(_) { :picking } else { :loading }
 }
 
 pub fn Cause.prefers(self, pallet: Pallet) -> Bool {
@@ -81,6 +81,12 @@ fn could_have_used(earlier: [Floor], floor: Floor, pallet: Pallet, lane: Lane) -
   claim result == was_once_clear(earlier, floor, pallet, lane)
 
   floor.after(pallet, :load(lane)) is not none
+    and earlier.any(past => clear_spot(past, pallet, lane) is not none)
+}
+
+// Whether the lane was once clear for the pallet, but has no room for it now.
+fn has_filled_up(earlier: [Floor], floor: Floor, pallet: Pallet, lane: Lane) -> Bool {
+  floor.after(pallet, :load(lane)) is none
     and earlier.any(past => clear_spot(past, pallet, lane) is not none)
 }
 
@@ -181,5 +187,5 @@ pub fn judge(
   if first.places.get(blocker) != Place.picking { return :reloaded }
   if could_have_used(earlier, second, blocker, :left) { return :lost_lane(:left) }
   if could_have_used(earlier, second, blocker, :right) { return :lost_lane(:right) }
-  :late_pick
+  :late_pick(Lane.all.first_where(lane => has_filled_up(earlier, second, blocker, lane)))
 }

@@ -15,7 +15,7 @@ test "the blocker, or freight for as late a stop, was passed over" {
 test "a pallet that would have been buried too was no better a choice" {
   first = floor_with(dock: "3A 4A 1A", picking: "5A")
   second = floor_with(left: "3A", right: "4A", dock: "5A 1A")
-  expect judge(first, load, [first], second, blocker, loaded) == :late_pick
+  expect judge(first, load, [first], second, blocker, loaded) == :late_pick(none)
 }
 
 test "a late pallet is the loader's mistake if the other lane was clear" {
@@ -35,7 +35,7 @@ test "a full lane isn't a clear one" {
     floor_with(left: "3A", right: right, dock: "5A"),
     blocker,
     loaded,
-  ) == :late_pick
+  ) == :late_pick(none)
 }
 
 test "a blocker that was taken off and put back isn't the pickers' fault" {
@@ -48,7 +48,7 @@ test "a blocker that was taken off and put back isn't the pickers' fault" {
 test "a pallet that would have buried another was no better a choice" {
   first = floor_with(left: "5B", right: "4A", dock: "3A 6A", picking: "5A")
   second = floor_with(left: "5B 3A", right: "4A", dock: "5A 6A")
-  expect judge(first, load, [first], second, blocker, loaded) == :late_pick
+  expect judge(first, load, [first], second, blocker, loaded) == :late_pick(none)
 }
 
 test "a better choice may block what was blocked anyway" {
@@ -65,7 +65,7 @@ test "a blocker that was waiting should have gone first, whatever else it blocks
 
 test "a lane that was clear counts against the loader, unless it filled up" {
   deep = "6A 6B 6C 6D 6E 6F 6G 6H 6I 6J"
-  (right, expected) = each((deep, Cause.lost_lane(:right)), ("{deep} 6K", Cause.late_pick))
+  (right, expected) = each((deep, Cause.lost_lane(:right)), ("{deep} 6K", Cause.late_pick(:right)))
   first = floor_with(right: right, dock: "3A 3B", picking: "5A")
   waiting = floor_with(left: "3A", right: right, dock: "3B 5A")
   second = floor_with(left: "3A", right: "{right} 3B", dock: "5A")

@@ -18,6 +18,7 @@ data Stowed {
   unpicked: List<Pallet>,
   clear: Spot?,
   once_clear: Lane?,
+  filled: Lane?,
 }
 
 data Clerk {
@@ -41,7 +42,7 @@ fn cause_of(inner: Stowed, outer: Stowed) -> Cause {
   if not better.is_empty() { return :passed_over(better) }
   if outer.clear is some(spot) { return :wrong_lane(spot) }
   if not inner.unpicked.has(blocker) { return :reloaded }
-  if outer.once_clear is some(lane) { :lost_lane(lane) } else { :late_pick }
+  if outer.once_clear is some(lane) { :lost_lane(lane) } else { :late_pick(outer.filled) }
 }
 
 fn Clerk.dock(self) -> List<Pallet> {
@@ -69,6 +70,9 @@ fn Clerk.look_around(self, scan: Scan, into: Lane) -> Stowed {
       .first()
       .map(lane => Spot { lane, row: @lanes[Int(lane)].size }),
     once_clear: @lanes_with_room().first_where(lane => @chances.has((scan.pallet, lane))),
+    filled: Lane.all.first_where(lane => {
+      @lanes[Int(lane)].size == 12 and @chances.has((scan.pallet, lane))
+    }),
   }
 }
 
@@ -140,7 +144,7 @@ fn Clerk.tally(self) -> Tally {
     for row, outer in lane {
       for stop in 1..outer.scan.pallet.stop {
         covered = lane[..row].filter(inner => inner.scan.pallet.stop == stop)
-        if covered.any(inner => cause_of(inner, outer) == :late_pick) {
+        if covered.any(inner => cause_of(inner, outer) is :late_pick(_)) {
           counted.picking += 1
         } else if not covered.is_empty() {
           counted.loading += 1
@@ -191,12 +195,20 @@ test "the clerk agrees about long nights, where loads and moves across have ever
   })
 
   expect seen.any(cause => cause is :passed_over(_)) and seen.any(cause => cause is :wrong_lane(_))
-  expect seen.has(:reloaded) and seen.has(:late_pick) and seen.any(cause => cause is :lost_lane(_))
+  expect seen.has(:reloaded)
+    and seen.has(:late_pick(none))
+    and seen.any(cause => cause is :lost_lane(_))
+}
+
+test "the clerk agrees about crowded nights, where either lane may fill up" {
+  set_time_limit(120s)
+  seen = long_nights(true, is_crowded: true).flat_map(compare_with_clerk)
+  for lane in Lane.all { expect seen.any(burial => burial.cause == :late_pick(lane)) }
 }
 
 test "an off scan before each move across changes no burial and no blame" {
-  for moved in long_nights(true) {
-    var spelled_out = Night(evening, small_manifest)
+  for moved in long_nights(true) + long_nights(true, is_crowded: true) {
+    var spelled_out = Night(evening, moved.floors[0].places.keys())
     var steps: List<Int> = [0]  // These are the longer night's, for each of the shorter one's.
     for index, scan in moved.scans {
       if moved.is_move_across(index) { expect spelled_out.record(Scan { ..scan, move: :take_off }) }

@@ -20,7 +20,7 @@ pub table headline(cause: Cause) -> Str {
   :wrong_lane(_)  => "No better pallet was waiting, but the other lane was clear."
   :reloaded       => "No better pallet was waiting, but the blocker had already been loaded."
   :lost_lane(_)   => "No better pallet was waiting, but a clear lane was given away."
-  :late_pick      => "No better choice was waiting on the dock."
+  :late_pick(_)   => "No better choice was waiting on the dock."
 }
 
 // The reason for the verdict on one of the burial's blockages.
@@ -37,7 +37,7 @@ pub fn explanation(night: Night, burial: Burial, blockage: Blockage) -> Text {
     :reloaded => "{blocker} was taken off, and then put back in the way of {buried}."
     :lost_lane(lane) =>
       "The {lane.name} lane was clear for {blocker}, until freight for an earlier stop went in."
-    :late_pick => {
+    :late_pick(filled) => {
       picked_at = night.time_of(picked_step(night, blockage.blocker))
       minutes = (picked_at - night.time_of(burial.loaded_step)) / clock.minute
       delay = if minutes == 0 {
@@ -46,7 +46,12 @@ pub fn explanation(night: Night, burial: Burial, blockage: Blockage) -> Text {
         minutes.with_noun("minute", "minutes")
       }
 
-      "{blocker} reached the dock {delay} after {buried} went in, and neither lane was clear for it."
+      lanes = match filled {
+        some(lane) => "the {lane.name} lane was clear for it but filled up"
+        none => "neither lane was clear for it"
+      }
+
+      "{blocker} reached the dock {delay} after {buried} went in, and {lanes}."
     }
   }
 }

@@ -29,7 +29,7 @@ pub view Evidence(burial: Burial) {
         <Ring at={at}/>
         <text class="clear" x={at.x} y={at.y} text-anchor="middle">"Clear"</text>
       }
-      :late_pick if @is_deciding and @is_unpicked => {
+      :late_pick(_) if @is_deciding and @is_unpicked => {
         <Ring
           at={motion.pallet_pose(replay.night, replay.step, replay.time, burial.blocker)}
           label={("Not", "picked yet")}
