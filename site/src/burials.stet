@@ -155,9 +155,32 @@ pub fn Burial.first_blockage(self) -> Blockage {
   Blockage { step: @buried_step, blocker: @blocker, cause: @cause }
 }
 
+// The burial was already under way, and the scan before this step left its pallet in the way too.
+spec fn adds_a_blocker(night: Night, burial: Burial, step: Int) -> Bool {
+  0 < step <= night.scans.size
+    and burial.buried_step < step
+    and burial.status(step) == :buried
+    and blocking.blocks(night.floors[step], night.scans[step - 1].pallet, burial.pallet)
+}
+
 // A blocker that's put in the way twice has two. A log can have thousands of burials, so these are
 // only worked out for the one that's selected.
 pub fn Burial.later_blockages(self, night: Night) -> List<Blockage> {
+  // None is made up, none is missed, and they're in order.
+  claim every one in result {
+    adds_a_blocker(night, self, one.step)
+      and one.blocker == night.scans[one.step - 1].pallet
+      and one.cause == verdict(night, one.step, one.blocker, @pallet)
+  }
+
+  claim every step in 0..night.floors.size {
+    if adds_a_blocker(night, self, step) {
+      any one in result { one.step == step }
+    }
+  }
+
+  claim every i in 1..result.size { result[i - 1].step < result[i].step }
+
   var later = List<Blockage>()
   for step in @buried_step + 1..(@freed_step else night.floors.size) {
     blocker = night.scans[step - 1].pallet
@@ -340,6 +363,45 @@ pub proof fn selecting_finds_its_burial(night: Night, pallet: Pallet, step: Int)
 
   if find_all(night) returns found and has_blocker(night.floors[step], pallet) {
     a_blocked_pallet_has_one_open(night, found, pallet, step)
+  }
+}
+
+// The burial's file gives this verdict on this blocker, at its top or among its later blockers.
+spec fn tells(burial: Burial, later: [Blockage], blocker: Pallet, cause: Cause) -> Bool {
+  (burial.first_blockage().blocker == blocker and burial.first_blockage().cause == cause)
+    or any one in later { one.blocker == blocker and one.cause == cause }
+}
+
+// The extra moves are shared out by the verdicts on their blockages, and she can read each of
+// those.
+pub proof fn every_blockage_is_told(night: Night, step: Int, blocker: Pallet, buried: Pallet) {
+  require 0 <= step <= night.scans.size and blocking.blocks(night.floors[step], blocker, buried)
+  claim if find_all(night) returns found {
+    under_way(found, buried, step) is some(burial)
+      and if burial.later_blockages(night) returns later {
+        tells(burial, later, blocker, verdict(night, step, blocker, buried))
+      }
+  }
+
+  selecting_finds_its_burial(night, buried, step)
+  if find_all(night) returns found and under_way(found, buried, step) is some(burial) {
+    told_since_its_scan(night, burial, step, blocker)
+  }
+}
+
+proof fn told_since_its_scan(night: Night, burial: Burial, step: Int, blocker: Pallet) {
+  require happened(night, burial) and burial.status(step) == :buried and step <= night.scans.size
+  require blocking.blocks(night.floors[step], blocker, burial.pallet)
+  claim if burial.later_blockages(night) returns later {
+    tells(burial, later, blocker, verdict(night, step, blocker, burial.pallet))
+  }
+
+  decreases step
+
+  // Either the latest scan put the blocker there, or it was there before with the same verdict.
+  if blocker != night.scans[step - 1].pallet {
+    a_verdict_stands(night, step - 1, blocker, burial.pallet)
+    told_since_its_scan(night, burial, step - 1, blocker)
   }
 }
 

@@ -101,7 +101,7 @@ spec fn blocks_more(floor: Floor, load: Scan, pallet: Pallet) -> Bool {
   }
 }
 
-spec fn was_better_choice(
+pub spec fn was_better_choice(
   floor: Floor,
   load: Scan,
   pallet: Pallet,
@@ -168,6 +168,19 @@ pub fn judge(
   // A lane that's said to have been given away was clear once, and wasn't any longer.
   claim if result is :lost_lane(lane) {
     was_once_clear(earlier, second, blocker, lane) and not had_clear_lane
+  }
+
+  // A lane that's said to have filled up was clear once, and had no room left.
+  claim if result is :late_pick(some(lane)) {
+    second.after(blocker, :load(lane)) is none
+      and any past in earlier { was_clear(past, blocker, lane) }
+  }
+
+  // If it's said that neither lane was clear, then neither ever was.
+  claim if result is :late_pick(none) {
+    not had_clear_lane and every past in earlier {
+      not was_clear(past, blocker, :left) and not was_clear(past, blocker, :right)
+    }
   }
 
   // The pickers are never blamed for a pallet that they had already brought out.

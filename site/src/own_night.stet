@@ -9,6 +9,8 @@ import ./selection
 live saved =
   storage.slot<Text>("log", "", shows_notice: false, on.outside_change: follow_other_tab())
 
+var saves_tried = 0
+
 pub live text = @saved.value
 pub live log: Log? = some(scan_log.parse(@text)) catch _ { none }
 
@@ -43,12 +45,13 @@ pub fn remove() {
 
 fn save(text: Str) {
   @saved.set(text)
-  if @saved.has_failed { warn_unsaved() } else { warn_unsaved.stop() }
+  @saves_tried += 1
 }
 
-// Only a toast with a button can be taken down again, which stopping this does.
-action warn_unsaved() {
-  restart if running
+// The toast has a button because that kind goes when its task stops.
+task warn_unsaved {
+  run while @saved.has_failed
+  restart on @saves_tried
 
   warning = "Your changes couldn't be saved on this device."
   _ = await toasts.show_with_button(warning, "Dismiss", kind: :error, duration: 0s)

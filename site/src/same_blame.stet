@@ -2,7 +2,7 @@
 // back in. Nothing in this file runs on the page.
 import ./blocking
 import ./burials { cause_at }
-import ./causes { was_clear }
+import ./causes { was_better_choice, was_clear }
 import ./floor { Floor, Lane }
 import ./night { Night }
 import ./pallets { Pallet }
@@ -88,6 +88,18 @@ proof fn same_clear_lanes(short: Night, long: Night, at: Int, step: Int, one: Pa
   }
 }
 
+proof fn same_loads(short: Night, long: Night, at: Int, one: Pallet) {
+  require spells_out(short, long, at)
+  claim long.ever_loaded.has(one) == short.ever_loaded.has(one)
+
+  prove every index, scan in long.scans {
+    if index != at {
+      short.scans[if index < at { index } else { index - 1 }].pallet == scan.pallet
+        and short.scans[if index < at { index } else { index - 1 }].move == scan.move
+    }
+  }
+}
+
 // Each burial's blame, and each extra move's, goes by these verdicts on its blockages.
 pub proof fn same_blame(
   short: Night,
@@ -115,4 +127,16 @@ pub proof fn same_blame(
   judged_from_same_floor(short, long, at, second)
   same_clear_lanes(short, long, at, second, blocker, :left)
   same_clear_lanes(short, long, at, second, blocker, :right)
+  prove every one: Pallet {
+    was_better_choice(short.judged_from[first], short.scans[first], one, blocker, short.ever_loaded)
+      == was_better_choice(
+        long.judged_from[long_index(at, first)],
+        long.scans[long_index(at, first)],
+        one,
+        blocker,
+        long.ever_loaded,
+      )
+  } by {
+    same_loads(short, long, at, one)
+  }
 }
