@@ -64,3 +64,10 @@ test "a pallet that was loaded is still a better choice, beside one that never w
   expect tab.texts(css(".better .tag")) == ["3A"]
   expect reasons(tab) == ["9A was never loaded, so it doesn't count as a better choice."]
 }
+
+test "the help gives the rule" {
+  tab = open_tab("/")
+  tab.click("How it works")
+  rule = "A pallet that's never loaded anywhere in the log is never a better choice."
+  expect tab.has_text(css("dialog"), rule)
+}
