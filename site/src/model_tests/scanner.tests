@@ -1,7 +1,7 @@
 // Compares the reader with a scanner that writes a log, and knows which line it first got wrong.
 // It counts minutes straight on past midnight, and calls none of the code that it checks.
 import random
-import ./scan_log
+import ../scan_log
 
 const names = ["1A", "1B", "4A", "7A", "9A", "9Z"]
 const moves = ["left", "right", "picked", "off"]

@@ -1,11 +1,11 @@
 // The page, on nights when a pallet is picked and never goes aboard.
 import test_tabs { BrowserTab, css, open_tab }
-import ./helpers { log_of }
-import ./reading { figures, open_log }
+import ../helpers { log_of }
+import ../test_helpers/browser { figures, open_log }
 
 with test_tabs
 
-const short_handed_log: Str = embed "logs/short_handed.txt"
+const short_handed_log: Str = embed "../logs/short_handed.txt"
 
 const damaged = log_of(
   "05:59 9A picked, 06:00 1A picked, 06:01 1A left, 06:02 1B picked, 06:03 1B right, 07:30 5A picked, 07:31 5A left"

@@ -1,6 +1,6 @@
 // Reads back what the page shows, for the page tests.
 import test_tabs { BrowserTab, css }
-import ./clock
+import ../clock
 
 // The clock, the pallets buried, the extra moves, and those from loading and from picking.
 pub fn figures(tab: BrowserTab) -> Text { tab.texts(css(".figures dd")).join(" ") }

@@ -2,7 +2,7 @@
 import json
 import random
 import test_tabs { BrowserTab, open_tab }
-import ./reading { log_field, open_editor, open_log, save_warning }
+import ../test_helpers/browser { log_field, open_editor, open_log, save_warning }
 
 with test_tabs
 

@@ -1,5 +1,5 @@
 import test_tabs { BrowserTab, css, open_tab, wait }
-import ./reading { drawn, figures, position, scrub }
+import ../test_helpers/browser { drawn, figures, position, scrub }
 
 with test_tabs
 

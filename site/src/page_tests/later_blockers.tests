@@ -1,9 +1,9 @@
 // The page, for burials that had more blockers after their first.
 import test_tabs { BrowserTab, css, open_tab }
-import ./blocking
-import ./helpers { log_of, long_nights }
-import ./night { Night }
-import ./reading { figures, open_log }
+import ../blocking
+import ../helpers { log_of, long_nights }
+import ../night { Night }
+import ../test_helpers/browser { figures, open_log }
 
 with test_tabs
 

@@ -1,11 +1,11 @@
 // Checks each reason that the page could give against the scans, as a picker or a loader would. It
 // goes by the words, and never looks at the cause that they came from.
-import ./burials { Blockage, Burial }
-import ./floor { Floor, Lane }
-import ./helpers { long_nights }
-import ./night { Night }
-import ./pallets { Pallet }
-import ./story
+import ../burials { Blockage, Burial }
+import ../floor { Floor, Lane }
+import ../helpers { long_nights }
+import ../night { Night }
+import ../pallets { Pallet }
+import ../story
 
 fn in_lane(floor: Floor, lane: Lane) -> List<Pallet> {
   floor.places.keys().filter(one => floor.spot_of(one)?.lane == lane)

@@ -1,13 +1,13 @@
 // Compares the rules with a clerk who stands on the dock and writes down what happens. He follows
 // README.md with plain lists, never looks back, and calls none of the code that he checks.
 import random
-import ./burials { Blockage, Burial, Tally }
-import ./causes { Cause }
-import ./floor { Lane, Spot }
-import ./helpers { Attempt, evening, long_nights, night_of, small_manifest }
-import ./night { Night, Scan }
-import ./pallets { Pallet }
-import ./shifts { Shift }
+import ../burials { Blockage, Burial, Tally }
+import ../causes { Cause }
+import ../floor { Lane, Spot }
+import ../helpers { Attempt, evening, long_nights, night_of, small_manifest }
+import ../night { Night, Scan }
+import ../pallets { Pallet }
+import ../shifts { Shift }
 
 // A pallet that's aboard, and how things stood as it went in.
 data Stowed {

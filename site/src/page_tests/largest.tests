@@ -1,7 +1,7 @@
 // The largest log that's allowed, on a desk and on a phone. These run in Chromium.
 import test_tabs { BrowserTab, css, open_tab }
-import ./clock
-import ./reading { chart_times, figures, open_log, scrub }
+import ../clock
+import ../test_helpers/browser { chart_times, figures, open_log, scrub }
 
 with test_tabs
 

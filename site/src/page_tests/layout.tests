@@ -1,6 +1,6 @@
 // These need a real browser's layout, so they run in Chromium.
 import test_tabs { BrowserTab, css, open_tab, wait }
-import ./reading { figures, open_log }
+import ../test_helpers/browser { figures, open_log }
 
 with test_tabs
 

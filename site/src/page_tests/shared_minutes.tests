@@ -1,7 +1,7 @@
 // The page, on a night whose scans share their minutes.
 import test_tabs { BrowserTab, css, in_row, open_tab, wait }
-import ./helpers { shared_minutes }
-import ./reading { drawn, figures, open_log, position, scrub }
+import ../helpers { shared_minutes }
+import ../test_helpers/browser { drawn, figures, open_log, position, scrub }
 
 with test_tabs
 
