@@ -1,4 +1,5 @@
-import ./helpers { Attempt, floor_with, moved, pallet, pallets_named, small_manifest }
+import ./test_helpers/builders { floor_with, moved, pallet, pallets_named }
+import ./test_helpers/generators { Attempt, small_manifest }
 
 test "a pallet blocks only earlier stops that are deeper in its own lane" {
   loaded = floor_with(left: "5A 2A 4A 1A 4B", right: "1B", dock: "3A")

@@ -1,8 +1,8 @@
 import ./floor { Spot }
-import ./helpers {
-  Attempt, evening, frees_and_buries, night_from, night_with, pallet, pallets_named, small_manifest,
-}
 import ./night { Scan }
+import ./test_helpers/builders { evening, night_from, night_with, pallet, pallets_named }
+import ./test_helpers/generators { Attempt, small_manifest }
+import ./test_helpers/sample_logs { frees_and_buries }
 
 const twice_buried = """
   22:01 3A picked

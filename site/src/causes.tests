@@ -1,4 +1,4 @@
-import ./helpers { floor_with, pallet, pallets_named }
+import ./test_helpers/builders { floor_with, pallet, pallets_named }
 
 // In each of these, 3A goes into the left lane and 5A then buries it.
 const load = Scan { time: 0, pallet: pallet("3A"), move: :load(:left) }

@@ -1,4 +1,4 @@
-import ./helpers { floor_with, moved, pallet }
+import ./test_helpers/builders { floor_with, moved, pallet }
 
 test "each lane fills from the nose" {
   loaded = floor_with(left: "6A 5A", right: "6B", dock: "4A 4B", picking: "3A")

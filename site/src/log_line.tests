@@ -1,4 +1,4 @@
-import ./helpers { pallet }
+import ./test_helpers/builders { pallet }
 
 expect parse(each("", " \t", "# 22:14 6A left", "  #door 4")) == :ignored
 

@@ -1,5 +1,5 @@
-import ./helpers { night_from, night_with, pallet, pallets_named }
 import ./shifts { Shift }
+import ./test_helpers/builders { night_from, night_with, pallet, pallets_named }
 
 test "at each scan, every pallet is drawn where the log has it" {
   hurried = night_from("23:59 1A picked\n23:59 1A left\n00:00 1A off\n00:00 1A right")

@@ -1,4 +1,4 @@
-import ./helpers { night_from }
+import ./test_helpers/builders { night_from }
 
 test "burials that are close together share a pin" {
   var log = "06:01 1A picked\n06:01 1A left\n06:01 2A picked\n"

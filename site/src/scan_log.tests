@@ -1,4 +1,4 @@
-import ./helpers { pallet }
+import ./test_helpers/builders { pallet }
 
 test "a scan takes effect at its own time, and not a second sooner" {
   parsed = parse("# A comment\n22:01 6A picked\n\n22:05 6A right\n22:09 6A off").night

@@ -1,4 +1,4 @@
-import ./helpers { night_from, night_with, pallet, pallets_named }
+import ./test_helpers/builders { night_from, night_with, pallet, pallets_named }
 
 // All that the panel says about a night's last burial.
 fn told(log: Str) -> List<Text> {

@@ -4,10 +4,11 @@ import random
 import ../burials { Blockage, Burial, Tally }
 import ../causes { Cause }
 import ../floor { Lane, Spot }
-import ../helpers { Attempt, evening, long_nights, night_of, small_manifest }
 import ../night { Night, Scan }
 import ../pallets { Pallet }
 import ../shifts { Shift }
+import ../test_helpers/builders { evening }
+import ../test_helpers/generators { Attempt, long_nights, night_of_attempts }
 
 // A pallet that's aboard, and how things stood as it went in.
 data Stowed {
@@ -183,7 +184,7 @@ test "the clerk agrees about the three nights" {
 }
 
 test "the clerk agrees about generated nights" (attempts: List<Attempt>) {
-  _ = compare_with_clerk(night_of(attempts))
+  _ = compare_with_clerk(night_of_attempts(attempts))
 }
 
 test "the clerk agrees about long nights, where loads and moves across have every kind of cause" {

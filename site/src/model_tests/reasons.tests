@@ -2,10 +2,10 @@
 // goes by the words, and never looks at the cause that they came from.
 import ../burials { Blockage, Burial }
 import ../floor { Floor, Lane }
-import ../helpers { long_nights }
 import ../night { Night }
 import ../pallets { Pallet }
 import ../story
+import ../test_helpers/generators { long_nights }
 
 fn in_lane(floor: Floor, lane: Lane) -> List<Pallet> {
   floor.places.keys().filter(one => floor.spot_of(one)?.lane == lane)

@@ -1,7 +1,7 @@
 // The page, on a night when a lane fills up while a late pallet waits.
 import test_tabs { css, open_tab }
-import ../helpers { log_of }
 import ../test_helpers/browser { open_log }
+import ../test_helpers/builders { log_of }
 
 with test_tabs
 

@@ -1,9 +1,10 @@
 // The page, for burials that had more blockers after their first.
 import test_tabs { BrowserTab, css, open_tab }
 import ../blocking
-import ../helpers { log_of, long_nights }
 import ../night { Night }
 import ../test_helpers/browser { figures, open_log }
+import ../test_helpers/builders { log_of }
+import ../test_helpers/generators { long_nights }
 
 with test_tabs
 

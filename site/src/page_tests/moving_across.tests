@@ -1,11 +1,10 @@
 // The page, on nights when a pallet is moved across to the other lane.
 import test_tabs { BrowserTab, css, open_tab }
-import ../helpers { frees_and_buries }
 import ../test_helpers/browser { drawn, figures, open_editor, open_log, position }
+import ../test_helpers/sample_logs { complaint_log, frees_and_buries }
 
 with test_tabs
 
-const complaint_log: Str = embed "../logs/complaint.txt"
 const frees = "22:00 1A picked\n22:02 3A picked\n22:05 1A left\n22:10 3A left\n22:15 3A right"
 
 fn open_night(log: Str) -> BrowserTab {

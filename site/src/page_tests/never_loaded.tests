@@ -1,7 +1,7 @@
 // The page, on nights when a pallet is picked and never goes aboard.
 import test_tabs { BrowserTab, css, open_tab }
-import ../helpers { log_of }
 import ../test_helpers/browser { figures, open_log }
+import ../test_helpers/builders { log_of }
 
 with test_tabs
 

@@ -1,12 +1,11 @@
 import test_tabs { BrowserTab, css, open_tab, wait }
-import ../helpers { day_shift, shared_minutes }
 import ../test_helpers/browser {
   chart_times, figures, log_field, open_editor, open_log, save_warning,
 }
+import ../test_helpers/sample_logs { complaint_log, day_shift, shared_minutes }
 
 with test_tabs
 
-const complaint_log: Str = embed "../logs/complaint.txt"
 const bad_log = "# door 4\n\n22:00 1A picked\n22:01 1A left\n22:02 2A picked\n22:03 2A left\n22:04 1A off\nnonsense"
 
 fn nights(tab: BrowserTab) -> Int { tab.count(css("[aria-label=Night] button")) }

@@ -1,7 +1,7 @@
 import test_tabs { BrowserTab, css, open_tab, role, wait }
-import ../helpers { day_shift }
-import ../test_helpers/browser { drawn, figures, open_log, position, scrub }
 import ../shifts { Shift }
+import ../test_helpers/browser { drawn, figures, open_log, position, scrub }
+import ../test_helpers/sample_logs { day_shift }
 
 with test_tabs
 

@@ -1,7 +1,7 @@
 // Her log isn't lost, to another tab's old text or to a browser that can't save.
 import test_tabs { BrowserTab, css, open_tab, wait }
-import ../helpers { log_of }
 import ../test_helpers/browser { figures, log_field, open_editor, open_log, save_warning }
+import ../test_helpers/builders { log_of }
 
 with test_tabs
 

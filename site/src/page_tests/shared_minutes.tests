@@ -1,7 +1,7 @@
 // The page, on a night whose scans share their minutes.
 import test_tabs { BrowserTab, css, in_row, open_tab, wait }
-import ../helpers { shared_minutes }
 import ../test_helpers/browser { drawn, figures, open_log, position, scrub }
+import ../test_helpers/sample_logs { shared_minutes }
 
 with test_tabs
 
