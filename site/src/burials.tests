@@ -1,24 +1,14 @@
 import ./floor { Spot }
 import ./night { Scan }
-import ./test_helpers/builders { evening, night_from, night_with, pallet, pallets_named }
+import ./test_helpers/builders { evening, night_of, pallet, pallets_named }
 import ./test_helpers/generators { Attempt, small_manifest }
 import ./test_helpers/sample_logs { frees_and_buries }
 
-const twice_buried = """
-  22:01 3A picked
-  22:02 3B picked
-  22:03 3A left
-  22:04 3B right
-  22:05 5A picked
-  22:06 5A left
-  22:07 5A off
-  22:08 3A off
-  22:09 3A left
-  22:10 5A left
-  """
-
 test "a pallet that's loaded again is judged by its latest load" {
-  logged = night_from(twice_buried)
+  logged = night_of("""
+    3A picked, 3B picked, 3A left, 3B right, 5A picked, 5A left
+    5A off, 3A off, 3A left, 5A left
+    """)
   (buried, blocker) = (pallet("3A"), pallet("5A"))
   late = Burial {
     pallet: buried,
@@ -46,8 +36,10 @@ test "a pallet that's loaded again is judged by its latest load" {
 }
 
 test "a move that late picking made necessary isn't charged to the loader too" {
-  start = twice_buried.lines()[..5].join("\n")
-  logged = night_from("{start}\n22:06 3C picked\n22:07 3C left\n22:08 5A left")
+  logged = night_of("""
+    3A picked, 3B picked, 3A left, 3B right, 5A picked
+    3C picked, 3C left, 5A left
+    """)
   expect find_all(logged).map(burial => burial.cause.blame()) == [:picking, :loading]
   expect tally(logged, 8) == Tally { loading: 0, picking: 1 }
 }
@@ -74,30 +66,21 @@ test "a pallet has an open burial just while something blocks it" (attempts: Lis
 
 test "an old blockage keeps its blame, whatever is scanned later" {
   // The right lane was clear for 5A, and is taken afterward.
-  careless = night_from(
-    "22:01 3A picked\n22:02 3A left\n22:03 5A picked\n22:04 5A left\n22:05 2A picked\n22:06 2A right"
-  )
+  careless = night_of("3A picked, 3A left, 5A picked, 5A left, 2A picked, 2A right")
   expect tally(careless, each(4..=6)) == Tally { loading: 1, picking: 0 }
 
   // The right lane was taken, and is cleared afterward.
-  forced = night_from("{twice_buried.lines()[..6].join("\n")}\n22:07 3B off\n22:08 1A picked")
+  forced = night_of("""
+    3A picked, 3B picked, 3A left, 3B right, 5A picked, 5A left
+    3B off, 1A picked
+    """)
   expect tally(forced, each(6..=8)) == Tally { loading: 0, picking: 1 }
 }
 
 test "a burial involves just its own pallet and those that blocked it while it lasted" {
-  logged = night_from("""
-    22:01 2A picked
-    22:02 3A picked
-    22:03 4A picked
-    22:04 5A picked
-    22:05 6A picked
-    22:06 3A left
-    22:07 4A left
-    22:08 5A left
-    22:09 5A off
-    22:10 4A off
-    22:11 6A left
-    22:12 2A left
+  logged = night_of("""
+    2A picked, 3A picked, 4A picked, 5A picked, 6A picked
+    3A left, 4A left, 5A left, 5A off, 4A off, 6A left, 2A left
     """)
   manifest = logged.floors[0].places.keys()
   expect find_all(logged)
@@ -107,10 +90,13 @@ test "a burial involves just its own pallet and those that blocked it while it l
 }
 
 test "the loader isn't blamed for passing over a pallet that would have cost more" {
-  lane = "5A picked, 5A left, 4A picked, 4A left, 3A picked, 3A left, 2A picked, 2A left"
-  (ready, late) = ("6A picked, 1A picked", "1B picked, 1B right, 2B picked, 2B left")
-  logged = night_with("{lane}, {ready}, 1A left, 6A right, {late}")
-  swapped = night_with("{lane}, {ready}, 6A left, 1A right, {late}")
+  scans = """
+    5A picked, 5A left, 4A picked, 4A left, 3A picked, 3A left, 2A picked, 2A left
+    6A picked, 1A picked, 1A left, 6A right
+    1B picked, 1B right, 2B picked, 2B left
+    """
+  logged = night_of(scans)
+  swapped = night_of(scans.replace("1A left, 6A right", "6A left, 1A right"))
   expect tally(swapped, 16).total() == 4
   expect tally(logged, 16) == Tally { loading: 0, picking: 1 }
   expect find_all(logged).map(burial => burial.cause) == [:late_pick(none)]
@@ -118,23 +104,23 @@ test "the loader isn't blamed for passing over a pallet that would have cost mor
 
 test "the pickers aren't blamed if the loader gave away a late pallet's clear lane" {
   meanwhile = each("3B picked, 3B right", "5A right, 5A off, 3B picked, 3B right")
-  logged = night_with("3A picked, 3A left, 5A picked, {meanwhile}, 5A left")
+  logged = night_of("3A picked, 3A left, 5A picked, {meanwhile}, 5A left")
   expect find_all(logged).map(burial => burial.cause.blame()) == [:loading]
   expect tally(logged, logged.scans.size) == Tally { loading: 1, picking: 0 }
 }
 
 test "within a minute, the log's order decides the verdict" {
-  (start, cause) = each<(Str, Cause)>(
-    ("23:59 3A picked\n23:59 1A left", :passed_over([pallet("3A")])),
-    ("23:59 1A left\n23:59 3A picked", :wrong_lane(Spot { lane: :right, row: 0 })),
+  (order, cause) = each<(Str, Cause)>(
+    ("23:59 3A picked, 23:59 1A left", :passed_over([pallet("3A")])),
+    ("23:59 1A left, 23:59 3A picked", :wrong_lane(Spot { lane: :right, row: 0 })),
   )
-  logged = night_from("23:59 1A picked\n{start}\n00:00 3A left\n00:00 3A off\n00:00 3A right")
+  logged = night_of("23:59 1A picked, {order}, 00:00 3A left, 00:00 3A off, 00:00 3A right")
   expect find_all(logged).map(burial => burial.cause) == [cause]
   expect find_all(logged)[0].buried_step == 4 and find_all(logged)[0].freed_step == 5
 }
 
 test "one move across may free a pallet and bury another" {
-  logged = night_from(frees_and_buries)
+  logged = night_of(frees_and_buries)
   (blocker, cause) = (pallet("4A"), Cause.late_pick(none))
   expect find_all(logged) == [
     Burial { pallet: pallet("1A"), blocker, loaded_step: 3, buried_step: 6, freed_step: 7, cause },
@@ -151,12 +137,15 @@ test "one move across may free a pallet and bury another" {
 }
 
 test "a lane that was clear only while the blocker stood aboard counts if it was moved across" {
-  start = "3A picked, 3A left, 3B picked, 3B right, 5A picked, 5A left, 3B off"
   (meanwhile, cause) = each<(Str, Cause)>(
     ("3B right, 5A off", :late_pick(none)),
     ("3B right, 5A right", :late_pick(none)),
     ("5A right, 5A left, 3B right, 5A right", :lost_lane(:right)),
   )
-  found = find_all(night_with("{start}, {meanwhile}, 5A left"))
+  logged = night_of("""
+    3A picked, 3A left, 3B picked, 3B right, 5A picked, 5A left, 3B off
+    {meanwhile}, 5A left
+    """)
+  found = find_all(logged)
   expect found.last() is some(burial) and burial.pallet == pallet("3A") and burial.cause == cause
 }

@@ -1,8 +1,8 @@
 import ./shifts { Shift }
-import ./test_helpers/builders { night_from, night_with, pallet, pallets_named }
+import ./test_helpers/builders { night_of, pallet, pallets_named }
 
 test "at each scan, every pallet is drawn where the log has it" {
-  hurried = night_from("23:59 1A picked\n23:59 1A left\n00:00 1A off\n00:00 1A right")
+  hurried = night_of("23:59 1A picked, 23:59 1A left, 00:00 1A off, 00:00 1A right")
   shown = each(Shift.complaint.night(), Shift.short_handed.night(), Shift.clean.night(), hurried)
   for index, scan in shown.scans {
     places = shown.floors[index + 1].places
@@ -31,13 +31,12 @@ test "a pallet on its way in rides on the forklift" {
 }
 
 test "the forklift is parked by the end, even if the last scan is a minute before it" {
-  shown = night_from("06:00 1A picked\n06:59 1A left")
+  shown = night_of("06:00 1A picked, 06:59 1A left")
   expect forklift_pose(shown, 2, shown.end()) == parked
 }
 
 test "a pallet that's moved across rides on the forklift, inside the trailer and clear of the others" {
-  start = "6A picked, 6A left, 6B picked, 6B left, 3A picked, 3A left"
-  shown = night_with("{start}, 3A right, 3A left")
+  shown = night_of("6A picked, 6A left, 6B picked, 6B left, 3A picked, 3A left, 3A right, 3A left")
   step = each(6, 7)
   var last = resting(shown, step, pallet("3A"))
   for time in shown.time_of(step)..=shown.time_of(step + 1) {

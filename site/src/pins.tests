@@ -1,12 +1,12 @@
-import ./test_helpers/builders { night_from }
+import ./test_helpers/builders { night_of }
 
 test "burials that are close together share a pin" {
-  var log = "06:01 1A picked\n06:01 1A left\n06:01 2A picked\n"
-  for time in ["06:10", "06:10", "06:30", "06:34", "06:35"] {
-    log.add("{time} 2A left\n{time} 2A off\n")
-  }
-
-  logged = night_from(log)
+  logged = night_of("""
+    06:01 1A picked, 06:01 1A left, 06:01 2A picked
+    06:10 2A left, 06:10 2A off, 06:10 2A left, 06:10 2A off
+    06:30 2A left, 06:30 2A off, 06:34 2A left, 06:34 2A off
+    06:35 2A left, 06:35 2A off
+    """)
   pins = gather(logged, burials.find_all(logged))
   expect pins.map(pin => pin.burials.size) == [2, 2, 1]
   expect pins.map(pin => pin.label(logged))

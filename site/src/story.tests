@@ -1,8 +1,8 @@
-import ./test_helpers/builders { night_from, night_with, pallet, pallets_named }
+import ./test_helpers/builders { night_of, pallet, pallets_named }
 
 // All that the panel says about a night's last burial.
 fn told(log: Str) -> List<Text> {
-  logged = night_from(log)
+  logged = night_of(log)
   burial = burials.find_all(logged).last() else panic("the night has a burial")
   var lines: List<Text> = [
     headline(burial.cause),
@@ -13,16 +13,7 @@ fn told(log: Str) -> List<Text> {
   lines
 }
 
-const reloading = """
-  22:01 5A picked
-  22:02 5A right
-  22:03 3A picked
-  22:04 3A left
-  22:05 5A off
-  22:06 3B picked
-  22:07 3B right
-  22:08 5A left
-  """
+const reloading = "5A picked, 5A right, 3A picked, 3A left, 5A off, 3B picked, 3B right, 5A left"
 
 test "the story of a blocker that was reloaded" {
   expect told(reloading) == [
@@ -36,8 +27,7 @@ test "the story of a blocker that was reloaded" {
 }
 
 test "the story of one better pallet, which isn't the blocker" {
-  start = "22:01 6A picked\n22:02 3A picked\n22:03 3A left"
-  expect told("{start}\n22:04 5A picked\n22:05 5A left\n22:06 6A right") == [
+  expect told("6A picked, 3A picked, 3A left, 5A picked, 5A left, 6A right") == [
     "A better choice was waiting on the dock.",
     "6A was ready when 3A went in, and should have gone in first.",
     "22:03 3A went in",
@@ -48,7 +38,7 @@ test "the story of one better pallet, which isn't the blocker" {
 }
 
 test "the story of a wrong lane that was put right" {
-  expect told("22:01 3A picked\n22:02 3A left\n22:03 5A picked\n22:04 5A left\n22:09 5A off") == [
+  expect told("22:01 3A picked, 22:02 3A left, 22:03 5A picked, 22:04 5A left, 22:09 5A off") == [
     "No better pallet was waiting, but the other lane was clear.",
     "5A would have blocked nothing in the right lane.",
     "22:02 3A went in",
@@ -60,8 +50,7 @@ test "the story of a wrong lane that was put right" {
 }
 
 test "the story of a clear lane that was given away" {
-  late = "22:01 3A picked\n22:02 3A right\n22:03 5A picked"
-  expect told("{late}\n22:04 3B picked\n22:05 3B left\n22:06 5A right") == [
+  expect told("3A picked, 3A right, 5A picked, 3B picked, 3B left, 5A right") == [
     "No better pallet was waiting, but a clear lane was given away.",
     "The left lane was clear for 5A, until freight for an earlier stop went in.",
     "22:02 3A went in",
@@ -72,7 +61,7 @@ test "the story of a clear lane that was given away" {
 }
 
 test "a pallet's journey has each of its scans, and no other's" {
-  expect journey(night_from(reloading), pallet("5A")) == [
+  expect journey(night_of(reloading), pallet("5A")) == [
     Beat { step: 1, text: "5A reached the dock" },
     Beat { step: 2, text: "5A went into the right lane" },
     Beat { step: 5, text: "5A came back off" },
@@ -81,8 +70,10 @@ test "a pallet's journey has each of its scans, and no other's" {
 }
 
 test "a move across says what it no longer blocks, and what it now blocks" {
-  start = "4A picked, 4A left, 4A right, 1A picked, 1A left, 4A left, 4A right, 4A left"
-  logged = night_with("{start}, 2A picked, 2A right, 3A picked, 3A right, 4A right")
+  logged = night_of("""
+    4A picked, 4A left, 4A right, 1A picked, 1A left, 4A left, 4A right, 4A left
+    2A picked, 2A right, 3A picked, 3A right, 4A right
+    """)
   expect journey(logged, pallet("4A")).map(beat => beat.text) == [
     "4A reached the dock",
     "4A went into the left lane",
@@ -95,9 +86,11 @@ test "a move across says what it no longer blocks, and what it now blocks" {
 }
 
 test "each waiting pallet that was no better has its own reason" {
-  ready = "6A picked, 5C picked, 4A picked, 6Z picked, 5Z picked, 4Z picked, 3A picked"
-  rest = "6A right, 5C right, 4A right"
-  logged = night_with("5B picked, 5B left, {ready}, 3A left, 5A picked, 5A left, {rest}")
+  logged = night_of("""
+    5B picked, 5B left
+    6A picked, 5C picked, 4A picked, 6Z picked, 5Z picked, 4Z picked, 3A picked
+    3A left, 5A picked, 5A left, 6A right, 5C right, 4A right
+    """)
   expect why_no_better(logged, burials.find_all(logged)[0], pallets_named("6A 5C 4A 6Z 5Z 4Z")) == [
     "In that spot, 4A would have been buried too.",
     "In that spot, 6A would have blocked more freight.",
@@ -106,8 +99,11 @@ test "each waiting pallet that was no better has its own reason" {
 }
 
 test "the story of a late pick that's all within a minute" {
-  scans = "3A picked, 3A left, 3B picked, 3B right, 5A picked, 5A left, 5A off"
-  expect told("06:10 {scans.replace(", ", "\n06:10 ")}") == [
+  scans = """
+    06:10 3A picked, 06:10 3A left, 06:10 3B picked, 06:10 3B right
+    06:10 5A picked, 06:10 5A left, 06:10 5A off
+    """
+  expect told(scans) == [
     "No better choice was waiting on the dock.",
     "5A reached the dock less than a minute after 3A went in, and neither lane was clear for it.",
     "06:10 3A went in",
@@ -119,31 +115,23 @@ test "the story of a late pick that's all within a minute" {
 }
 
 test "the story of a blocker that was moved across, and then back" {
-  expect told("""
-    22:01 3B picked
-    22:02 3B right
-    22:03 5A picked
-    22:04 5A right
-    22:05 3A picked
-    22:06 3A left
-    22:07 5A left
-    22:08 3B off
-    22:09 5A right
-    """)
-    == [
-      "No better pallet was waiting, but the blocker had already been loaded.",
-      "5A was moved across, into the way of 3A.",
-      "22:03 5A reached the dock",
-      "22:06 3A went in",
-      "22:07 5A buried 3A",
-      "22:09 5A moved across",
-      "Freed at 22:09",
-    ]
+  scans = "3B picked, 3B right, 5A picked, 5A right, 3A picked, 3A left, 5A left, 3B off, 5A right"
+  expect told(scans) == [
+    "No better pallet was waiting, but the blocker had already been loaded.",
+    "5A was moved across, into the way of 3A.",
+    "22:03 5A reached the dock",
+    "22:06 3A went in",
+    "22:07 5A buried 3A",
+    "22:09 5A moved across",
+    "Freed at 22:09",
+  ]
 }
 
 test "a blocker that was moved across, and later did come off, is said to have" {
-  start = "3B picked, 3B right, 5A picked, 5A left, 5A right, 3A picked, 3A left"
-  logged = night_with("{start}, 5A off, 5A left, 5A off")
+  logged = night_of("""
+    3B picked, 3B right, 5A picked, 5A left, 5A right, 3A picked, 3A left
+    5A off, 5A left, 5A off
+    """)
   burial = burials.find_all(logged)[1]
   expect explanation(logged, burial, burial.first_blockage())
     == "5A was taken off, and then put back in the way of 3A."
@@ -151,7 +139,7 @@ test "a blocker that was moved across, and later did come off, is said to have" 
 }
 
 test "a late pick is timed from when the buried pallet last moved across" {
-  logged = night_with("3A picked, 3A left, 3A right, 3B picked, 3B left, 5A picked, 5A right")
+  logged = night_of("3A picked, 3A left, 3A right, 3B picked, 3B left, 5A picked, 5A right")
   burial = burials.find_all(logged)[0]
   expect explanation(logged, burial, burial.first_blockage())
     == "5A reached the dock 3 minutes after 3A went in, and neither lane was clear for it."
@@ -159,9 +147,10 @@ test "a late pick is timed from when the buried pallet last moved across" {
 }
 
 test "a blocker is listed each time that it's put in the way, with that scan's own reason" {
-  start = "3B picked, 3B right, 5A picked, 5A right, 3A picked, 3A left, 4A picked, 4A left"
-  again = "5A left, 5A off, 5A left, 5A right, 3C picked, 3C left, 3C off, 4A off, 5A left"
-  logged = night_with("{start}, {again}")
+  logged = night_of("""
+    3B picked, 3B right, 5A picked, 5A right, 3A picked, 3A left, 4A picked, 4A left
+    5A left, 5A off, 5A left, 5A right, 3C picked, 3C left, 3C off, 4A off, 5A left
+    """)
   burial = burials.find_all(logged).first_where(one => one.pallet == pallet("3A"))
     else panic("3A was buried")
   expect burial.later_blockages(logged).map(one => (one.step, explanation(logged, burial, one)))

@@ -3,6 +3,7 @@ import json
 import random
 import test_tabs { BrowserTab, open_tab }
 import ../test_helpers/browser { log_field, open_editor, open_log, save_warning }
+import ../test_helpers/builders { log_of }
 
 with test_tabs
 
@@ -31,7 +32,7 @@ fn Desk.act(edit self, deed: Deed, count: Int, edit night: Text) {
       @tab.click("Close")
       @is_editing = false
     }
-    :type_log => @type("6:00 1A picked\n#{count}")
+    :type_log => @type(log_of("6:00 1A picked, #{count}"))
     :type_note if not @field(night).is_empty() => @type("{@field(night)}{count}")
     :undo if not night.is_empty() and @field(night) != night => {
       @tab.click("Undo changes")
@@ -74,7 +75,7 @@ test "each save either reaches the browser, or gets a warning, whatever came bef
     is_full = rng.below(3) > 0
     tab.set_storage_full(is_full)
     if night.is_empty() or rng.below(2) == 0 {
-      night = "6:00 1A picked\n#{count}"
+      night = log_of("6:00 1A picked, #{count}")
       open_log(tab, night)
     } else {
       is_removal = rng.below(2) == 0

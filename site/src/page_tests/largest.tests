@@ -2,6 +2,7 @@
 import test_tabs { BrowserTab, css, open_tab }
 import ../clock
 import ../test_helpers/browser { chart_times, figures, open_log, scrub }
+import ../test_helpers/builders { log_of }
 
 with test_tabs
 
@@ -105,8 +106,8 @@ test "the findings start at their top when a log replaces another" {
 test "on a crowded dock, the label doesn't cover a better choice" {
   tab = open_tab("/")
   tab.resize(1440, 900)
-  picks = manifest.map(name => "06:00 {name} picked\n").join("")
-  open_log(tab, "{picks}06:10 1A left\n06:20 9C left\n06:30 9A right\n06:40 9B right")
+  picks = manifest.map(name => "06:00 {name} picked").join(", ")
+  open_log(tab, log_of("{picks}, 06:10 1A left, 06:20 9C left, 06:30 9A right, 06:40 9B right"))
   tab.click(css("[data-burial='1A']"))
   label = tab.bounding_box(css(".along"))
   for name in ["9A", "9B"] {

@@ -14,10 +14,11 @@ fn later(tab: BrowserTab) -> List<Text> {
 }
 
 test "the loader's extra moves have their reasons, under a burial that was late picking" {
-  start = "06:00 1A picked, 06:01 1A left, 06:02 1B picked, 06:03 1B right, 06:04 9A picked"
-  rest = "06:06 1B off, 06:07 5A picked, 06:08 5A left, 06:09 4A picked, 06:10 4A left"
   tab = open_tab("/")
-  open_log(tab, log_of("{start}, 06:05 9A left, {rest}"))
+  open_log(tab, log_of("""
+    06:00 1A picked, 06:01 1A left, 06:02 1B picked, 06:03 1B right, 06:04 9A picked, 06:05 9A left
+    06:06 1B off, 06:07 5A picked, 06:08 5A left, 06:09 4A picked, 06:10 4A left
+    """))
   expect figures(tab) == "07:00 1 3 2 1" and tab.count(css(".pins > *")) == 1
   expect tab.texts(css(".burials :is(.tag, strong, .blame)"))
     == ["1A", "06:05 by 9A", "Late picking"]
@@ -30,9 +31,11 @@ test "the loader's extra moves have their reasons, under a burial that was late 
 }
 
 test "a later blocker may be late picking, under a burial that was a loading mistake" {
-  start = "06:00 1A picked, 06:01 3A picked, 06:02 1A left, 06:03 3A left"
   tab = open_tab("/")
-  open_log(tab, log_of("{start}, 06:04 1B picked, 06:05 1B right, 06:30 5A picked, 06:31 5A left"))
+  open_log(tab, log_of("""
+    06:00 1A picked, 06:01 3A picked, 06:02 1A left, 06:03 3A left
+    06:04 1B picked, 06:05 1B right, 06:30 5A picked, 06:31 5A left
+    """))
   tab.click(css("[data-burial='1A']"))
   expect tab.texts(css(".verdict h3")) == ["Loading mistake"] and tab.is_visible("Later blockers")
   expect later(tab) == [

@@ -1,15 +1,16 @@
 // The page, on nights when a pallet is moved across to the other lane.
 import test_tabs { BrowserTab, css, open_tab }
 import ../test_helpers/browser { drawn, figures, open_editor, open_log, position }
+import ../test_helpers/builders { log_of }
 import ../test_helpers/sample_logs { complaint_log, frees_and_buries }
 
 with test_tabs
 
-const frees = "22:00 1A picked\n22:02 3A picked\n22:05 1A left\n22:10 3A left\n22:15 3A right"
+const frees = "22:00 1A picked, 22:02 3A picked, 22:05 1A left, 22:10 3A left, 22:15 3A right"
 
 fn open_night(log: Str) -> BrowserTab {
   tab = open_tab("/")
-  open_log(tab, log)
+  open_log(tab, log_of(log))
   tab
 }
 
@@ -42,7 +43,7 @@ test "a move across that frees a pallet" {
 }
 
 test "a move across that buries a pallet, and leaves a clear lane" {
-  tab = open_night("06:00 2A picked\n06:05 2A left\n06:10 5A picked\n06:15 5A right\n06:20 5A left")
+  tab = open_night("06:00 2A picked, 06:05 2A left, 06:10 5A picked, 06:15 5A right, 06:20 5A left")
   tab.click(css("[data-pallet='2A']"))
   expect figures(tab) == "06:20 1 1 1 0"
   expect tab.texts(css(".verdict > *")) == [
@@ -73,7 +74,7 @@ test "a move across that does both" {
 
 test "the pallet that was moved across is the one that gets buried" {
   tab = open_night(
-    "06:00 2A picked\n06:05 2A left\n06:10 6A picked\n06:15 2A right\n06:20 6A right"
+    "06:00 2A picked, 06:05 2A left, 06:10 6A picked, 06:15 2A right, 06:20 6A right"
   )
   tab.click(css("[data-pallet='2A']"))
   expect figures(tab) == "06:20 1 1 1 0"
@@ -84,12 +85,12 @@ test "the pallet that was moved across is the one that gets buried" {
 }
 
 test "a second scan into the same lane is refused, unless it's a repeat" {
-  tab = open_night("{frees}\n22:15 3A right\n22:15 3A left")
+  tab = open_night("{frees}, 22:15 3A right, 22:15 3A left")
   expect tab.is_visible("6 scans were read from your log. 1 repeat was skipped.")
   expect listed(tab)
     == ["1A", "22:10 by 3A", "Freed at 22:15", "1A", "22:15 by 3A", "Shipped behind 1 pallet"]
   expect figures(tab) == "23:00 1 1 1 0"
-  open_log(tab, "{frees}\n22:16 3A right")
+  open_log(tab, log_of("{frees}, 22:16 3A right"))
   expect tab.texts(css("#problem")) == ["Line 6: 3A is already in the right lane."]
 }
 

@@ -7,9 +7,10 @@ with test_tabs
 
 const short_handed_log: Str = embed "../logs/short_handed.txt"
 
-const damaged = log_of(
-  "05:59 9A picked, 06:00 1A picked, 06:01 1A left, 06:02 1B picked, 06:03 1B right, 07:30 5A picked, 07:31 5A left"
-)
+const damaged = log_of("""
+  05:59 9A picked, 06:00 1A picked, 06:01 1A left, 06:02 1B picked, 06:03 1B right
+  07:30 5A picked, 07:31 5A left
+  """)
 
 fn reasons(tab: BrowserTab) -> List<Text> { tab.texts(css(".waiting ~ small")) }
 
@@ -29,9 +30,9 @@ test "the loader isn't blamed for passing over a pallet that never went aboard" 
 }
 
 test "a pallet that's loaded later was a better choice, even if it comes off again" {
-  (ending, counts) = each(("", "08:00 2 2 2 0"), ("\n07:45 9A off", "08:00 1 1 1 0"))
+  (ending, counts) = each(("", "08:00 2 2 2 0"), (", 07:45 9A off", "08:00 1 1 1 0"))
   tab = open_tab("/")
-  open_log(tab, "{damaged}\n07:40 9A right{ending}")
+  open_log(tab, log_of("{damaged}, 07:40 9A right{ending}"))
   expect figures(tab) == counts and tab.texts(css(".burials .tag")) == ["1A", "1B"]
   tab.click(css("[data-burial='1A']"))
   for _ in 0..2 {

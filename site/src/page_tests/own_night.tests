@@ -2,11 +2,10 @@ import test_tabs { BrowserTab, css, open_tab, wait }
 import ../test_helpers/browser {
   chart_times, figures, log_field, open_editor, open_log, save_warning,
 }
-import ../test_helpers/sample_logs { complaint_log, day_shift, shared_minutes }
+import ../test_helpers/builders { log_of }
+import ../test_helpers/sample_logs { bad_log, complaint_log, day_shift, shared_minutes }
 
 with test_tabs
-
-const bad_log = "# door 4\n\n22:00 1A picked\n22:01 1A left\n22:02 2A picked\n22:03 2A left\n22:04 1A off\nnonsense"
 
 fn nights(tab: BrowserTab) -> Int { tab.count(css("[aria-label=Night] button")) }
 
@@ -228,6 +227,6 @@ test "a pallet that's taken off for good is left behind too, and costs nothing" 
 
 test "a night with no burials isn't said to have been loaded in order" {
   tab = open_tab("/")
-  open_log(tab, "06:00 1A picked\n06:01 1A left\n06:02 9A picked\n06:03 9A right")
+  open_log(tab, log_of("06:00 1A picked, 06:01 1A left, 06:02 9A picked, 06:03 9A right"))
   expect tab.texts(css("aside .empty")) == ["Nothing was buried."]
 }

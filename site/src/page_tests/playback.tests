@@ -1,6 +1,7 @@
 import test_tabs { BrowserTab, css, open_tab, role, wait }
 import ../shifts { Shift }
 import ../test_helpers/browser { drawn, figures, open_log, position, scrub }
+import ../test_helpers/builders { log_of }
 import ../test_helpers/sample_logs { day_shift }
 
 with test_tabs
@@ -88,7 +89,8 @@ test "scrubbing matches playing on her night too" {
   set_time_limit(120s)
   tab = open_tab("/")
   tab.set_frame_rate(4)
-  open_log(tab, day_shift.replace("06:20 9A left", "06:20 9A left\n06:20 9A off\n06:20 9A right"))
+  put_right = log_of("06:20 9A left, 06:20 9A off, 06:20 9A right")
+  open_log(tab, day_shift.replace("06:20 9A left", put_right))
   tab.click(css("[data-burial='2A']"))
   scrub(tab, "06:00")
   tab.click("4×")

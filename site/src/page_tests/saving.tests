@@ -6,7 +6,8 @@ import ../test_helpers/builders { log_of }
 with test_tabs
 
 const four_scans = log_of("22:00 1A picked, 22:02 3A picked, 22:05 1A left, 22:10 3A left")
-const corrected = "{four_scans}\n22:15 3A right"
+const corrected = log_of("{four_scans}, 22:15 3A right")
+const annotated = log_of("{four_scans}, # checked")
 
 // The first tab has the four scans in its editor.
 fn two_tabs() -> (BrowserTab, BrowserTab) {
@@ -25,7 +26,7 @@ test "text that she hasn't changed follows another tab's correction" {
   tab.click("Close")
   tab.click("Edit your log")
   expect tab.value(log_field) == corrected
-  tab.type(log_field, "{tab.value(log_field)}\ntrailer 7702")
+  tab.type(log_field, log_of("{tab.value(log_field)}, trailer 7702"))
   tab.click("Open this log")
   wait(1s)
   for one in [tab, other] {
@@ -39,13 +40,13 @@ test "text that she hasn't changed follows another tab's correction" {
 test "text that she has changed stays, until she undoes her changes" {
   set_time_limit(120s)
   (tab, other) = two_tabs()
-  tab.type(log_field, "{four_scans}\n# checked")
+  tab.type(log_field, annotated)
   is_closed = each(false, true)
   if is_closed { tab.click("Close") }
   open_log(other, corrected)
   wait(1s)
   if is_closed { tab.click("Edit your log") }
-  expect tab.value(log_field) == "{four_scans}\n# checked"
+  expect tab.value(log_field) == annotated
   tab.click("Undo changes")
   expect tab.value(log_field) == corrected
 }

@@ -1,6 +1,7 @@
 // The page, on a night whose scans share their minutes.
 import test_tabs { BrowserTab, css, in_row, open_tab, wait }
 import ../test_helpers/browser { drawn, figures, open_log, position, scrub }
+import ../test_helpers/builders { log_of }
 import ../test_helpers/sample_logs { shared_minutes }
 
 with test_tabs
@@ -82,7 +83,10 @@ test "watching it happen stops at the same scan, and so does selecting it in the
 }
 
 test "a pallet that's picked later in the same minute was no better choice" {
-  tab = open_night(shared_minutes.replace("3A picked\n23:59 1A left", "1A left\n23:59 3A picked"))
+  tab = open_night(log_of("""
+    23:59 1A picked, 23:59 1A left, 23:59 3A picked
+    00:00 3A left, 00:00 3A off, 00:00 3A right
+    """))
   tab.click(css("[data-burial='1A']"))
   expect tab.texts(css(".verdict > *")) == [
     "Loading mistake",

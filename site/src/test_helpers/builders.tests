@@ -22,20 +22,27 @@ pub fn floor_with(left: Str = "", right: Str = "", dock: Str = "", picking: Str 
   built
 }
 
-pub fn night_from(log: Str) -> Night { scan_log.parse(log).night }
-
 // This is when the made-up nights start.
 pub const evening = 22 * clock.hour
 
-// The scans are a minute apart, and are written as in "3A picked, 3A left".
-pub fn night_with(scans: Str) -> Night {
-  var log = ""
-  for index, scan in scans.split(',').list() {
-    log.add("{clock.show(evening + (index + 1) * clock.minute)} {scan}\n")
+// This is how a test writes a short log. A comma ends a line, as a line break does:
+//
+//     log_of("06:00 1A picked, 06:05 1A left")
+//
+// If the times don't matter, leave them all out. The scans are then a minute apart, from 22:01.
+pub fn log_of(written: Str) -> Text {
+  var lines = List<Text>()
+  for index, line in written.replace(", ", "\n").lines() {
+    is_untimed = Pallet.from_name(line.cut(' ').0) is not none
+    time = if is_untimed { "{clock.show(evening + (index + 1) * clock.minute)} " } else { "" }
+    lines.push("{time}{line}")
   }
 
-  night_from(log)
+  lines.join("\n")
 }
 
-// Commas stand for line breaks.
-pub fn log_of(scans: Str) -> Text { scans.replace(", ", "\n") }
+expect log_of("stop 1 Quay, 6:00 1A picked\n\n# 1A") == "stop 1 Quay\n6:00 1A picked\n\n# 1A"
+expect log_of("1A picked, 1A left\n1A off") == "22:01 1A picked\n22:02 1A left\n22:03 1A off"
+
+// This takes a log as `log_of` does.
+pub fn night_of(written: Str) -> Night { scan_log.parse(log_of(written)).night }
