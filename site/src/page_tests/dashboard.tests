@@ -1,7 +1,7 @@
 // The figures, the route, the list of scans, the keys and the tooltips.
 import test_tabs { css, open_tab, role, wait }
 import ../keys
-import ../test_helpers/browser { drawn, figures, position, scrub }
+import ../test_helpers/browser { drawn, figures, position, scrub, select_burial }
 
 with test_tabs
 
@@ -100,7 +100,7 @@ test "holding P starts the replay, and doesn't stop it again" {
 test "a shortcut that's held acts once, unless it steps through the scans" {
   command = keys.commands[each(0..keys.commands.size)]
   tab = open_tab("/")
-  tab.click(css("[data-burial='2A']"))
+  select_burial(tab, "2A")
   tab.key_down(command.keys)
   for _ in 0..3 {
     before = tab.screen()

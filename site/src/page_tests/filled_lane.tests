@@ -1,7 +1,6 @@
 // The page, on a night when a lane fills up while a late pallet waits.
 import test_tabs { css, open_tab }
-import ../test_helpers/browser { open_log }
-import ../test_helpers/builders { log_of }
+import ../test_helpers/browser { open_night, select_burial, verdict }
 
 with test_tabs
 
@@ -9,10 +8,9 @@ with test_tabs
 fn verdict_after(letters: Str) -> List<Text> {
   var scans = "06:00 1A picked, 06:01 1A left, 06:02 5A picked"
   for letter in letters.chars { scans.add(", 06:10 6{letter} picked, 06:10 6{letter} right") }
-  tab = open_tab("/")
-  open_log(tab, log_of("{scans}, 06:30 5A left"))
-  tab.click(css("[data-burial='1A']"))
-  tab.texts(css(".verdict > *"))
+  tab = open_night("{scans}, 06:30 5A left")
+  select_burial(tab, "1A")
+  verdict(tab)
 }
 
 test "a clear lane that filled up is named, and it's still late picking" {
@@ -33,7 +31,7 @@ test "a clear lane with one spot left is a loading mistake" {
 
 test "in the complaint, neither lane was clear for 5E" {
   tab = open_tab("/")
-  tab.click(css("[data-burial='4B']"))
-  expect tab.texts(css(".verdict > *"))[2]
+  select_burial(tab, "4B")
+  expect verdict(tab)[2]
     == "5E reached the dock 17 minutes after 4B went in, and neither lane was clear for it."
 }

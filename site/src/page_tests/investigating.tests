@@ -1,14 +1,13 @@
 import test_tabs { BrowserTab, css, open_tab, wait }
-import ../test_helpers/browser { drawn, figures, position, scrub }
+import ../test_helpers/browser {
+  drawn, figures, position, scrub, select_burial, select_pallet, verdict,
+}
 
 with test_tabs
 
-fn select(tab: BrowserTab, name: Str) { tab.click(css("[data-pallet='{name}']")) }
-fn verdict(tab: BrowserTab) -> List<Text> { tab.texts(css(".verdict > *")) }
-
 test "selecting 2A jumps to its burial, and shows the better pallets that were waiting" {
   tab = open_tab("/")
-  select(tab, "2A")
+  select_pallet(tab, "2A")
   expect figures(tab) == "22:58 1 1 1 0"
   expect tab.texts(css("hgroup > *"))
     == ["Buried at 22:58 by 5B", "For Brookside · Shipped behind 8 pallets"]
@@ -39,7 +38,7 @@ test "4A was buried by late picking" {
 
 test "a burial that was put right can still be opened from the list" {
   tab = open_tab("/")
-  tab.click(css("[data-burial='5A']"))
+  select_burial(tab, "5A")
   expect verdict(tab)[2] == "6D would have blocked nothing in the left lane."
   expect drawn(tab, "buried") == "5A"
   tab.click("22:38 6D came back off")
@@ -61,14 +60,14 @@ test "selecting a buried pallet stops the replay" {
   scrub(tab, "23:30")
   tab.click("Play")
   wait(100ms)
-  select(tab, "2A")
+  select_pallet(tab, "2A")
   wait(2s)
   expect figures(tab) == "22:58 1 1 1 0"
 }
 
 test "the arrows go round the burials" {
   tab = open_tab("/")
-  select(tab, "1A")
+  select_pallet(tab, "1A")
   expect tab.is_visible("7 of 7")
   tab.click("Next burial")
   expect tab.is_visible("1 of 7") and figures(tab) == "22:31 1 1 1 0"
@@ -78,7 +77,7 @@ test "the arrows go round the burials" {
 
 test "a burial stays open until another night is chosen" {
   tab = open_tab("/")
-  select(tab, "2A")
+  select_pallet(tab, "2A")
   tab.click("The complaint")
   expect figures(tab) == "22:58 1 1 1 0" and verdict(tab).size == 3
   tab.click("A clean load")
@@ -87,7 +86,7 @@ test "a burial stays open until another night is chosen" {
 
 test "the scene points out the evidence, but only while the choice was being made" {
   tab = open_tab("/")
-  select(tab, "2A")
+  select_pallet(tab, "2A")
   expect tab.count(css(".ring")) == 2 and tab.is_visible("Already waiting")
   expect tab.is_visible("In that spot, 4A would have been buried too.")
   tab.click("22:52 2A went in")
@@ -107,7 +106,7 @@ test "the scene points out the evidence, but only while the choice was being mad
 test "watching a burial stops at its moment, and Play goes on from there" {
   tab = open_tab("/")
   tab.set_frame_rate(4)
-  select(tab, "2A")
+  select_pallet(tab, "2A")
   for _ in 0..2 {
     tab.click("Watch it happen")
     expect figures(tab) == "22:49 0 0 0 0"
@@ -123,7 +122,7 @@ test "watching a burial stops at its moment, and Play goes on from there" {
 
 test "a pallet that isn't buried shows its own night, and leaves the clock alone" {
   tab = open_tab("/")
-  select(tab, "5E")
+  select_pallet(tab, "5E")
   expect figures(tab) == "01:00 5 11 9 2"
   expect tab.texts(css("aside [role=status]"))
     == ["5E is in row 7 of the right lane. It blocks 3A, 4A and 4C."]
@@ -138,7 +137,7 @@ test "a pallet that isn't buried shows its own night, and leaves the clock alone
 test "every burial on the short-handed night is late picking, and is lit at its moment" {
   tab = open_tab("/")
   tab.click("Short of pickers")
-  select(tab, "5A")
+  select_pallet(tab, "5A")
   for name in "5A 4A 4C 5B 5C 4B 3A 3B 2A 2C".words() {
     expect tab.texts(css("aside header .tag")) == [name] and verdict(tab)[0] == "Late picking"
     expect drawn(tab, "buried").contains(name)
@@ -154,14 +153,14 @@ test "a pallet jumps to its burial only from a time when it's buried" {
   // 5A is buried from 22:31, which is second 1860, until 22:38, which is second 2280.
   for time in ["0", "1859", "2280", "10800"] {
     tab.type("Time", time)
-    select(tab, "5A")
+    select_pallet(tab, "5A")
     expect tab.value("Time") == time and tab.texts(css("hgroup h2")) == ["Pallet 5A"]
   }
 
   for time in ["1860", "2279"] {
     tab.click("Whole night")
     tab.type("Time", time)
-    select(tab, "5A")
+    select_pallet(tab, "5A")
     expect tab.value("Time") == "1860" and tab.texts(css("hgroup h2")) == ["Buried at 22:31 by 6D"]
   }
 }
@@ -170,7 +169,7 @@ test "the evidence shows for just the seconds that it's about" {
   // These are the first and last seconds, for a better choice, a clear lane and a late pallet.
   (name, first, last) = each(("2A", 3120, 3480), ("5A", 1860, 1860), ("4A", 4560, 5939))
   tab = open_tab("/")
-  tab.click(css("[data-burial='{name}']"))
+  select_burial(tab, name)
   for time in [first - 1, first, last, last + 1] {
     tab.type("Time", "{time}")
     expect (tab.count(css(".ring")) > 0) == (first <= time <= last)
@@ -180,7 +179,7 @@ test "the evidence shows for just the seconds that it's about" {
 test "the ring goes round the pallet that was waiting, or the one that was late" {
   (buried, went_in, ringed) = each(("1A", "00:38", "2C"), ("4A", "23:16", "5E"))
   tab = open_tab("/")
-  select(tab, buried)
+  select_pallet(tab, buried)
   scrub(tab, went_in)
   ring = tab.attribute(css(".evidence > g"), "transform") else panic("the ring has a place")
   expect position(tab, ringed) == "{ring} scale(0.6)"
@@ -189,7 +188,7 @@ test "the ring goes round the pallet that was waiting, or the one that was late"
 test "a verdict has the color of the side that it blames" {
   (name, side) = each(("2A", "loading"), ("4A", "picking"))
   tab = open_tab("/")
-  select(tab, name)
+  select_pallet(tab, name)
   expect tab.count(css(".verdict.blame-{side} .blame.blame-{side}")) == 1
 }
 

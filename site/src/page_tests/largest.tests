@@ -1,7 +1,7 @@
 // The largest log that's allowed, on a desk and on a phone. These run in Chromium.
 import test_tabs { BrowserTab, css, open_tab }
 import ../clock
-import ../test_helpers/browser { chart_times, figures, open_log, scrub }
+import ../test_helpers/browser { chart_times, figures, open_log, scrub, select_burial }
 import ../test_helpers/builders { log_of }
 
 with test_tabs
@@ -108,7 +108,7 @@ test "on a crowded dock, the label doesn't cover a better choice" {
   tab.resize(1440, 900)
   picks = manifest.map(name => "06:00 {name} picked").join(", ")
   open_log(tab, log_of("{picks}, 06:10 1A left, 06:20 9C left, 06:30 9A right, 06:40 9B right"))
-  tab.click(css("[data-burial='1A']"))
+  select_burial(tab, "1A")
   label = tab.bounding_box(css(".along"))
   for name in ["9A", "9B"] {
     expect not label.overlaps(tab.bounding_box(css("[data-pallet='{name}']")))

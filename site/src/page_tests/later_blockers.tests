@@ -1,10 +1,8 @@
 // The page, for burials that had more blockers after their first.
 import test_tabs { BrowserTab, css, open_tab }
 import ../blocking
-import ../night { Night }
-import ../test_helpers/browser { figures, open_log }
-import ../test_helpers/builders { log_of }
-import ../test_helpers/generators { long_nights }
+import ../test_helpers/browser { figures, open_log, open_night, read_each_burial, select_burial }
+import ../test_helpers/generators { long_nights, written_out }
 
 with test_tabs
 
@@ -14,11 +12,10 @@ fn later(tab: BrowserTab) -> List<Text> {
 }
 
 test "the loader's extra moves have their reasons, under a burial that was late picking" {
-  tab = open_tab("/")
-  open_log(tab, log_of("""
+  tab = open_night("""
     06:00 1A picked, 06:01 1A left, 06:02 1B picked, 06:03 1B right, 06:04 9A picked, 06:05 9A left
     06:06 1B off, 06:07 5A picked, 06:08 5A left, 06:09 4A picked, 06:10 4A left
-    """))
+    """)
   expect figures(tab) == "07:00 1 3 2 1" and tab.count(css(".pins > *")) == 1
   expect tab.texts(css(".burials :is(.tag, strong, .blame)"))
     == ["1A", "06:05 by 9A", "Late picking"]
@@ -31,12 +28,11 @@ test "the loader's extra moves have their reasons, under a burial that was late 
 }
 
 test "a later blocker may be late picking, under a burial that was a loading mistake" {
-  tab = open_tab("/")
-  open_log(tab, log_of("""
+  tab = open_night("""
     06:00 1A picked, 06:01 3A picked, 06:02 1A left, 06:03 3A left
     06:04 1B picked, 06:05 1B right, 06:30 5A picked, 06:31 5A left
-    """))
-  tab.click(css("[data-burial='1A']"))
+    """)
+  select_burial(tab, "1A")
   expect tab.texts(css(".verdict h3")) == ["Loading mistake"] and tab.is_visible("Later blockers")
   expect later(tab) == [
     "06:31 by 5A | Late picking | 5A reached the dock 28 minutes after 1A went in, and neither lane was clear for it.",
@@ -50,7 +46,7 @@ test "in the complaint, 2A has eight later blockers, and the other burials have 
     ("Loading mistake", "were ready when 2A went in, and should have gone in first.")
   (fives, with_4a) = ("{mistake} | 5B, 5C and 5D {ready}", "{mistake} | 4A, 5B, 5C and 5D {ready}")
   tab = open_tab("/")
-  tab.click(css("[data-burial='2A']"))
+  select_burial(tab, "2A")
   expect later(tab) == [
     "23:10 by 5D | {fives}",
     "23:22 by 4B | {with_4a}",
@@ -67,32 +63,13 @@ test "in the complaint, 2A has eight later blockers, and the other burials have 
   }
 }
 
-fn written_out(drawn: Night) -> Text {
-  lines = drawn.scans.map(scan => {
-    move = match scan.move {
-      :pick => "picked"
-      :load(lane) => lane.name
-      :take_off => "off"
-    }
-
-    "06:00 {scan.pallet.name()} {move}"
-  })
-
-  lines.join("\n")
-}
-
 // The last verdict that the page gives for each buried pallet and blocker, by their names.
 fn read_verdicts(tab: BrowserTab) -> Map<(Text, Text), Text> {
   var verdicts = Map<(Text, Text), Text>()
-  count = tab.count(css(".burials li"))
-  tab.click(css(".burials li:first-child button"))
-  for _ in 0..count {
-    buried = tab.texts(css("aside header .tag"))[0]
-    for pair in tab.texts(css("hgroup h2, .later strong, aside .blame")).chunks(2) {
-      verdicts[(buried, pair[0].cut_last(' ').1 else panic("it names the blocker"))] = pair[1]
+  for file in read_each_burial(tab, "aside header .tag, hgroup h2, .later strong, aside .blame") {
+    for pair in file[1..].chunks(2) {
+      verdicts[(file[0], pair[0].cut_last(' ').1 else panic("it names the blocker"))] = pair[1]
     }
-
-    tab.click("Next burial")
   }
 
   verdicts

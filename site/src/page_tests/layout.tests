@@ -1,6 +1,6 @@
 // These need a real browser's layout, so they run in Chromium.
 import test_tabs { BrowserTab, css, open_tab, wait }
-import ../test_helpers/browser { figures, open_log }
+import ../test_helpers/browser { figures, open_log, select_burial, select_pallet }
 
 with test_tabs
 
@@ -29,7 +29,7 @@ test "the page fits the window, and a verdict comes into view" {
   for width in [360, 800, 1100] {
     tab.resize(width, 800)
     expect not tab.overflows_horizontally(css("html"))
-    tab.click(css("[data-pallet='2A']"))
+    select_pallet(tab, "2A")
     expect not tab.overflows_horizontally(css("html"))
     expect 0.0 < tab.bounding_box(css(".verdict")).y < 700.0
     tab.click("Whole night")
@@ -62,8 +62,8 @@ test "a burial's pin and the playhead both stand at its time" {
 test "a burial that's chosen at the foot of a pallet's file shows its verdict" {
   tab = open_tab("/")
   tab.resize(390, 800)
-  tab.click(css("[data-pallet='5E']"))
-  tab.click(css("[data-burial='3A']"))
+  select_pallet(tab, "5E")
+  select_burial(tab, "3A")
   expect is_in_panel(tab, ".verdict")
 }
 
@@ -72,7 +72,7 @@ test "a verdict is in sight above its later blockers, and scrolling shows each o
   (width, height) = each((1440, 900), (390, 800))
   tab = open_tab("/")
   tab.resize(width, height)
-  tab.click(css("[data-pallet='2A']"))
+  select_pallet(tab, "2A")
   expect is_in_panel(tab, ".verdict") and is_in_window(tab, ".verdict", height)
   expect tab.bounding_box(css(".later")).y > tab.bounding_box("Watch it happen").y
   expect not tab.overflows_horizontally(css("aside"))
@@ -123,7 +123,7 @@ test "whatever Tab reaches is in sight, with or without a selection" {
   tab = open_tab("/")
   tab.set_frame_rate(4)
   tab.resize(width, height)
-  if each(false, true) { tab.click(css("[data-pallet='2A']")) }
+  if each(false, true) { select_pallet(tab, "2A") }
   tab.focus("How it works")
   var hidden = List<Text>()
   while not tab.is_focused(css(".route .stop-6")) {

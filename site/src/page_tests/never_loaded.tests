@@ -1,6 +1,8 @@
 // The page, on nights when a pallet is picked and never goes aboard.
 import test_tabs { BrowserTab, css, open_tab }
-import ../test_helpers/browser { figures, open_log }
+import ../test_helpers/browser {
+  figures, open_log, open_night, select_burial, select_pallet, verdict,
+}
 import ../test_helpers/builders { log_of }
 
 with test_tabs
@@ -15,12 +17,11 @@ const damaged = log_of("""
 fn reasons(tab: BrowserTab) -> List<Text> { tab.texts(css(".waiting ~ small")) }
 
 test "the loader isn't blamed for passing over a pallet that never went aboard" {
-  tab = open_tab("/")
-  open_log(tab, damaged)
+  tab = open_night(damaged)
   expect figures(tab) == "08:00 1 1 0 1" and tab.is_visible("Left behind on the dock: 9A")
-  tab.click(css("[data-pallet='1A']"))
+  select_pallet(tab, "1A")
   expect figures(tab) == "07:31 1 1 0 1"
-  expect tab.texts(css(".verdict > *")) == [
+  expect verdict(tab) == [
     "Late picking",
     "No better choice was waiting on the dock.",
     "5A reached the dock 89 minutes after 1A went in, and neither lane was clear for it.",
@@ -31,10 +32,9 @@ test "the loader isn't blamed for passing over a pallet that never went aboard" 
 
 test "a pallet that's loaded later was a better choice, even if it comes off again" {
   (ending, counts) = each(("", "08:00 2 2 2 0"), (", 07:45 9A off", "08:00 1 1 1 0"))
-  tab = open_tab("/")
-  open_log(tab, log_of("{damaged}, 07:40 9A right{ending}"))
+  tab = open_night("{damaged}, 07:40 9A right{ending}")
   expect figures(tab) == counts and tab.texts(css(".burials .tag")) == ["1A", "1B"]
-  tab.click(css("[data-burial='1A']"))
+  select_burial(tab, "1A")
   for _ in 0..2 {
     expect tab.texts(css(".verdict h3, .better .tag")) == ["Loading mistake", "9A"]
     expect reasons(tab) == []
@@ -50,13 +50,11 @@ test "a stray pick turns none of the short-handed night against the loader" {
 }
 
 test "a pallet that was loaded is still a better choice, beside one that never was" {
-  tab = open_tab("/")
-  open_log(
-    tab,
-    log_of("06:00 9A picked, 06:01 3A picked, 06:02 1A picked, 06:03 1A left, 06:04 3A left"),
+  tab = open_night(
+    "06:00 9A picked, 06:01 3A picked, 06:02 1A picked, 06:03 1A left, 06:04 3A left"
   )
-  tab.click(css("[data-pallet='1A']"))
-  expect tab.texts(css(".verdict > *")) == [
+  select_pallet(tab, "1A")
+  expect verdict(tab) == [
     "Loading mistake",
     "A better choice was waiting on the dock.",
     "3A was ready when 1A went in, and should have gone in first.",

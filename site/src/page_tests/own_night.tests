@@ -1,48 +1,26 @@
-import test_tabs { BrowserTab, css, open_tab, wait }
+import test_tabs { css, open_tab, wait }
 import ../test_helpers/browser {
-  chart_times, figures, log_field, open_editor, open_log, save_warning,
+  figures, hours, log_field, night_count, night_on_show, open_editor, open_log, open_night, problem,
+  read_each_burial, save_warning, select_burial, select_pallet, verdict,
 }
-import ../test_helpers/builders { log_of }
 import ../test_helpers/sample_logs { bad_log, complaint_log, day_shift, shared_minutes }
 
 with test_tabs
 
-fn nights(tab: BrowserTab) -> Int { tab.count(css("[aria-label=Night] button")) }
-
-fn on_show(tab: BrowserTab) -> Text {
-  tab.texts(css("[aria-label=Night] [aria-pressed=true]")).join("")
-}
-
-fn problem(tab: BrowserTab) -> Text { tab.texts(css("#problem")).join("") }
-
-fn hours(tab: BrowserTab) -> Text {
-  times = chart_times(tab)
-  "{times[0]} to {times[times.size - 1]}"
-}
-
-fn verdicts(tab: BrowserTab) -> List<Text> {
-  var seen = tab.texts(css(".burials li"))
-  tab.click(css("[data-burial='5A']"))
-  for _ in 0..7 {
-    seen.append(tab.texts(css(".verdict, .waiting, .beats")))
-    tab.click("Next burial")
-  }
-
-  seen
-}
-
 test "the complaint's log gives the same night, without its names or its note" {
   set_time_limit(120s)
   tab = open_tab("/")
-  expect nights(tab) == 3 and tab.count(css("blockquote")) == 1
-  built_in = verdicts(tab)
+  expect night_count(tab) == 3 and tab.count(css("blockquote")) == 1
+  parts = ".verdict, .waiting, .beats"
+  (listed, files) = (tab.texts(css(".burials li")), read_each_burial(tab, parts))
+  expect files.size == 7
   open_log(tab, complaint_log)
-  expect nights(tab) == 4 and on_show(tab) == "Your night"
+  expect night_count(tab) == 4 and night_on_show(tab) == "Your night"
   expect hours(tab) == "22:00 to 01:00" and figures(tab) == "01:00 5 11 9 2"
   expect tab.texts(css(".route strong")) == List.filled_by(6, i => "Stop {i + 1}")
   expect tab.count(css("blockquote")) == 0 and tab.texts(css(".aboard")) == ["24 of 24 aboard"]
   expect tab.texts(css(".summary p")) == ["52 scans were read from your log."]
-  expect verdicts(tab) == built_in
+  expect tab.texts(css(".burials li")) == listed and read_each_burial(tab, parts) == files
 }
 
 test "a day shift can be pasted, or chosen as a Windows file" {
@@ -63,26 +41,25 @@ test "a day shift can be pasted, or chosen as a Windows file" {
     == ["Left behind on the dock: 2B", "9 scans were read from your log. 1 repeat was skipped."]
   expect tab.texts(css(".route strong, .route small"))
     == ["Stop 2", "1 extra move", "Stop 7", "1 extra move", "Harbor", "Clear"]
-  tab.click(css("[data-pallet='2A']"))
+  select_pallet(tab, "2A")
   expect figures(tab) == "06:20 1 1 1 0" and tab.texts(css(".verdict h3")) == ["Loading mistake"]
   expect tab.texts(css(".waiting .better .tag")) == ["9A"]
   tab.click("7A buried at 07:45")
-  expect tab.texts(css(".verdict > *")) == [
+  expect verdict(tab) == [
     "Late picking",
     "No better choice was waiting on the dock.",
     "9B reached the dock 65 minutes after 7A went in, and neither lane was clear for it.",
   ]
-  tab.click(css("[data-pallet='9A']"))
+  select_pallet(tab, "9A")
   expect tab.is_visible("For stop 9, Harbor")
-  tab.click(css("[data-pallet='2B']"))
+  select_pallet(tab, "2B")
   expect tab.is_visible("For stop 2")
 }
 
 test "a refused log stays to be corrected, and changes nothing" {
   set_time_limit(120s)
-  tab = open_tab("/")
-  open_log(tab, day_shift)
-  tab.click(css("[data-burial='2A']"))
+  tab = open_night(day_shift)
+  select_burial(tab, "2A")
   before = tab.screen()
   open_log(tab, bad_log)
   expect problem(tab) == "Line 7: 1A can't come off, because 2A is in its way."
@@ -102,8 +79,7 @@ test "a refused log stays to be corrected, and changes nothing" {
 }
 
 test "a log with no scans is refused, and so is a file that isn't text" {
-  tab = open_tab("/")
-  open_log(tab, "trailer 7702")
+  tab = open_night("trailer 7702")
   expect problem(tab) == "This log has no scans. A scan is a line such as “22:14 6A left”."
   tab.add_file("photo.jpg", "image/jpeg", [0xff, 0xd8, 0xff])
   tab.type(css("input[type=file]"), "photo.jpg")
@@ -111,7 +87,7 @@ test "a log with no scans is refused, and so is a file that isn't text" {
   expect problem(tab).starts_with("That file couldn't be read")
   expect tab.value(log_field) == "trailer 7702"
   tab.click("Close")
-  expect nights(tab) == 3
+  expect night_count(tab) == 3
 }
 
 test "a file that's refused can be corrected in the field" {
@@ -127,10 +103,8 @@ test "a file that's refused can be corrected in the field" {
 }
 
 test "even the same log opens at its end, paused, with nothing selected" {
-  tab = open_tab("/")
-  tab.set_frame_rate(4)
-  open_log(tab, day_shift)
-  tab.click(css("[data-burial='2A']"))
+  tab = open_night(day_shift)
+  select_burial(tab, "2A")
   tab.click("Play")
   open_editor(tab)
   tab.click("Open this log")
@@ -141,8 +115,7 @@ test "even the same log opens at its end, paused, with nothing selected" {
 
 test "her latest night outlasts a reload, until she removes it" {
   set_time_limit(120s)
-  tab = open_tab("/")
-  open_log(tab, day_shift)
+  tab = open_night(day_shift)
   open_log(tab, shared_minutes)
   tab.reload()
   expect hours(tab) == "22:00 to 01:00" and figures(tab) == "01:00 5 11 9 2"
@@ -153,9 +126,9 @@ test "her latest night outlasts a reload, until she removes it" {
   open_editor(tab)
   expect tab.value(log_field) == shared_minutes
   tab.click("Remove your night")
-  expect nights(tab) == 3 and on_show(tab) == "The complaint"
+  expect night_count(tab) == 3 and night_on_show(tab) == "The complaint"
   tab.reload()
-  expect nights(tab) == 3
+  expect night_count(tab) == 3
   open_editor(tab)
   expect tab.value(log_field) == ""
 }
@@ -166,39 +139,38 @@ test "the sample works" {
   tab.click("Use the sample")
   expect tab.value(log_field).words().list() == tab.texts(css(".sample pre"))[0].words().list()
   tab.click("Open this log")
-  expect on_show(tab) == "Your night" and tab.texts(css(".burials strong")) == ["22:20 by 3A"]
+  expect night_on_show(tab) == "Your night" and tab.texts(css(".burials strong")) == ["22:20 by 3A"]
 }
 
 test "a tab that shows her night follows what another tab does with it" {
   set_time_limit(120s)
   (tab, other) = (open_tab("/"), open_tab("/"))
-  tab.click(css("[data-burial='2A']"))
+  select_burial(tab, "2A")
   open_log(other, day_shift)
   wait(1s)
-  expect nights(tab) == 4 and figures(tab) == "22:58 1 1 1 0"
+  expect night_count(tab) == 4 and figures(tab) == "22:58 1 1 1 0"
   tab.click("Your night")
-  tab.click(css("[data-burial='7A']"))
+  select_burial(tab, "7A")
   open_log(other, shared_minutes)
   wait(1s)
   expect figures(tab) == "01:00 0 0 0 0" and tab.count(css(".verdict")) == 0
   open_editor(other)
   other.click("Remove your night")
   wait(1s)
-  expect nights(tab) == 3 and on_show(tab) == "The complaint"
+  expect night_count(tab) == 3 and night_on_show(tab) == "The complaint"
 }
 
 test "a saved log that's been damaged isn't offered, but can be corrected" {
   tab = open_tab("/")
   tab.store(:local, "log", `"06:00 1A left"`)
   tab.reload()
-  expect nights(tab) == 3
+  expect night_count(tab) == 3
   open_editor(tab)
   expect tab.value(log_field) == "06:00 1A left"
 }
 
 test "if the browser can't save her night, it's still replayed, and she's told" {
-  tab = open_tab("/")
-  open_log(tab, shared_minutes)
+  tab = open_night(shared_minutes)
   tab.set_storage_full(true)
   open_log(tab, day_shift)
   expect figures(tab) == "09:00 2 2 1 1"
@@ -220,13 +192,11 @@ test "a log can be typed and opened by keyboard, and its keys don't move the rep
 }
 
 test "a pallet that's taken off for good is left behind too, and costs nothing" {
-  tab = open_tab("/")
-  open_log(tab, shared_minutes.replace("3A right", "9A picked"))
+  tab = open_night(shared_minutes.replace("3A right", "9A picked"))
   expect tab.is_visible("Left behind on the dock: 3A and 9A") and figures(tab) == "01:00 0 0 0 0"
 }
 
 test "a night with no burials isn't said to have been loaded in order" {
-  tab = open_tab("/")
-  open_log(tab, log_of("06:00 1A picked, 06:01 1A left, 06:02 9A picked, 06:03 9A right"))
+  tab = open_night("06:00 1A picked, 06:01 1A left, 06:02 9A picked, 06:03 9A right")
   expect tab.texts(css("aside .empty")) == ["Nothing was buried."]
 }

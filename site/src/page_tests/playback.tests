@@ -1,6 +1,8 @@
 import test_tabs { BrowserTab, css, open_tab, role, wait }
 import ../shifts { Shift }
-import ../test_helpers/browser { drawn, figures, open_log, position, scrub }
+import ../test_helpers/browser {
+  drawn, figures, latest_scan, open_log, position, scrub, select_burial,
+}
 import ../test_helpers/builders { log_of }
 import ../test_helpers/sample_logs { day_shift }
 
@@ -80,7 +82,7 @@ test "scrubbing matches playing with a burial, a pallet or a stop selected" {
 test "scrubbing matches playing while a burial's evidence comes and goes" {
   tab = open_tab("/")
   tab.set_frame_rate(4)
-  tab.click(css("[data-burial='2A']"))
+  select_burial(tab, "2A")
   tab.click("Watch it happen")
   expect_scrubbing_to_match(tab, 1100ms)
 }
@@ -91,7 +93,7 @@ test "scrubbing matches playing on her night too" {
   tab.set_frame_rate(4)
   put_right = log_of("06:20 9A left, 06:20 9A off, 06:20 9A right")
   open_log(tab, day_shift.replace("06:20 9A left", put_right))
-  tab.click(css("[data-burial='2A']"))
+  select_burial(tab, "2A")
   scrub(tab, "06:00")
   tab.click("4×")
   tab.click("Play")
@@ -122,7 +124,7 @@ test "both pallets light up at the scan that makes a blockage" {
   tab.click("Next scan")
   expect figures(tab) == "22:58 1 1 1 0"
   expect drawn(tab, "buried") == "2A" and drawn(tab, "blocking") == "5B"
-  expect tab.texts(css(".latest")) == ["22:58 5B went into the left lane, and blocks 2A"]
+  expect latest_scan(tab) == "22:58 5B went into the left lane, and blocks 2A"
   expect tab.texts(css(".headcount")) == ["3", "14"]
   expect tab.is_visible("Trailer 4817 · 7 of 24 aboard")
 }
@@ -131,7 +133,7 @@ test "taking 5E off frees 4B, and leaves 2A buried" {
   tab = open_tab("/")
   scrub(tab, "23:50")
   expect figures(tab) == "23:50 1 3 3 0" and drawn(tab, "buried") == "2A"
-  expect tab.texts(css(".latest")) == ["23:50 5E came back off, and no longer blocks 2A and 4B"]
+  expect latest_scan(tab) == "23:50 5E came back off, and no longer blocks 2A and 4B"
   tab.click("Previous scan")
   expect figures(tab) == "23:46 2 5 4 1" and drawn(tab, "buried") == "2A 4B"
 }

@@ -1,6 +1,8 @@
 // Her log isn't lost, to another tab's old text or to a browser that can't save.
 import test_tabs { BrowserTab, css, open_tab, wait }
-import ../test_helpers/browser { figures, log_field, open_editor, open_log, save_warning }
+import ../test_helpers/browser {
+  figures, log_field, open_editor, open_log, open_night, problem, save_warning,
+}
 import ../test_helpers/builders { log_of }
 
 with test_tabs
@@ -11,8 +13,7 @@ const annotated = log_of("{four_scans}, # checked")
 
 // The first tab has the four scans in its editor.
 fn two_tabs() -> (BrowserTab, BrowserTab) {
-  tab = open_tab("/")
-  open_log(tab, four_scans)
+  tab = open_night(four_scans)
   tab.click("Edit your log")
   (tab, open_tab("/"))
 }
@@ -66,7 +67,7 @@ test "a complaint about a damaged log goes when another tab replaces it" {
   tab.store(:local, "log", `"06:00 1A left"`)
   open_editor(tab)
   tab.click("Open this log")
-  expect tab.texts(css("#problem")) == ["Line 1: 1A hasn't been picked yet."]
+  expect problem(tab) == "Line 1: 1A hasn't been picked yet."
   open_log(open_tab("/"), four_scans)
   wait(1s)
   expect tab.value(log_field) == four_scans
@@ -98,8 +99,7 @@ test "she's told of each log that isn't saved, and the warning goes once one is"
 
 test "she's told if her night couldn't be removed, even after dismissing a warning" {
   set_time_limit(120s)
-  tab = open_tab("/")
-  open_log(tab, four_scans)
+  tab = open_night(four_scans)
   tab.set_storage_full(true)
   open_log(tab, corrected)
   tab.click("Dismiss")

@@ -58,3 +58,18 @@ pub fn long_nights(with_moves_across: Bool, is_crowded: Bool = false) -> List<Ni
 
   nights
 }
+
+// A log that has this night's scans in order, though all at one time.
+pub fn written_out(drawn: Night) -> Text {
+  lines = drawn.scans.map(scan => {
+    move = match scan.move {
+      :pick => "picked"
+      :load(lane) => lane.name
+      :take_off => "off"
+    }
+
+    "06:00 {scan.pallet.name()} {move}"
+  })
+
+  lines.join("\n")
+}
