@@ -1,4 +1,4 @@
-// The page, for burials that had more blockers after their first.
+// The list of a burial's later blockers, each of which has its own verdict.
 import test_tabs { BrowserTab, css, open_tab }
 import ../blocking
 import ../test_helpers/browser { figures, open_log, open_night, read_each_burial, select_burial }

@@ -1,7 +1,8 @@
+// Opening a log of her own, in the editor. What's kept of it is tested in saving.tests.
 import test_tabs { css, open_tab, wait }
 import ../test_helpers/browser {
   figures, hours, log_field, night_count, night_on_show, open_editor, open_log, open_night, problem,
-  read_each_burial, save_warning, select_burial, select_pallet, verdict,
+  read_each_burial, select_burial, select_pallet, verdict,
 }
 import ../test_helpers/sample_logs { bad_log, complaint_log, day_shift, shared_minutes }
 
@@ -113,26 +114,6 @@ test "even the same log opens at its end, paused, with nothing selected" {
   expect tab.count(css(".verdict, .pointer")) == 0
 }
 
-test "her latest night outlasts a reload, until she removes it" {
-  set_time_limit(120s)
-  tab = open_night(day_shift)
-  open_log(tab, shared_minutes)
-  tab.reload()
-  expect hours(tab) == "22:00 to 01:00" and figures(tab) == "01:00 5 11 9 2"
-  expect tab.texts(css(".route strong"))
-    == ["Alder Street", "Brookside", "Canal Road", "Dunmore", "Eastgate", "Fairview"]
-  tab.click("Your night")
-  expect hours(tab) == "23:00 to 01:00" and tab.is_visible("2 of 2 aboard")
-  open_editor(tab)
-  expect tab.value(log_field) == shared_minutes
-  tab.click("Remove your night")
-  expect night_count(tab) == 3 and night_on_show(tab) == "The complaint"
-  tab.reload()
-  expect night_count(tab) == 3
-  open_editor(tab)
-  expect tab.value(log_field) == ""
-}
-
 test "the sample works" {
   tab = open_tab("/")
   open_editor(tab)
@@ -140,44 +121,6 @@ test "the sample works" {
   expect tab.value(log_field).words().list() == tab.texts(css(".sample pre"))[0].words().list()
   tab.click("Open this log")
   expect night_on_show(tab) == "Your night" and tab.texts(css(".burials strong")) == ["22:20 by 3A"]
-}
-
-test "a tab that shows her night follows what another tab does with it" {
-  set_time_limit(120s)
-  (tab, other) = (open_tab("/"), open_tab("/"))
-  select_burial(tab, "2A")
-  open_log(other, day_shift)
-  wait(1s)
-  expect night_count(tab) == 4 and figures(tab) == "22:58 1 1 1 0"
-  tab.click("Your night")
-  select_burial(tab, "7A")
-  open_log(other, shared_minutes)
-  wait(1s)
-  expect figures(tab) == "01:00 0 0 0 0" and tab.count(css(".verdict")) == 0
-  open_editor(other)
-  other.click("Remove your night")
-  wait(1s)
-  expect night_count(tab) == 3 and night_on_show(tab) == "The complaint"
-}
-
-test "a saved log that's been damaged isn't offered, but can be corrected" {
-  tab = open_tab("/")
-  tab.store(:local, "log", `"06:00 1A left"`)
-  tab.reload()
-  expect night_count(tab) == 3
-  open_editor(tab)
-  expect tab.value(log_field) == "06:00 1A left"
-}
-
-test "if the browser can't save her night, it's still replayed, and she's told" {
-  tab = open_night(shared_minutes)
-  tab.set_storage_full(true)
-  open_log(tab, day_shift)
-  expect figures(tab) == "09:00 2 2 1 1"
-  tab.click("The complaint")
-  tab.click("Your night")
-  expect figures(tab) == "09:00 2 2 1 1"
-  expect tab.is_visible(save_warning)
 }
 
 test "a log can be typed and opened by keyboard, and its keys don't move the replay" {

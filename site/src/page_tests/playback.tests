@@ -1,8 +1,7 @@
+// Playing, stepping and scrubbing through a night, and what's drawn on the way.
 import test_tabs { BrowserTab, css, open_tab, role, wait }
 import ../shifts { Shift }
-import ../test_helpers/browser {
-  drawn, figures, latest_scan, open_log, position, scrub, select_burial,
-}
+import ../test_helpers/browser { drawn, figures, latest_scan, open_log, position, scrub, select_burial }
 import ../test_helpers/builders { log_of }
 import ../test_helpers/sample_logs { day_shift }
 

@@ -1,15 +1,64 @@
-// Her log isn't lost, to another tab's old text or to a browser that can't save.
+// What becomes of her night after a reload, in another tab, and in a browser that can't save.
 import test_tabs { BrowserTab, css, open_tab, wait }
 import ../test_helpers/browser {
-  figures, log_field, open_editor, open_log, open_night, problem, save_warning,
+  figures, hours, log_field, night_count, night_on_show, open_editor, open_log, open_night, problem,
+  save_warning, select_burial,
 }
 import ../test_helpers/builders { log_of }
+import ../test_helpers/sample_logs { day_shift, shared_minutes }
 
 with test_tabs
 
 const four_scans = log_of("22:00 1A picked, 22:02 3A picked, 22:05 1A left, 22:10 3A left")
 const corrected = log_of("{four_scans}, 22:15 3A right")
 const annotated = log_of("{four_scans}, # checked")
+
+test "her latest night outlasts a reload, until she removes it" {
+  set_time_limit(120s)
+  tab = open_night(day_shift)
+  open_log(tab, shared_minutes)
+  tab.reload()
+  expect hours(tab) == "22:00 to 01:00" and figures(tab) == "01:00 5 11 9 2"
+  expect tab.texts(css(".route strong"))
+    == ["Alder Street", "Brookside", "Canal Road", "Dunmore", "Eastgate", "Fairview"]
+  tab.click("Your night")
+  expect hours(tab) == "23:00 to 01:00" and tab.is_visible("2 of 2 aboard")
+  open_editor(tab)
+  expect tab.value(log_field) == shared_minutes
+  tab.click("Remove your night")
+  expect night_count(tab) == 3 and night_on_show(tab) == "The complaint"
+  tab.reload()
+  expect night_count(tab) == 3
+  open_editor(tab)
+  expect tab.value(log_field) == ""
+}
+
+test "a saved log that's been damaged isn't offered, but can be corrected" {
+  tab = open_tab("/")
+  tab.store(:local, "log", `"06:00 1A left"`)
+  tab.reload()
+  expect night_count(tab) == 3
+  open_editor(tab)
+  expect tab.value(log_field) == "06:00 1A left"
+}
+
+test "a tab that shows her night follows what another tab does with it" {
+  set_time_limit(120s)
+  (tab, other) = (open_tab("/"), open_tab("/"))
+  select_burial(tab, "2A")
+  open_log(other, day_shift)
+  wait(1s)
+  expect night_count(tab) == 4 and figures(tab) == "22:58 1 1 1 0"
+  tab.click("Your night")
+  select_burial(tab, "7A")
+  open_log(other, shared_minutes)
+  wait(1s)
+  expect figures(tab) == "01:00 0 0 0 0" and tab.count(css(".verdict")) == 0
+  open_editor(other)
+  other.click("Remove your night")
+  wait(1s)
+  expect night_count(tab) == 3 and night_on_show(tab) == "The complaint"
+}
 
 // The first tab has the four scans in its editor.
 fn two_tabs() -> (BrowserTab, BrowserTab) {
@@ -72,6 +121,17 @@ test "a complaint about a damaged log goes when another tab replaces it" {
   wait(1s)
   expect tab.value(log_field) == four_scans
   expect tab.texts(css("#problem, .is-marked")).join("") == ""
+}
+
+test "if the browser can't save her night, it's still replayed, and she's told" {
+  tab = open_night(shared_minutes)
+  tab.set_storage_full(true)
+  open_log(tab, day_shift)
+  expect figures(tab) == "09:00 2 2 1 1"
+  tab.click("The complaint")
+  tab.click("Your night")
+  expect figures(tab) == "09:00 2 2 1 1"
+  expect tab.is_visible(save_warning)
 }
 
 test "she's told of each log that isn't saved, and the warning goes once one is" {

@@ -1,7 +1,8 @@
-// The logs that tests in more than one file use.
+// The made-up nights' logs, and the short ones that tests in more than one file use.
 import ./builders { log_of }
 
 pub const complaint_log: Str = embed "../logs/complaint.txt"
+pub const short_handed_log: Str = embed "../logs/short_handed.txt"
 
 // It has names, a repeat, a burial of each kind and a pallet that's left behind.
 pub const day_shift = log_of("""

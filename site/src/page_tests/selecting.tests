@@ -1,40 +1,8 @@
-import test_tabs { BrowserTab, css, open_tab, wait }
-import ../test_helpers/browser {
-  drawn, figures, position, scrub, select_burial, select_pallet, verdict,
-}
+// Selecting a pallet or a burial, and where the replay goes then.
+import test_tabs { css, open_tab, wait }
+import ../test_helpers/browser { drawn, figures, scrub, select_burial, select_pallet, verdict }
 
 with test_tabs
-
-test "selecting 2A jumps to its burial, and shows the better pallets that were waiting" {
-  tab = open_tab("/")
-  select_pallet(tab, "2A")
-  expect figures(tab) == "22:58 1 1 1 0"
-  expect tab.texts(css("hgroup > *"))
-    == ["Buried at 22:58 by 5B", "For Brookside · Shipped behind 8 pallets"]
-  expect verdict(tab) == [
-    "Loading mistake",
-    "A better choice was waiting on the dock.",
-    "5B, 5C and 5D were ready when 2A went in, and should have gone in first.",
-  ]
-  expect tab.texts(css(".waiting .tag")) == ["5B", "5C", "5D", "4A"]
-  expect tab.texts(css(".waiting .better .tag")) == ["5B", "5C", "5D"]
-  expect tab.texts(css(".beats time")) == ["22:33", "22:52", "22:58"]
-  tab.click("22:52 2A went in")
-  expect figures(tab) == "22:52 0 0 0 0" and tab.texts(css(".headcount")) == ["4", "14"]
-}
-
-test "4A was buried by late picking" {
-  tab = open_tab("/")
-  tab.press_in(css("[data-pallet='4A']"), "enter")
-  expect figures(tab) == "23:56 4 5 3 2"
-  expect verdict(tab) == [
-    "Late picking",
-    "No better choice was waiting on the dock.",
-    "5E reached the dock 23 minutes after 4A went in, and neither lane was clear for it.",
-  ]
-  expect tab.texts(css(".waiting li")) == ["4B", "4C"]
-  expect tab.texts(css(".beats time")) == ["23:16", "23:39", "23:56"]
-}
 
 test "a burial that was put right can still be opened from the list" {
   tab = open_tab("/")
@@ -84,25 +52,6 @@ test "a burial stays open until another night is chosen" {
   expect verdict(tab).is_empty() and tab.has_text(css("aside"), "Nothing was buried.")
 }
 
-test "the scene points out the evidence, but only while the choice was being made" {
-  tab = open_tab("/")
-  select_pallet(tab, "2A")
-  expect tab.count(css(".ring")) == 2 and tab.is_visible("Already waiting")
-  expect tab.is_visible("In that spot, 4A would have been buried too.")
-  tab.click("22:52 2A went in")
-  expect tab.count(css(".ring")) == 3
-  scrub(tab, "23:00")
-  expect tab.count(css(".ring")) == 0
-
-  tab.click("5A buried at 22:31")
-  expect tab.attribute(css(".evidence > g"), "transform") == "translate(326 159)"
-
-  tab.click("3A, 4A and 4C buried at 23:56")
-  expect not tab.is_visible("Not picked yet")
-  tab.click("23:16 4A went in")
-  expect tab.is_visible("Not picked yet")
-}
-
 test "watching a burial stops at its moment, and Play goes on from there" {
   tab = open_tab("/")
   tab.set_frame_rate(4)
@@ -134,19 +83,6 @@ test "a pallet that isn't buried shows its own night, and leaves the clock alone
   expect tab.count(css(".burials li")) == 7
 }
 
-test "every burial on the short-handed night is late picking, and is lit at its moment" {
-  tab = open_tab("/")
-  tab.click("Short of pickers")
-  select_pallet(tab, "5A")
-  for name in "5A 4A 4C 5B 5C 4B 3A 3B 2A 2C".words() {
-    expect tab.texts(css("aside header .tag")) == [name] and verdict(tab)[0] == "Late picking"
-    expect drawn(tab, "buried").contains(name)
-    tab.click("Previous scan")
-    expect not drawn(tab, "buried").contains(name)
-    tab.click("Next burial")
-  }
-}
-
 test "a pallet jumps to its burial only from a time when it's buried" {
   tab = open_tab("/")
 
@@ -163,33 +99,6 @@ test "a pallet jumps to its burial only from a time when it's buried" {
     select_pallet(tab, "5A")
     expect tab.value("Time") == "1860" and tab.texts(css("hgroup h2")) == ["Buried at 22:31 by 6D"]
   }
-}
-
-test "the evidence shows for just the seconds that it's about" {
-  // These are the first and last seconds, for a better choice, a clear lane and a late pallet.
-  (name, first, last) = each(("2A", 3120, 3480), ("5A", 1860, 1860), ("4A", 4560, 5939))
-  tab = open_tab("/")
-  select_burial(tab, name)
-  for time in [first - 1, first, last, last + 1] {
-    tab.type("Time", "{time}")
-    expect (tab.count(css(".ring")) > 0) == (first <= time <= last)
-  }
-}
-
-test "the ring goes round the pallet that was waiting, or the one that was late" {
-  (buried, went_in, ringed) = each(("1A", "00:38", "2C"), ("4A", "23:16", "5E"))
-  tab = open_tab("/")
-  select_pallet(tab, buried)
-  scrub(tab, went_in)
-  ring = tab.attribute(css(".evidence > g"), "transform") else panic("the ring has a place")
-  expect position(tab, ringed) == "{ring} scale(0.6)"
-}
-
-test "a verdict has the color of the side that it blames" {
-  (name, side) = each(("2A", "loading"), ("4A", "picking"))
-  tab = open_tab("/")
-  select_pallet(tab, name)
-  expect tab.count(css(".verdict.blame-{side} .blame.blame-{side}")) == 1
 }
 
 test "only the selected pallet is pointed at, whether or not it's buried" {
