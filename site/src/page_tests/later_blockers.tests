@@ -1,7 +1,9 @@
 // The list of a burial's later blockers, each of which has its own verdict.
 import test_tabs { BrowserTab, css, open_tab }
 import ../blocking
-import ../test_helpers/browser { figures, open_log, open_night, read_each_burial, select_burial }
+import ../test_helpers/browser {
+  figures, open_log, open_night, read_each_burial, select_burial, verdict,
+}
 import ../test_helpers/generators { long_nights, written_out }
 
 with test_tabs
@@ -39,6 +41,20 @@ test "a later blocker may be late picking, under a burial that was a loading mis
   ]
   tab.click("Next burial")
   expect tab.texts(css("aside header .tag")) == ["3A"] and not tab.is_visible("Later blockers")
+}
+
+test "a blocker that's put in the way twice is listed twice, and may have two verdicts" {
+  tab = open_night("""
+    06:00 1A picked, 06:01 1A left, 06:02 1B picked, 06:03 1B right, 06:10 3A picked, 06:11 3A left
+    06:20 5A picked, 06:21 5A left, 06:22 5A off, 06:23 1B off, 06:24 5A left
+    """)
+  expect figures(tab) == "07:00 2 3 2 1"
+  select_burial(tab, "1A")
+  expect verdict(tab)[0] == "Late picking"
+  expect later(tab) == [
+    "06:21 by 5A | Late picking | 5A reached the dock 19 minutes after 1A went in, and neither lane was clear for it.",
+    "06:24 by 5A | Loading mistake | 5A would have blocked nothing in the right lane.",
+  ]
 }
 
 test "in the complaint, 2A has eight later blockers, and the other burials have none" {

@@ -4,6 +4,7 @@ import ../test_helpers/browser {
   figures, hours, log_field, night_count, night_on_show, open_editor, open_log, open_night, problem,
   read_each_burial, select_burial, select_pallet, verdict,
 }
+import ../test_helpers/builders { log_of }
 import ../test_helpers/sample_logs { bad_log, complaint_log, day_shift, shared_minutes }
 
 with test_tabs
@@ -121,6 +122,36 @@ test "the sample works" {
   expect tab.value(log_field).words().list() == tab.texts(css(".sample pre"))[0].words().list()
   tab.click("Open this log")
   expect night_on_show(tab) == "Your night" and tab.texts(css(".burials strong")) == ["22:20 by 3A"]
+  expect figures(tab) == "23:00 0 0 0 0" and tab.is_visible("Trailer 6120 · 2 of 2 aboard")
+  select_burial(tab, "1A")
+  expect figures(tab) == "22:20 1 1 1 0" and tab.is_visible("For Market Square · Freed at 22:35")
+  expect verdict(tab) == [
+    "Loading mistake",
+    "A better choice was waiting on the dock.",
+    "3A was ready when 1A went in, and should have gone in first.",
+  ]
+}
+
+test "the sample is only offered for an empty field, and closing that brings back her night" {
+  log = log_of("06:00 2A picked, 06:05 2A left")
+  tab = open_night(log)
+  tab.click("Edit your log")
+  expect tab.is_disabled("Use the sample")
+  tab.type(log_field, "")
+  expect tab.is_enabled("Use the sample")
+  tab.click("Close")
+  tab.click("Edit your log")
+  expect tab.value(log_field) == log
+}
+
+test "typing takes the mark off a bad line, and leaves the reason to be read" {
+  tab = open_night(bad_log)
+  expect tab.texts(css(".is-marked")) == ["22:04 1A off"]
+  tab.type(log_field, "22:00 1A picked")
+  expect tab.count(css(".is-marked")) == 0 and problem(tab).starts_with("Line 7:")
+  tab.click("Open this log")
+  tab.click("Edit your log")
+  expect problem(tab) == ""
 }
 
 test "a log can be typed and opened by keyboard, and its keys don't move the replay" {

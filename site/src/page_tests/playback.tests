@@ -1,7 +1,9 @@
 // Playing, stepping and scrubbing through a night, and what's drawn on the way.
 import test_tabs { BrowserTab, css, open_tab, role, wait }
 import ../shifts { Shift }
-import ../test_helpers/browser { drawn, figures, latest_scan, open_log, position, scrub, select_burial }
+import ../test_helpers/browser {
+  drawn, figures, latest_scan, open_log, position, scrub, select_burial,
+}
 import ../test_helpers/builders { log_of }
 import ../test_helpers/sample_logs { day_shift }
 
@@ -47,6 +49,20 @@ test "the replay runs from an empty trailer to the end, and stops" {
   expect tab.is_visible("Pause")
   wait(2s)
   expect figures(tab) == "01:00 5 11 9 2" and tab.is_visible("Replay the night")
+}
+
+test "the speed that she chose holds for another night" {
+  set_time_limit(120s)
+  tab = open_tab("/")
+  tab.set_frame_rate(4)
+  tab.click("2×")
+  tab.click("Short of pickers")
+  expect tab.texts(css("[aria-label=Speed] [aria-pressed=true]")) == ["2×"]
+  tab.click("Replay the night")
+  wait(59s)
+  expect tab.is_visible("Pause")
+  wait(2s)
+  expect figures(tab) == "01:00 10 6 0 6" and tab.is_visible("Replay the night")
 }
 
 test "scrubbing back gives the same picture and counts as playing" {

@@ -101,6 +101,19 @@ test "text that she has changed stays, until she undoes her changes" {
   expect tab.value(log_field) == corrected
 }
 
+test "text that she changes back by hand is still hers, if her night was corrected meanwhile" {
+  set_time_limit(120s)
+  (tab, other) = two_tabs()
+  tab.type(log_field, annotated)
+  open_log(other, corrected)
+  wait(1s)
+  tab.type(log_field, four_scans)
+  tab.click("Close")
+  tab.click("Edit your log")
+  expect tab.value(log_field) == four_scans and tab.is_visible("Undo changes")
+  expect figures(tab) == "23:00 0 0 0 0"
+}
+
 test "text that she hasn't changed goes when another tab removes her night" {
   set_time_limit(120s)
   (tab, other) = two_tabs()

@@ -1,6 +1,8 @@
 // Selecting a pallet or a burial, and where the replay goes then.
 import test_tabs { css, open_tab, wait }
-import ../test_helpers/browser { drawn, figures, scrub, select_burial, select_pallet, verdict }
+import ../test_helpers/browser {
+  drawn, figures, latest_scan, open_night, scrub, select_burial, select_pallet, verdict,
+}
 
 with test_tabs
 
@@ -67,6 +69,16 @@ test "watching a burial stops at its moment, and Play goes on from there" {
   tab.click("Play")
   wait(10s)
   expect drawn(tab, "blocking") == "5B 5D" and tab.is_visible("Pause")
+}
+
+test "watching a burial never starts before the replay does" {
+  tab = open_night("06:01 1A picked, 06:01 1A left, 06:02 3A picked, 06:05 3A left")
+  select_burial(tab, "1A")
+  tab.click("Watch it happen")
+  expect figures(tab) == "06:00 0 0 0 0"
+  expect latest_scan(tab) == "The trailer is empty, and picking has begun."
+  wait(10s)
+  expect figures(tab) == "06:05 1 1 1 0" and tab.is_visible("Play")
 }
 
 test "a pallet that isn't buried shows its own night, and leaves the clock alone" {

@@ -66,17 +66,17 @@ test "a verdict has the color of the side that it blames" {
   expect tab.count(css(".verdict.blame-{side} .blame.blame-{side}")) == 1
 }
 
-// 5A waits while these pallets for stop 6 go into the right lane.
-fn verdict_after(letters: Str) -> List<Text> {
-  var scans = "06:00 1A picked, 06:01 1A left, 06:02 5A picked"
-  for letter in letters.chars { scans.add(", 06:10 6{letter} picked, 06:10 6{letter} right") }
-  tab = open_night("{scans}, 06:30 5A left")
+// 5A waits while this many pallets for the stop go into the right lane. Then it buries 1A.
+fn open_late_burial(count: Int, stop: Int) -> BrowserTab {
+  names = List.filled_by(count, i => "{stop}{Char(u8(65 + i))}")
+  meanwhile = names.map(name => "06:10 {name} picked, 06:10 {name} right").join(", ")
+  tab = open_night("06:00 1A picked, 06:01 1A left, 06:02 5A picked, {meanwhile}, 06:30 5A left")
   select_burial(tab, "1A")
-  verdict(tab)
+  tab
 }
 
-test "a clear lane that filled up is named, and it's still late picking" {
-  expect verdict_after("ABCDEFGHIJKL") == [
+test "a clear lane that filled up is named, and it's still late picking, whatever filled it" {
+  expect verdict(open_late_burial(12, each(6, 2))) == [
     "Late picking",
     "No better choice was waiting on the dock.",
     "5A reached the dock 1 minute after 1A went in, and the right lane was clear for it but filled up.",
@@ -84,11 +84,21 @@ test "a clear lane that filled up is named, and it's still late picking" {
 }
 
 test "a clear lane with one spot left is a loading mistake" {
-  expect verdict_after("ABCDEFGHIJK") == [
+  expect verdict(open_late_burial(11, 6)) == [
     "Loading mistake",
     "No better pallet was waiting, but the other lane was clear.",
     "5A would have blocked nothing in the right lane.",
   ]
+}
+
+test "a clear lane that went to an earlier stop is a loading mistake, with nothing to ring" {
+  tab = open_late_burial(11, 2)
+  expect verdict(tab) == [
+    "Loading mistake",
+    "No better pallet was waiting, but a clear lane was given away.",
+    "The right lane was clear for 5A, until freight for an earlier stop went in.",
+  ]
+  expect tab.count(css(".ring")) == 0
 }
 
 // 9A is picked, and never goes aboard.
@@ -145,6 +155,24 @@ test "a pallet that was loaded is still a better choice, beside one that never w
   expect tab.texts(css(".waiting .tag")) == ["9A", "3A"]
   expect tab.texts(css(".better .tag")) == ["3A"]
   expect why_no_better(tab) == ["9A was never loaded, so it doesn't count as a better choice."]
+}
+
+test "the dock lists its pallets as they were picked, and says why each was no better" {
+  tab = open_night("""
+    06:00 9A picked, 06:01 8A picked, 06:02 2A picked, 06:03 1A picked
+    06:04 1A left, 06:05 2A right, 06:20 5A picked, 06:21 5A left
+    """)
+  expect tab.is_visible("Left behind on the dock: 8A and 9A")
+  select_burial(tab, "1A")
+  expect verdict(tab)[0] == "Late picking"
+  expect tab.is_visible("For Stop 1 · Shipped behind 1 pallet")
+  expect tab.texts(css(".waiting .tag")) == ["9A", "8A", "2A"]
+  expect why_no_better(tab) == [
+    "In that spot, 2A would have been buried too.",
+    "8A and 9A were never loaded, so they don't count as better choices.",
+  ]
+  select_pallet(tab, "9A")
+  expect tab.texts(css("hgroup p")) == ["For stop 9"]
 }
 
 test "the help gives the rule about a pallet that's never loaded" {
