@@ -51,7 +51,7 @@ test "a pallet has an open burial just while something blocks it" (attempts: Lis
   }
 
   for attempt in attempts {
-    (chosen, move) = attempt.move_on(made.floors[made.scans.size])
+    (chosen, move) = attempt.move_on(made.last_floor())
     _ = made.record(Scan { time: made.scans.size, pallet: chosen, move })
   }
 
@@ -82,7 +82,7 @@ test "a burial involves just its own pallet and those that blocked it while it l
     2A picked, 3A picked, 4A picked, 5A picked, 6A picked
     3A left, 4A left, 5A left, 5A off, 4A off, 6A left, 2A left
     """)
-  manifest = logged.floors[0].places.keys()
+  manifest = logged.manifest()
   expect find_all(logged)
       .filter(burial => burial.pallet == pallet("3A"))
       .map(burial => manifest.filter(one => burial.involves(logged, one)))
@@ -106,7 +106,7 @@ test "the pickers aren't blamed if the loader gave away a late pallet's clear la
   meanwhile = each("3B picked, 3B right", "5A right, 5A off, 3B picked, 3B right")
   logged = night_of("3A picked, 3A left, 5A picked, {meanwhile}, 5A left")
   expect find_all(logged).map(burial => burial.cause.blame()) == [:loading]
-  expect tally(logged, logged.scans.size) == Tally { loading: 1, picking: 0 }
+  expect tally(logged, logged.last_step()) == Tally { loading: 1, picking: 0 }
 }
 
 test "within a minute, the log's order decides the verdict" {

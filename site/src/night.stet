@@ -48,6 +48,18 @@ pub fn Night.new(start: TimeOfDay, manifest: [Pallet]) -> Night {
   Night { start, scans: [], floors: [Floor(manifest)], judged_from: [], ever_loaded: Set() }
 }
 
+// All the night's pallets. For a log, they're in the order that they were picked.
+pub fn Night.manifest(self) -> List<Pallet> { @floors[0].places.keys() }
+
+pub fn Night.last_step(self) -> Int { @scans.size }
+
+// How things stood when the trailer left.
+pub fn Night.last_floor(self) -> read Floor {
+  claim identical(result, @floor_at(@end()))
+
+  @floors[@last_step()]
+}
+
 // The first whole hour that's strictly after the last scan.
 pub fn Night.end(self) -> Time {
   claim result % hour == 0 and every scan in @scans { scan.time < result }
@@ -69,8 +81,8 @@ pub fn Night.record(edit self, scan: Scan) -> Bool {
   claim identical(@floors[0], old @floors[0])
 
   if @scans.any(earlier => earlier.time > scan.time) { return false }
-  next = @floors[@scans.size].after(scan.pallet, scan.move) else return false
-  @judged_from.push(@floors[@scans.size].as_judged(scan.pallet, scan.move))
+  next = @last_floor().after(scan.pallet, scan.move) else return false
+  @judged_from.push(@last_floor().as_judged(scan.pallet, scan.move))
   if scan.move is :load(_) { @ever_loaded.add(scan.pallet) }
   @scans.push(scan)
   @floors.push(next)
@@ -109,7 +121,7 @@ pub fn Night.left_behind(self) -> List<Pallet> {
     result.has(pallet) == (@floors[@scans.size].places.get(pallet) == Place.dock)
   }
 
-  last = @floors[@scans.size]
+  last = @last_floor()
   last.places.keys().filter(pallet => last.is_on_dock(pallet))
 }
 

@@ -31,6 +31,6 @@ pub fn gather(night: Night, found: [Burial]) -> List<Pin> {
 pub fn Pin.label(self, night: Night) -> Text {
   (from, to) = (night.show_time(@time), night.show_step(@burials[@burials.size - 1].buried_step))
   if from != to { return "{@burials.size} burials from {from} to {to}" }
-  buried = night.floors[0].places.keys().filter(one => @burials.any(burial => burial.pallet == one))
+  buried = night.manifest().filter(one => @burials.any(burial => burial.pallet == one))
   "{words.names(buried)} buried at {from}"
 }

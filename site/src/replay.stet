@@ -11,7 +11,7 @@ pub var source = Source.made_up(:complaint)
 
 // The page opens on the trailer as the driver got it.
 pub var time: Time = Shift.complaint.night().end()
-pub var step: Int = Shift.complaint.night().scans.size
+pub var step: Int = Shift.complaint.night().last_step()
 pub var is_playing = false
 pub var speed = 1
 var stop_time: Time = 0
@@ -19,7 +19,7 @@ var stop_step = 0
 
 pub live log = @source.log()
 pub live night = @log.night
-pub live manifest = @night.floors[0].places.keys()
+pub live manifest = @night.manifest()
 pub live all_burials = burials.find_all(@night)
 pub live floor = @night.floors[@step]
 pub live tallies = burials.tallies(@night)
@@ -32,7 +32,7 @@ tested claim if @is_playing { @time <= @stop_time and @step <= @stop_step }
 
 // Whether this step has only just been reached.
 pub fn is_at(step: Int) -> Bool {
-  @step == step and 0 <= step <= @night.scans.size and @time == @night.time_of(step)
+  @step == step and 0 <= step <= @night.last_step() and @time == @night.time_of(step)
 }
 
 // Scrubbing makes the same claims about the floor and the counts as playing does, in `advance`.
@@ -70,7 +70,7 @@ pub fn step_forward() {
   claim @step == min(old @step + 1, @night.scans.size) and not @is_playing
   claim if @step > old @step { is_at(@step) } else { @is_over }
 
-  if @step < @night.scans.size { seek_step(@step + 1) } else { seek(@night.end()) }
+  if @step < @night.last_step() { seek_step(@step + 1) } else { seek(@night.end()) }
 }
 
 pub fn toggle_play() {
@@ -87,7 +87,7 @@ pub fn toggle_play() {
 
   if @is_over and not @is_playing { seek_step(0) }
   @stop_time = @night.end()
-  @stop_step = @night.scans.size
+  @stop_step = @night.last_step()
   @is_playing = not @is_playing
 }
 

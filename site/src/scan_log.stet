@@ -23,7 +23,7 @@ fn scan_on(line: Line) -> Written? {
 }
 
 fn why_mistimed(night: Night, written: Written) -> Text {
-  (shown, latest) = (clock.show(written.time), night.time_of_day(night.time_of(night.scans.size)))
+  (shown, latest) = (clock.show(written.time), night.time_of_day(night.time_of(night.last_step())))
 
   // A log has no dates, so the reason goes by which is nearer, a step back or a leap ahead.
   if clock.between(latest, written.time) > clock.day / 2 {
@@ -74,7 +74,7 @@ fn add_scan(edit night: Night, written: Written) -> Text? {
 
   time = clock.between(night.start, written.time)
   if night.scans.first() is some(first)
-      and not (night.time_of(night.scans.size) <= time < first.time + clock.longest_shift) {
+      and not (night.time_of(night.last_step()) <= time < first.time + clock.longest_shift) {
     return why_mistimed(night, written)
   }
 
@@ -82,14 +82,13 @@ fn add_scan(edit night: Night, written: Written) -> Text? {
     return "A log can have {most_scans} scans, and this is one too many."
   }
 
-  is_new =
-    written.move == :pick and night.floors[night.scans.size].places.get(written.pallet) == :picking
+  is_new = written.move == :pick and night.last_floor().places.get(written.pallet) == :picking
   if is_new and night.scans.count(scan => scan.move == :pick) == most_pallets {
     return "A log can have {most_pallets} pallets, and {written.pallet.name()} is one too many."
   }
 
   if night.record(Scan { time, pallet: written.pallet, move: written.move }) { return none }
-  words.why_impossible(night.floors[night.scans.size], written.pallet, written.move)
+  words.why_impossible(night.last_floor(), written.pallet, written.move)
 }
 
 // The night's pallets are all those that the log scans.

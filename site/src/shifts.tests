@@ -1,7 +1,7 @@
 import ./blocking
 import ./burials { Tally }
 
-fn final_tally(shift: Shift) -> Tally { burials.tally(shift.night(), shift.night().scans.size) }
+fn final_tally(shift: Shift) -> Tally { burials.tally(shift.night(), shift.night().last_step()) }
 
 test "each night ends with the extra moves that its story calls for" {
   expect final_tally(:complaint) == Tally { loading: 9, picking: 2 }
@@ -11,7 +11,7 @@ test "each night ends with the extra moves that its story calls for" {
 
 test "each night ends with every pallet aboard" {
   for shift in Shift.all {
-    count = shift.night().floors[shift.night().scans.size].headcount()
+    count = shift.night().last_floor().headcount()
     expect count.picking == 0 and count.dock == 0
   }
 }

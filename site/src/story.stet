@@ -115,6 +115,6 @@ pub fn journey(night: Night, pallet: Pallet) -> List<Beat> {
 
 pub fn outcome(night: Night, burial: Burial) -> Text {
   if burial.freed_step is some(step) { return "Freed at {night.show_step(step)}" }
-  blockers = blocking.blockers_of(night.floor_at(night.end()), burial.pallet)
+  blockers = blocking.blockers_of(night.last_floor(), burial.pallet)
   "Shipped behind {blockers.size.with_noun("pallet", "pallets")}"
 }

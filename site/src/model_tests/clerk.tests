@@ -158,7 +158,7 @@ fn Clerk.tally(self) -> Tally {
 }
 
 fn compare_with_clerk(logged: Night) -> List<Burial> {
-  manifest = logged.floors[0].places.keys()
+  manifest = logged.manifest()
   tallies = burials.tallies(logged)
   never_loaded = manifest.filter(one => logged.floors.all(floor => floor.spot_of(one) is none))
   var clerk = Clerk { manifest, unpicked: manifest, never_loaded }
@@ -209,7 +209,7 @@ test "the clerk agrees about crowded nights, where either lane may fill up" {
 
 test "an off scan before each move across changes no burial and no blame" {
   for moved in long_nights(true) + long_nights(true, is_crowded: true) {
-    var spelled_out = Night(evening, moved.floors[0].places.keys())
+    var spelled_out = Night(evening, moved.manifest())
     var steps: List<Int> = [0]  // These are the longer night's, for each of the shorter one's.
     for index, scan in moved.scans {
       if moved.is_move_across(index) { expect spelled_out.record(Scan { ..scan, move: :take_off }) }
@@ -235,7 +235,7 @@ test "a pallet that's picked and never loaded changes no burial and no blame" {
     at = rng.below(logged.scans.size + 1)
     var scans = copy logged.scans
     scans.insert(at, Scan { time: logged.time_of(at), pallet: stray, move: :pick })
-    var longer = Night(logged.start, [stray] + logged.floors[0].places.keys())
+    var longer = Night(logged.start, [stray] + logged.manifest())
     for scan in scans { expect longer.record(scan) }
 
     // These are the longer night's steps, for each of the shorter one's.

@@ -94,12 +94,12 @@ fn read_verdicts(tab: BrowserTab) -> Map<(Text, Text), Text> {
 test "she can work out each side's extra moves from the verdicts on the page" {
   set_time_limit(120s)
   tab = open_tab("/")
-  by_cost = long_nights(true).sorted_by(one => -blocking.extra_moves(one.floor_at(one.end())).size)
+  by_cost = long_nights(true).sorted_by(one => -blocking.extra_moves(one.last_floor()).size)
   for drawn in by_cost[..6] {
     open_log(tab, written_out(drawn))
     shares = tab.texts(css(".figures dd"))[3..].join(" ")
     verdicts = read_verdicts(tab)
-    shipped = drawn.floor_at(drawn.end())
+    shipped = drawn.last_floor()
     moves = blocking.extra_moves(shipped)
     var picking = 0
     for move in moves {

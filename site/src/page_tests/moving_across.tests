@@ -1,6 +1,9 @@
 // The page, on nights when a pallet is moved across to the other lane.
 import test_tabs { BrowserTab, css, open_tab }
-import ../test_helpers/browser { drawn, figures, latest_scan, open_editor, open_log, open_night, position, problem, read_each_burial, select_burial, select_pallet, verdict }
+import ../test_helpers/browser {
+  drawn, figures, latest_scan, open_editor, open_log, open_night, position, problem,
+  read_each_burial, select_burial, select_pallet, verdict,
+}
 import ../test_helpers/builders { log_of }
 import ../test_helpers/sample_logs { complaint_log, frees_and_buries }
 

@@ -28,7 +28,7 @@ pub fn night_of_attempts(attempts: [Attempt], stowed: [Pallet] = [], into: Lane 
   }
 
   for attempt in attempts {
-    (pallet, move) = attempt.move_on(made.floors[made.scans.size])
+    (pallet, move) = attempt.move_on(made.last_floor())
 
     // Scans share a time in threes, so that a time can't stand in for a step.
     _ = made.record(Scan { time: 5 + 7 * (made.scans.size / 3), pallet, move })
