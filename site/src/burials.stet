@@ -38,10 +38,6 @@ pub fn Burial.involves(self, night: Night, other: Pallet) -> Bool {
   }
 }
 
-fn load_of(night: Night, pallet: Pallet, step: Int) -> Int {
-  night.last_load(pallet, step) else panic("a pallet that's aboard has been loaded")
-}
-
 // A blockage is judged by how things stood before each of its two pallets went in.
 spec fn verdict(night: Night, step: Int, blocker: Pallet, buried: Pallet) -> Cause {
   (first, second) = (night.entry_of(buried, step), night.entry_of(blocker, step))
@@ -137,7 +133,7 @@ pub fn cause_at(night: Night, step: Int, blocker: Pallet, buried: Pallet) -> Cau
     result == verdict(night, step, blocker, buried)
   }
 
-  (first, second) = (load_of(night, buried, step), load_of(night, blocker, step))
+  (first, second) = (night.loaded_step(buried, step) - 1, night.loaded_step(blocker, step) - 1)
   causes.judge(
     night.judged_from[first],
     night.scans[first],
@@ -183,7 +179,7 @@ pub fn Burial.later_blockages(self, night: Night) -> List<Blockage> {
 
   var later = List<Blockage>()
   for step in @buried_step + 1..(@freed_step else night.floors.size) {
-    blocker = night.scans[step - 1].pallet
+    blocker = night.scan_of(step).pallet
     if blocking.blocks(night.floors[step], blocker, @pallet) {
       later.push(Blockage { step, blocker, cause: cause_at(night, step, blocker, @pallet) })
     }
@@ -249,7 +245,7 @@ fn burial_by_scan(night: Night, index: Int, pallet: Pallet) -> Burial {
   Burial {
     pallet,
     blocker: scan.pallet,
-    loaded_step: load_of(night, pallet, index) + 1,
+    loaded_step: night.loaded_step(pallet, index),
     buried_step: index + 1,
     freed_step: steps_buried.map(steps => index + 1 + steps),
     cause: cause_at(night, index + 1, scan.pallet, pallet),

@@ -68,30 +68,32 @@ fn resting(night: Night, step: Int, pallet: Pallet) -> Pose {
 
 // When the forklift put down its last pallet before this step, and where.
 fn last_drop(night: Night, step: Int) -> (Int, Pose) {
-  index = night.scans[..step].find_last_where(scan => scan.move != :pick) else return (0, parked)
-  (night.scans[index].time, resting(night, index + 1, night.scans[index].pallet))
+  drop = night.latest_step(step, scan => scan.move != :pick) else return (0, parked)
+  (night.time_of(drop), resting(night, drop, night.scan_of(drop).pallet))
 }
 
-// A pallet is scanned as it's put down. It never sets off before the scan ahead of its own, so at
-// the time of any scan, every pallet is drawn just where the log has it.
-fn departure(night: Night, index: Int) -> Int {
-  scan = night.scans[index]
-  wanted = if scan.move == :pick {
-    scan.time - clock.minute
+// When the pallet that's scanned next sets off. It's scanned as it's put down, and never sets off
+// before the scan ahead of its own. So at the time of any scan, every pallet is drawn just where
+// the log has it.
+fn departure(night: Night, step: Int) -> Int {
+  next = night.next_scan(step) else panic("a scan follows this step")
+  wanted = if next.move == :pick {
+    next.time - clock.minute
   } else {
-    (last_drop(night, index).0 + scan.time) / 2
+    (last_drop(night, step).0 + next.time) / 2
   }
 
-  max(wanted, night.scans.get(index - 1)?.time else 0)
+  max(wanted, night.time_of(step))
 }
 
 pub fn pallet_pose(night: Night, step: Int, time: Time, pallet: Pallet) -> Pose {
   from = resting(night, step, pallet)
-  next = night.scans.get(step) else return from
+  next = night.next_scan(step) else return from
   if next.pallet != pallet { return from }
-  to = resting(night, step + 1, pallet)
+  arrival = step + 1
+  to = resting(night, arrival, pallet)
   part = progress(time, departure(night, step), next.time)
-  if night.is_move_across(step) { return drive_across(from, to, part) }
+  if night.is_move_across(arrival) { return drive_across(from, to, part) }
   if next.move == :pick { between(from, to, part) } else { drive(from, to, part) }
 }
 

@@ -8,7 +8,8 @@ pub type ScanTime = Int where 0 <= it < clock.longest_replay
 
 pub data Scan { time: ScanTime, pallet: Pallet, move: Move }
 
-// A step is a number of scans that have happened. So scan i leads from floor i to floor i + 1.
+// A step is a number of scans that have happened, and `floors` has one for each. The methods know a
+// scan by its step too, which is the one that it led to, so the first scan's is 1.
 pub type Night {
   pub readonly start: TimeOfDay,
   pub readonly scans: List<Scan>,
@@ -103,17 +104,62 @@ pub fn Night.floor_at(self, time: Time) -> read Floor {
   @floors[@step_at(time)]
 }
 
+// The scan that led to this step.
+pub fn Night.scan_of(self, step: Int) -> Scan {
+  require 0 < step <= @scans.size
+
+  @scans[step - 1]
+}
+
+pub fn Night.next_scan(self, step: Int) -> Scan? { @scans.get(step) }
+
+// How things stood before the scan that led to this step.
+pub fn Night.floor_before(self, step: Int) -> read Floor {
+  require 0 < step <= @scans.size
+
+  @floors[step - 1]
+}
+
 // When the night reached this step.
 pub fn Night.time_of(self, step: Int) -> Time {
   require 0 <= step <= @scans.size
 
-  if step == 0 { 0 } else { @scans[step - 1].time }
+  if step == 0 { 0 } else { @scan_of(step).time }
 }
 
 pub fn Night.show_step(self, step: Int) -> Text { @show_time(@time_of(step)) }
 
-pub fn Night.is_move_across(self, index: Int) -> Bool {
-  @scans[index].move is :load(_) and @floors[index].spot_of(@scans[index].pallet) is not none
+pub fn Night.is_move_across(self, step: Int) -> Bool {
+  scan = @scan_of(step)
+  scan.move is :load(_) and @floor_before(step).spot_of(scan.pallet) is not none
+}
+
+// The step of the latest scan so far that fits.
+pub fn Night.latest_step(self, step: Int, fits: fn(Scan) -> Bool) -> Int? {
+  require 0 <= step <= @scans.size
+
+  (try @scans[..step].find_last_where(fits)) + 1
+}
+
+pub fn Night.picked_step(self, pallet: Pallet) -> Int {
+  index = @scans.find_where(scan => scan.pallet == pallet) else panic("the pallet has been picked")
+  index + 1
+}
+
+// When a pallet that's aboard at this step went in, or last moved across.
+pub fn Night.loaded_step(self, pallet: Pallet, step: Int) -> Int {
+  require 0 <= step <= @scans.size
+  claim if @floors[step].spot_of(pallet) is not none { result == @entry_of(pallet, step) + 1 }
+  claim 0 < result <= step
+    and @scans[result - 1].pallet == pallet
+    and @scans[result - 1].move is :load(_)
+
+  proof {
+    if @floors[step].spot_of(pallet) is not none { entry_is_a_load(self, pallet, step) }
+  }
+
+  @latest_step(step, scan => scan.pallet == pallet and scan.move is :load(_))
+    else panic("a pallet that's aboard has been loaded")
 }
 
 pub fn Night.left_behind(self) -> List<Pallet> {
@@ -156,24 +202,6 @@ pub proof fn unpicked_until_scanned(night: Night, pallet: Pallet, step: Int) {
       and every i in 0..step { night.scans[i].pallet != pallet })
 
   if step > 0 { unpicked_until_scanned(night, pallet, step - 1) }
-}
-
-// The latest scan before this step that put the pallet aboard, or moved it across.
-pub fn Night.last_load(self, pallet: Pallet, step: Int) -> Int? {
-  require 0 <= step <= @scans.size
-  claim if @floors[step].spot_of(pallet) is not none {
-    result is some(index) and index == @entry_of(pallet, step)
-  }
-
-  claim if result is some(index) {
-    0 <= index < step and @scans[index].pallet == pallet and @scans[index].move is :load(_)
-  }
-
-  proof {
-    if @floors[step].spot_of(pallet) is not none { entry_is_a_load(self, pallet, step) }
-  }
-
-  @scans[..step].find_last_where(scan => scan.pallet == pallet and scan.move is :load(_))
 }
 
 // What someone would see who played the first scans one by one, from the start of the night.

@@ -10,7 +10,7 @@ import ./pallets { Pallet }
 // The nights are the same, except that the long one has an off scan before the move across at `at`.
 spec fn spells_out(short: Night, long: Night, at: Int) -> Bool {
   0 <= at < short.scans.size
-    and short.is_move_across(at)
+    and short.is_move_across(at + 1)
     and identical(long.floors[0], short.floors[0])
     and long.scans.size == short.scans.size + 1
     and long.scans[at].pallet == short.scans[at].pallet

@@ -22,9 +22,9 @@ test "no night blames the loader for passing over a pallet that would have burie
     logged = shift.night()
     for burial in burials.find_all(logged) {
       :passed_over(better) = burial.cause else continue
-      index = burial.loaded_step - 1
+      step = burial.loaded_step
       for one in better {
-        instead = logged.floors[index].after(one, logged.scans[index].move)
+        instead = logged.floor_before(step).after(one, logged.scan_of(step).move)
           else panic("it could have gone in")
         expect blocking.buried_by(instead, one).is_empty()
       }

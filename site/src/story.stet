@@ -9,12 +9,6 @@ import ./words
 
 pub data Beat { key step: Int, text: Text }
 
-fn picked_step(night: Night, pallet: Pallet) -> Int {
-  1
-    + (night.scans.find_where(scan => scan.pallet == pallet)
-      else panic("a blocker has been picked"))
-}
-
 pub table headline(cause: Cause) -> Str {
   :passed_over(_) => "A better choice was waiting on the dock."
   :wrong_lane(_)  => "No better pallet was waiting, but the other lane was clear."
@@ -32,13 +26,13 @@ pub fn explanation(night: Night, burial: Burial, blockage: Blockage) -> Text {
       "{words.names(better)} {verb} ready when {buried} went in, and should have gone in first."
     }
     :wrong_lane(clear) => "{blocker} would have blocked nothing in the {clear.lane.name} lane."
-    :reloaded if night.is_move_across(blockage.step - 1) =>
+    :reloaded if night.is_move_across(blockage.step) =>
       "{blocker} was moved across, into the way of {buried}."
     :reloaded => "{blocker} was taken off, and then put back in the way of {buried}."
     :lost_lane(lane) =>
       "The {lane.name} lane was clear for {blocker}, until freight for an earlier stop went in."
     :late_pick(filled) => {
-      picked_at = night.time_of(picked_step(night, blockage.blocker))
+      picked_at = night.time_of(night.picked_step(blockage.blocker))
       minutes = (picked_at - night.time_of(burial.loaded_step)) / clock.minute
       delay = if minutes == 0 {
         "less than a minute"
@@ -88,14 +82,14 @@ pub fn why_no_better(night: Night, burial: Burial, waiting: [Pallet]) -> List<Te
 // The order of these is the evidence: did the blocker arrive before the pallet went in, or after?
 pub fn beats(night: Night, burial: Burial) -> List<Beat> {
   (buried, blocker) = (burial.pallet.name(), burial.blocker.name())
-  how = if night.is_move_across(burial.loaded_step - 1) { " (moved across)" } else { "" }
+  how = if night.is_move_across(burial.loaded_step) { " (moved across)" } else { "" }
   var told: List<Beat> = [
-    Beat { step: picked_step(night, burial.blocker), text: "{blocker} reached the dock" },
+    Beat { step: night.picked_step(burial.blocker), text: "{blocker} reached the dock" },
     Beat { step: burial.loaded_step, text: "{buried} went in{how}" },
     Beat { step: burial.buried_step, text: "{blocker} buried {buried}" },
   ]
   if burial.freed_step is some(step) {
-    went = if night.is_move_across(step - 1) { "moved across" } else { "came back off" }
+    went = if night.is_move_across(step) { "moved across" } else { "came back off" }
     told.push(Beat { step, text: "{blocker} {went}" })
   }
 
@@ -104,9 +98,9 @@ pub fn beats(night: Night, burial: Burial) -> List<Beat> {
 
 pub fn journey(night: Night, pallet: Pallet) -> List<Beat> {
   var told = List<Beat>()
-  for index, scan in night.scans {
-    if scan.pallet == pallet {
-      told.push(Beat { step: index + 1, text: words.describe_scan(night, index) })
+  for step in 1..=night.last_step() {
+    if night.scan_of(step).pallet == pallet {
+      told.push(Beat { step, text: words.describe_scan(night, step) })
     }
   }
 

@@ -28,14 +28,14 @@ pub fn describe_pallet(floor: Floor, pallet: Pallet) -> Text {
   text
 }
 
-pub fn describe_scan(night: Night, index: Int) -> Text {
-  scan = night.scans[index]
+pub fn describe_scan(night: Night, step: Int) -> Text {
+  scan = night.scan_of(step)
   name = scan.pallet.name()
-  cleared = names(blocking.buried_by(night.floors[index], scan.pallet))
-  blocked = names(blocking.buried_by(night.floors[index + 1], scan.pallet))
+  cleared = names(blocking.buried_by(night.floor_before(step), scan.pallet))
+  blocked = names(blocking.buried_by(night.floors[step], scan.pallet))
   match scan.move {
     :pick => "{name} reached the dock"
-    :load(lane) if night.is_move_across(index) => {
+    :load(lane) if night.is_move_across(step) => {
       moved = "{name} moved across to the {lane.name} lane"
       match (cleared.is_empty(), blocked.is_empty()) {
         (true, true) => moved

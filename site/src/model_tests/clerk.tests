@@ -191,7 +191,7 @@ test "the clerk agrees about long nights, where loads and moves across have ever
   is_across = each(false, true)
   seen = long_nights(is_across).flat_map(logged => {
     compare_with_clerk(logged)
-      .filter(burial => logged.is_move_across(burial.buried_step - 1) == is_across)
+      .filter(burial => logged.is_move_across(burial.buried_step) == is_across)
       .map(burial => burial.cause)
   })
 
@@ -211,8 +211,9 @@ test "an off scan before each move across changes no burial and no blame" {
   for moved in long_nights(true) + long_nights(true, is_crowded: true) {
     var spelled_out = Night(evening, moved.manifest())
     var steps: List<Int> = [0]  // These are the longer night's, for each of the shorter one's.
-    for index, scan in moved.scans {
-      if moved.is_move_across(index) { expect spelled_out.record(Scan { ..scan, move: :take_off }) }
+    for step in 1..=moved.last_step() {
+      scan = moved.scan_of(step)
+      if moved.is_move_across(step) { expect spelled_out.record(Scan { ..scan, move: :take_off }) }
       expect spelled_out.record(scan)
       steps.push(spelled_out.scans.size)
     }

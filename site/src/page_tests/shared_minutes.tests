@@ -1,6 +1,8 @@
 // The page, on a night whose scans share their minutes.
 import test_tabs { css, in_row, wait }
-import ../test_helpers/browser { drawn, figures, latest_scan, open_night, position, scrub, select_burial, select_pallet, verdict }
+import ../test_helpers/browser {
+  drawn, figures, latest_scan, open_night, position, scrub, select_burial, select_pallet, verdict,
+}
 import ../test_helpers/sample_logs { shared_minutes }
 
 with test_tabs

@@ -45,9 +45,9 @@ pub view Controls() {
 
 view LatestScan() {
   <p class="latest">
-    if replay.night.scans.get(replay.step - 1) is some(scan) {
-      <time>{replay.night.show_time(scan.time)}</time>
-      " {words.describe_scan(replay.night, replay.step - 1)}"
+    if replay.step > 0 {
+      <time>{replay.night.show_step(replay.step)}</time>
+      " {words.describe_scan(replay.night, replay.step)}"
     } else {
       "The trailer is empty, and picking has begun."
     }

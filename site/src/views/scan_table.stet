@@ -8,17 +8,19 @@ data Entry { step: Int, clock: Text, scan: Text }
 
 Entry is fields.Fields
 
-fn entry(index: Int) -> Entry {
-  step = index + 1
-  Entry {
-    step,
-    clock: replay.night.show_step(step),
-    scan: words.describe_scan(replay.night, index),
+// These are for this step and each one before it.
+fn entries_from(latest: Int) -> List<Entry> {
+  var entries = List<Entry>()
+  for step in reverse 1..=latest {
+    scan = words.describe_scan(replay.night, step)
+    entries.push(Entry { step, clock: replay.night.show_step(step), scan })
   }
+
+  entries
 }
 
 pub view ScanTable() {
-  live entries = List.filled_by(replay.step, index => entry(index)).reversed()
+  live entries = entries_from(replay.step)
   live columns = [
     data_table.column("clock", "Time", sortable: false, width: 64),
     data_table.column("scan", "Scan", sortable: false),

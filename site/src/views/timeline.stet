@@ -62,19 +62,19 @@ view Chart() {
     preserveAspectRatio="none"
     aria-hidden="true"
   >
-    for index, scan in replay.night.scans key index {
-      tally = replay.tallies[index + 1]
-      width = (replay.night.scans.get(index + 1)?.time else replay.night.end()) - scan.time
+    for step in 1..=replay.night.last_step() {
+      (tally, time) = (replay.tallies[step], replay.night.time_of(step))
+      width = (replay.night.next_scan(step)?.time else replay.night.end()) - time
       <rect
         class="blame-loading"
-        x={scan.time}
+        x={time}
         y={@peak - tally.loading}
         width={width}
         height={tally.loading}
       />
       <rect
         class="blame-picking"
-        x={scan.time}
+        x={time}
         y={@peak - tally.total()}
         width={width}
         height={tally.picking}
