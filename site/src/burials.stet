@@ -5,24 +5,25 @@ import ./night { Night, entry_is_a_load, unpicked_until_scanned }
 import ./pallets { Pallet }
 import ./floor { Lane }
 
-// Each step is the one just after its scan.
+// One scan that put a blocker in a buried pallet's way. The step is the one just after it.
+pub data Blockage { key step: Int, blocker: Pallet, cause: Cause }
+
+// A time that a pallet spent with something in its way.
 pub data Burial {
   pallet: Pallet,
-  blocker: Pallet,  // This is the first one. Others may have followed it.
   loaded_step: Int,
-  buried_step: Int,
+  first: Blockage,  // This is what buried it. Others may have followed.
   freed_step: Int?,
-  cause: Cause,
 }
 
 pub type Status = upcoming | buried | freed
 
 pub fn Burial.status(self, step: Int) -> Status {
-  claim (result == :upcoming) == (step < @buried_step)
+  claim (result == :upcoming) == (step < @first.step)
   claim (result == :buried)
-    == (@buried_step <= step and not (@freed_step is some(end) and end <= step))
+    == (@first.step <= step and not (@freed_step is some(end) and end <= step))
 
-  if step < @buried_step { return :upcoming }
+  if step < @first.step { return :upcoming }
   if @freed_step is some(freed_step) and step >= freed_step { :freed } else { :buried }
 }
 
@@ -33,7 +34,7 @@ pub fn Burial.involves(self, night: Night, other: Pallet) -> Bool {
       @status(step) == :buried and blocking.blocks(floor, other, @pallet)
     })
 
-  other == @pallet or any step in @buried_step..(@freed_step else night.floors.size) {
+  other == @pallet or any step in @first.step..(@freed_step else night.floors.size) {
     blocking.blocks(night.floors[step], other, @pallet)
   }
 }
@@ -144,17 +145,10 @@ pub fn cause_at(night: Night, step: Int, blocker: Pallet, buried: Pallet) -> Cau
   )
 }
 
-// One scan that put a blocker in a buried pallet's way. The step is the one just after it.
-pub data Blockage { key step: Int, blocker: Pallet, cause: Cause }
-
-pub fn Burial.first_blockage(self) -> Blockage {
-  Blockage { step: @buried_step, blocker: @blocker, cause: @cause }
-}
-
 // The burial was already under way, and the scan before this step left its pallet in the way too.
 spec fn adds_a_blocker(night: Night, burial: Burial, step: Int) -> Bool {
   0 < step <= night.scans.size
-    and burial.buried_step < step
+    and burial.first.step < step
     and burial.status(step) == :buried
     and blocking.blocks(night.floors[step], night.scans[step - 1].pallet, burial.pallet)
 }
@@ -178,7 +172,7 @@ pub fn Burial.later_blockages(self, night: Night) -> List<Blockage> {
   claim every i in 1..result.size { result[i - 1].step < result[i].step }
 
   var later = List<Blockage>()
-  for step in @buried_step + 1..(@freed_step else night.floors.size) {
+  for step in @first.step + 1..(@freed_step else night.floors.size) {
     blocker = night.scan_of(step).pallet
     if blocking.blocks(night.floors[step], blocker, @pallet) {
       later.push(Blockage { step, blocker, cause: cause_at(night, step, blocker, @pallet) })
@@ -199,12 +193,12 @@ spec fn buries(night: Night, index: Int, pallet: Pallet) -> Bool {
 spec fn begins_with(night: Night, index: Int, burial: Burial) -> Bool {
   entry = night.entry_of(burial.pallet, index)
   buries(night, index, burial.pallet)
-    and burial.buried_step == index + 1
-    and burial.blocker == night.scans[index].pallet
-    and blocking.blocks(night.floors[index + 1], burial.blocker, burial.pallet)
+    and burial.first.step == index + 1
+    and burial.first.blocker == night.scans[index].pallet
+    and blocking.blocks(night.floors[index + 1], burial.first.blocker, burial.pallet)
     and entry < index
     and burial.loaded_step == entry + 1
-    and burial.cause == verdict(night, index + 1, burial.blocker, burial.pallet)
+    and burial.first.cause == verdict(night, index + 1, burial.first.blocker, burial.pallet)
 }
 
 // It's freed at the first scan that leaves nothing in its way, or never if there's no such scan.
@@ -213,26 +207,26 @@ spec fn ends_when_uncovered(night: Night, burial: Burial) -> Bool {
     if burial.status(step) == :buried { has_blocker(floor, burial.pallet) }
   })
     and (if burial.freed_step is some(step) {
-      0 <= burial.buried_step < step <= night.scans.size
+      0 <= burial.first.step < step <= night.scans.size
         and not has_blocker(night.floors[step], burial.pallet)
     })
 }
 
 spec fn happened(night: Night, burial: Burial) -> Bool {
-  begins_with(night, burial.buried_step - 1, burial) and ends_when_uncovered(night, burial)
+  begins_with(night, burial.first.step - 1, burial) and ends_when_uncovered(night, burial)
 }
 
 // The pickers can check this against the log. They aren't blamed if any scan shows that they'd
 // brought the blocker out by the time that the buried pallet went in.
 spec fn is_fair_to_pickers(night: Night, burial: Burial) -> Bool {
-  burial.cause.blame() == :loading or every index, scan in night.scans {
-    scan.pallet != burial.blocker or index >= burial.loaded_step
+  burial.first.cause.blame() == :loading or every index, scan in night.scans {
+    scan.pallet != burial.first.blocker or index >= burial.loaded_step
   }
 }
 
 fn burial_by_scan(night: Night, index: Int, pallet: Pallet) -> Burial {
   proved require buries(night, index, pallet)
-  claim result.pallet == pallet and result.buried_step == index + 1
+  claim result.pallet == pallet and result.first.step == index + 1
   claim happened(night, result) and is_fair_to_pickers(night, result)
 
   proof unpicked_until_scanned(night, night.scans[index].pallet, night.entry_of(pallet, index))
@@ -244,16 +238,18 @@ fn burial_by_scan(night: Night, index: Int, pallet: Pallet) -> Burial {
   steps_buried = night.floors[index + 1..].find_where(later => not is_buried(later, pallet))
   Burial {
     pallet,
-    blocker: scan.pallet,
     loaded_step: night.loaded_step(pallet, index),
-    buried_step: index + 1,
+    first: Blockage {
+      step: index + 1,
+      blocker: scan.pallet,
+      cause: cause_at(night, index + 1, scan.pallet, pallet),
+    },
     freed_step: steps_buried.map(steps => index + 1 + steps),
-    cause: cause_at(night, index + 1, scan.pallet, pallet),
   }
 }
 
 spec fn lists(found: [Burial], pallet: Pallet, step: Int) -> Bool {
-  any burial in found { burial.pallet == pallet and burial.buried_step == step }
+  any burial in found { burial.pallet == pallet and burial.first.step == step }
 }
 
 spec fn lists_those_of(night: Night, index: Int, found: [Burial]) -> Bool {
@@ -266,8 +262,8 @@ spec fn lists_those_of(night: Night, index: Int, found: [Burial]) -> Bool {
 spec fn are_in_order(found: [Burial]) -> Bool {
   every later, b in found {
     every earlier in 0..later {
-      found[earlier].buried_step < b.buried_step
-        or (found[earlier].buried_step == b.buried_step and found[earlier].pallet != b.pallet)
+      found[earlier].first.step < b.first.step
+        or (found[earlier].first.step == b.first.step and found[earlier].pallet != b.pallet)
     }
   }
 }
@@ -287,7 +283,7 @@ pub fn find_all(night: Night) -> List<Burial> {
     invariant every earlier in 0..index { lists_those_of(night, earlier, found) }
 
     invariant are_in_order(found)
-    invariant every burial in found { burial.buried_step <= index }
+    invariant every burial in found { burial.first.step <= index }
 
     covered = blocking.buried_by(night.floors[index + 1], scan.pallet)
     prove every one: Pallet {
@@ -297,8 +293,8 @@ pub fn find_all(night: Night) -> List<Burial> {
     for at, pallet in covered {
       invariant are_in_order(found)
       invariant every burial in found {
-        burial.buried_step <= index
-          or (burial.buried_step == index + 1 and covered[..at].has(burial.pallet))
+        burial.first.step <= index
+          or (burial.first.step == index + 1 and covered[..at].has(burial.pallet))
       }
 
       invariant every burial in found { happened(night, burial) }
@@ -352,8 +348,8 @@ pub proof fn selecting_finds_its_burial(night: Night, pallet: Pallet, step: Int)
   claim if find_all(night) returns found {
     match under_way(found, pallet, step) {
       none => not has_blocker(night.floors[step], pallet)
-      some(burial) => 0 < burial.buried_step <= step
-        and every since in burial.buried_step..=step { has_blocker(night.floors[since], pallet) }
+      some(burial) => 0 < burial.first.step <= step
+        and every since in burial.first.step..=step { has_blocker(night.floors[since], pallet) }
     }
   }
 
@@ -364,7 +360,7 @@ pub proof fn selecting_finds_its_burial(night: Night, pallet: Pallet, step: Int)
 
 // The burial's file gives this verdict on this blocker, at its top or among its later blockers.
 spec fn tells(burial: Burial, later: [Blockage], blocker: Pallet, cause: Cause) -> Bool {
-  (burial.first_blockage().blocker == blocker and burial.first_blockage().cause == cause)
+  (burial.first.blocker == blocker and burial.first.cause == cause)
     or any one in later { one.blocker == blocker and one.cause == cause }
 }
 

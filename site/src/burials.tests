@@ -12,19 +12,16 @@ test "a pallet that's loaded again is judged by its latest load" {
   (buried, blocker) = (pallet("3A"), pallet("5A"))
   late = Burial {
     pallet: buried,
-    blocker,
     loaded_step: 3,
-    buried_step: 6,
+    first: Blockage { step: 6, blocker, cause: :late_pick(none) },
     freed_step: 7,
-    cause: :late_pick(none),
   }
 
   again = Burial {
-    ..late,
+    pallet: buried,
     loaded_step: 9,
-    buried_step: 10,
+    first: Blockage { step: 10, blocker, cause: :passed_over([blocker]) },
     freed_step: none,
-    cause: :passed_over([blocker]),
   }
 
   expect find_all(logged) == [late, again]
@@ -40,7 +37,7 @@ test "a move that late picking made necessary isn't charged to the loader too" {
     3A picked, 3B picked, 3A left, 3B right, 5A picked
     3C picked, 3C left, 5A left
     """)
-  expect find_all(logged).map(burial => burial.cause.blame()) == [:picking, :loading]
+  expect find_all(logged).map(burial => burial.first.cause.blame()) == [:picking, :loading]
   expect tally(logged, 8) == Tally { loading: 0, picking: 1 }
 }
 
@@ -99,13 +96,13 @@ test "the loader isn't blamed for passing over a pallet that would have cost mor
   swapped = night_of(scans.replace("1A left, 6A right", "6A left, 1A right"))
   expect tally(swapped, 16).total() == 4
   expect tally(logged, 16) == Tally { loading: 0, picking: 1 }
-  expect find_all(logged).map(burial => burial.cause) == [:late_pick(none)]
+  expect find_all(logged).map(burial => burial.first.cause) == [:late_pick(none)]
 }
 
 test "the pickers aren't blamed if the loader gave away a late pallet's clear lane" {
   meanwhile = each("3B picked, 3B right", "5A right, 5A off, 3B picked, 3B right")
   logged = night_of("3A picked, 3A left, 5A picked, {meanwhile}, 5A left")
-  expect find_all(logged).map(burial => burial.cause.blame()) == [:loading]
+  expect find_all(logged).map(burial => burial.first.cause.blame()) == [:loading]
   expect tally(logged, logged.last_step()) == Tally { loading: 1, picking: 0 }
 }
 
@@ -115,23 +112,17 @@ test "within a minute, the log's order decides the verdict" {
     ("23:59 1A left, 23:59 3A picked", :wrong_lane(Spot { lane: :right, row: 0 })),
   )
   logged = night_of("23:59 1A picked, {order}, 00:00 3A left, 00:00 3A off, 00:00 3A right")
-  expect find_all(logged).map(burial => burial.cause) == [cause]
-  expect find_all(logged)[0].buried_step == 4 and find_all(logged)[0].freed_step == 5
+  expect find_all(logged).map(burial => burial.first.cause) == [cause]
+  expect find_all(logged)[0].first.step == 4 and find_all(logged)[0].freed_step == 5
 }
 
 test "one move across may free a pallet and bury another" {
   logged = night_of(frees_and_buries)
-  (blocker, cause) = (pallet("4A"), Cause.late_pick(none))
+  in_left = Blockage { step: 6, blocker: pallet("4A"), cause: :late_pick(none) }
+  in_right = Blockage { ..in_left, step: 7 }
   expect find_all(logged) == [
-    Burial { pallet: pallet("1A"), blocker, loaded_step: 3, buried_step: 6, freed_step: 7, cause },
-    Burial {
-      pallet: pallet("2A"),
-      blocker,
-      loaded_step: 4,
-      buried_step: 7,
-      freed_step: none,
-      cause,
-    },
+    Burial { pallet: pallet("1A"), loaded_step: 3, first: in_left, freed_step: 7 },
+    Burial { pallet: pallet("2A"), loaded_step: 4, first: in_right, freed_step: none },
   ]
   expect tallies(logged)[each(6, 7)] == Tally { loading: 0, picking: 1 }
 }
@@ -147,5 +138,7 @@ test "a lane that was clear only while the blocker stood aboard counts if it was
     {meanwhile}, 5A left
     """)
   found = find_all(logged)
-  expect found.last() is some(burial) and burial.pallet == pallet("3A") and burial.cause == cause
+  expect found.last() is some(burial)
+    and burial.pallet == pallet("3A")
+    and burial.first.cause == cause
 }

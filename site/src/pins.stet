@@ -17,7 +17,7 @@ pub fn gather(night: Night, found: [Burial]) -> List<Pin> {
   for at, burial in found {
     invariant pins.flat_map(pin => pin.burials) == found[..at]
 
-    time = night.time_of(burial.buried_step)
+    time = night.time_of(burial.first.step)
     if pins.last() is some(last) and (time - last.time) * most_pins < night.end() {
       pins[pins.size - 1].burials.push(burial)
     } else {
@@ -29,7 +29,7 @@ pub fn gather(night: Night, found: [Burial]) -> List<Pin> {
 }
 
 pub fn Pin.label(self, night: Night) -> Text {
-  (from, to) = (night.show_time(@time), night.show_step(@burials[@burials.size - 1].buried_step))
+  (from, to) = (night.show_time(@time), night.show_step(@burials[@burials.size - 1].first.step))
   if from != to { return "{@burials.size} burials from {from} to {to}" }
   buried = night.manifest().filter(one => @burials.any(burial => burial.pallet == one))
   "{words.names(buried)} buried at {from}"

@@ -41,10 +41,10 @@ pub fn toggle_stop(stop: Stop) {
 }
 
 pub fn open_burial(burial: Burial) {
-  claim @subject == :burial(burial) and replay.is_at(burial.buried_step) and not replay.is_playing
+  claim @subject == :burial(burial) and replay.is_at(burial.first.step) and not replay.is_playing
 
   @subject = :burial(burial)
-  replay.seek_step(burial.buried_step)
+  replay.seek_step(burial.first.step)
 }
 
 // Goes forward or back through the night's burials, and round again at the ends.
@@ -58,7 +58,7 @@ pub fn open_neighbor(offset: Int) {
 pub fn open_pallet(chosen: Pallet) {
   claim match burials.under_way(burials.find_all(old replay.night), chosen, old replay.step) {
     some(burial) =>
-      @subject == :burial(burial) and replay.is_at(burial.buried_step) and not replay.is_playing
+      @subject == :burial(burial) and replay.is_at(burial.first.step) and not replay.is_playing
     none => @subject == :pallet(chosen)
       and replay.time == old replay.time
       and replay.step == old replay.step

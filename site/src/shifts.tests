@@ -21,7 +21,7 @@ test "no night blames the loader for passing over a pallet that would have burie
   for shift in Shift.all {
     logged = shift.night()
     for burial in burials.find_all(logged) {
-      :passed_over(better) = burial.cause else continue
+      :passed_over(better) = burial.first.cause else continue
       step = burial.loaded_step
       for one in better {
         instead = logged.floor_before(step).after(one, logged.scan_of(step).move)

@@ -53,10 +53,11 @@ pub fn explanation(night: Night, burial: Burial, blockage: Blockage) -> Text {
 // Says what was wrong with the waiting pallets that weren't better choices.
 pub fn why_no_better(night: Night, burial: Burial, waiting: [Pallet]) -> List<Text> {
   never_loaded = waiting.filter(pallet => not night.ever_loaded.has(pallet))
-  others =
-    waiting.filter(pallet => not burial.cause.prefers(pallet) and not never_loaded.has(pallet))
-  sooner = words.names(others.filter(pallet => pallet.stop < burial.blocker.stop))
-  later = words.names(others.filter(pallet => pallet.stop >= burial.blocker.stop))
+  others = waiting.filter(
+    pallet => not burial.first.cause.prefers(pallet) and not never_loaded.has(pallet)
+  )
+  sooner = words.names(others.filter(pallet => pallet.stop < burial.first.blocker.stop))
+  later = words.names(others.filter(pallet => pallet.stop >= burial.first.blocker.stop))
   var told = List<Text>()
   if not sooner.is_empty() {
     told.push("In that spot, {sooner} would have been buried too.")
@@ -81,12 +82,12 @@ pub fn why_no_better(night: Night, burial: Burial, waiting: [Pallet]) -> List<Te
 
 // The order of these is the evidence: did the blocker arrive before the pallet went in, or after?
 pub fn beats(night: Night, burial: Burial) -> List<Beat> {
-  (buried, blocker) = (burial.pallet.name(), burial.blocker.name())
+  (buried, blocker) = (burial.pallet.name(), burial.first.blocker.name())
   how = if night.is_move_across(burial.loaded_step) { " (moved across)" } else { "" }
   var told: List<Beat> = [
-    Beat { step: night.picked_step(burial.blocker), text: "{blocker} reached the dock" },
+    Beat { step: night.picked_step(burial.first.blocker), text: "{blocker} reached the dock" },
     Beat { step: burial.loaded_step, text: "{buried} went in{how}" },
-    Beat { step: burial.buried_step, text: "{blocker} buried {buried}" },
+    Beat { step: burial.first.step, text: "{blocker} buried {buried}" },
   ]
   if burial.freed_step is some(step) {
     went = if night.is_move_across(step) { "moved across" } else { "came back off" }

@@ -4,10 +4,7 @@ import ./test_helpers/builders { night_of, pallet, pallets_named }
 fn told(log: Str) -> List<Text> {
   logged = night_of(log)
   burial = burials.find_all(logged).last() else panic("the night has a burial")
-  var lines: List<Text> = [
-    headline(burial.cause),
-    explanation(logged, burial, burial.first_blockage()),
-  ]
+  var lines: List<Text> = [headline(burial.first.cause), explanation(logged, burial, burial.first)]
   for beat in beats(logged, burial) { lines.push("{logged.show_step(beat.step)} {beat.text}") }
   lines.push(outcome(logged, burial))
   lines
@@ -133,7 +130,7 @@ test "a blocker that was moved across, and later did come off, is said to have" 
     5A off, 5A left, 5A off
     """)
   burial = burials.find_all(logged)[1]
-  expect explanation(logged, burial, burial.first_blockage())
+  expect explanation(logged, burial, burial.first)
     == "5A was taken off, and then put back in the way of 3A."
   expect beats(logged, burial).last()?.text == "5A came back off"
 }
@@ -141,7 +138,7 @@ test "a blocker that was moved across, and later did come off, is said to have" 
 test "a late pick is timed from when the buried pallet last moved across" {
   logged = night_of("3A picked, 3A left, 3A right, 3B picked, 3B left, 5A picked, 5A right")
   burial = burials.find_all(logged)[0]
-  expect explanation(logged, burial, burial.first_blockage())
+  expect explanation(logged, burial, burial.first)
     == "5A reached the dock 3 minutes after 3A went in, and neither lane was clear for it."
   expect beats(logged, burial)[0] == Beat { step: 3, text: "3A went in (moved across)" }
 }

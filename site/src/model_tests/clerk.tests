@@ -87,10 +87,10 @@ fn Clerk.see_load(edit self, scan: Scan, lane: Lane) {
 
   // Pallets that are buried together are listed in the manifest's order.
   for inner in covered.sorted_by(one => @manifest.find(one.scan.pallet) else panic("it's listed")) {
+    blockage = Blockage { step: @scans_seen, blocker: scan.pallet, cause: cause_of(inner, outer) }
     if @open_note(inner.scan.pallet) is some(index) {
       @involved[index].push(scan.pallet)
-      cause = cause_of(inner, outer)
-      @later[index].push(Blockage { step: @scans_seen, blocker: scan.pallet, cause })
+      @later[index].push(blockage)
       continue
     }
 
@@ -98,11 +98,9 @@ fn Clerk.see_load(edit self, scan: Scan, lane: Lane) {
     @later.push([])
     @noted.push(Burial {
       pallet: inner.scan.pallet,
-      blocker: scan.pallet,
       loaded_step: inner.step,
-      buried_step: @scans_seen,
+      first: blockage,
       freed_step: none,
-      cause: cause_of(inner, outer),
     })
   }
 
@@ -131,7 +129,7 @@ fn Clerk.see_move(edit self, scan: Scan) {
 
       // A pallet's first blocker is the last of them to come off.
       for edit burial in @noted {
-        if burial.blocker == scan.pallet and burial.freed_step is none {
+        if burial.first.blocker == scan.pallet and burial.freed_step is none {
           burial.freed_step = @scans_seen
         }
       }
@@ -191,8 +189,8 @@ test "the clerk agrees about long nights, where loads and moves across have ever
   is_across = each(false, true)
   seen = long_nights(is_across).flat_map(logged => {
     compare_with_clerk(logged)
-      .filter(burial => logged.is_move_across(burial.buried_step) == is_across)
-      .map(burial => burial.cause)
+      .filter(burial => logged.is_move_across(burial.first.step) == is_across)
+      .map(burial => burial.first.cause)
   })
 
   expect seen.any(cause => cause is :passed_over(_)) and seen.any(cause => cause is :wrong_lane(_))
@@ -204,7 +202,9 @@ test "the clerk agrees about long nights, where loads and moves across have ever
 test "the clerk agrees about crowded nights, where either lane may fill up" {
   set_time_limit(120s)
   seen = long_nights(true, is_crowded: true).flat_map(compare_with_clerk)
-  for lane in Lane.all { expect seen.any(burial => burial.cause == :late_pick(lane)) }
+  for lane in Lane.all {
+    expect seen.any(burial => burial.first.cause == :late_pick(lane))
+  }
 }
 
 test "an off scan before each move across changes no burial and no blame" {
@@ -223,7 +223,7 @@ test "an off scan before each move across changes no burial and no blame" {
     expect burials.find_all(spelled_out) == burials.find_all(moved).map(burial => Burial {
       ..burial,
       loaded_step: steps[burial.loaded_step],
-      buried_step: steps[burial.buried_step],
+      first: Blockage { ..burial.first, step: steps[burial.first.step] },
       freed_step: burial.freed_step.map(step => steps[step - 1] + 1),  // The off scan frees it.
     })
   }
@@ -246,7 +246,7 @@ test "a pallet that's picked and never loaded changes no burial and no blame" {
     expect burials.find_all(longer) == burials.find_all(logged).map(burial => Burial {
       ..burial,
       loaded_step: steps[burial.loaded_step],
-      buried_step: steps[burial.buried_step],
+      first: Blockage { ..burial.first, step: steps[burial.first.step] },
       freed_step: burial.freed_step.map(step => steps[step]),
     })
   }

@@ -53,7 +53,7 @@ test "each reason is true of the scans, and the nights have every kind" {
   var kinds = Set<Int>()
   for logged in long_nights(true) + long_nights(true, is_crowded: true) {
     for burial in burials.find_all(logged) {
-      for blockage in [burial.first_blockage()] + burial.later_blockages(logged) {
+      for blockage in [burial.first] + burial.later_blockages(logged) {
         reason = story.explanation(logged, burial, blockage)
         known = facts(logged, burial, blockage, reason)
         expect known.filter(((phrase, is_true)) => reason.contains(phrase) and not is_true) == []

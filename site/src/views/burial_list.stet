@@ -7,7 +7,7 @@ import ./tags { BlameTag, PalletTag }
 
 pub view BurialList(listed: [Burial]) {
   <ul class="burials">
-    for burial in listed key "{burial.pallet.name()} {burial.buried_step}" {
+    for burial in listed key "{burial.pallet.name()} {burial.first.step}" {
       <li class={burial.status(replay.step).name}>
         <button
           class="plain"
@@ -17,11 +17,11 @@ pub view BurialList(listed: [Burial]) {
           <PalletTag pallet={burial.pallet}/>
           <span class="what">
             <strong>
-              "{replay.night.show_step(burial.buried_step)} by {burial.blocker.name()}"
+              "{replay.night.show_step(burial.first.step)} by {burial.first.blocker.name()}"
             </strong>
             <small>{story.outcome(replay.night, burial)}</small>
           </span>
-          <small><BlameTag blame={burial.cause.blame()}/></small>
+          <small><BlameTag blame={burial.first.cause.blame()}/></small>
         </button>
       </li>
     }

@@ -12,20 +12,21 @@ const lead_in = 3 * clock.minute
 pub view CaseFile(burial: Burial) {
   live stop_name = replay.log.names.of_stop(burial.pallet.stop)
   live loaded_at = replay.night.time_of(burial.loaded_step)
+  live blame = burial.first.cause.blame()
 
   <PalletHeading
     pallet={burial.pallet}
-    title="Buried at {replay.night.show_step(burial.buried_step)} by {burial.blocker.name()}"
+    title="Buried at {replay.night.show_step(burial.first.step)} by {burial.first.blocker.name()}"
     detail="For {@stop_name} · {story.outcome(replay.night, burial)}"
   />
-  <div class="verdict blame-{burial.cause.blame().name}" role="status">
-    <h3><BlameTag blame={burial.cause.blame()}/></h3>
-    <p><strong>{story.headline(burial.cause)}</strong></p>
-    <p>{story.explanation(replay.night, burial, burial.first_blockage())}</p>
+  <div class="verdict blame-{@blame.name}" role="status">
+    <h3><BlameTag blame={@blame}/></h3>
+    <p><strong>{story.headline(burial.first.cause)}</strong></p>
+    <p>{story.explanation(replay.night, burial, burial.first)}</p>
   </div>
   <DockThen burial={burial}/>
   <Beats title="How it happened" beats={story.beats(replay.night, burial)}/>
-  <button on.click={replay.play_to_step(@loaded_at - lead_in, burial.buried_step)}>
+  <button on.click={replay.play_to_step(@loaded_at - lead_in, burial.first.step)}>
     <Icon name={icons.rotate_ccw}/>"Watch it happen"
   </button>
   <LaterBlockers burial={burial}/>
@@ -42,7 +43,7 @@ view DockThen(burial: Burial) {
     } else {
       <ul class="waiting">
         for pallet in @waiting key pallet.name() {
-          is_better = burial.cause.prefers(pallet)
+          is_better = burial.first.cause.prefers(pallet)
           <li class.better={is_better}>
             <PalletTag pallet={pallet}/>
             if is_better { <small>"Better"</small> }

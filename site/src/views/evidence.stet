@@ -6,13 +6,13 @@ import ../replay
 
 pub view Evidence(burial: Burial) {
   live is_deciding =
-    burial.loaded_step <= replay.step < burial.buried_step or replay.is_at(burial.buried_step)
+    burial.loaded_step <= replay.step < burial.first.step or replay.is_at(burial.first.step)
   live still_waiting =
-    replay.manifest.filter(one => burial.cause.prefers(one) and replay.floor.is_on_dock(one))
-  live is_unpicked = replay.floor.places.get(burial.blocker) == :picking
+    replay.manifest.filter(one => burial.first.cause.prefers(one) and replay.floor.is_on_dock(one))
+  live is_unpicked = replay.floor.places.get(burial.first.blocker) == :picking
 
-  <g class="evidence {burial.cause.blame().name}">
-    match burial.cause {
+  <g class="evidence {burial.first.cause.blame().name}">
+    match burial.first.cause {
       :passed_over(_) if @is_deciding => {
         // One label does for them all. In the front of a zigzag, it covers none of the others.
         labeled = @still_waiting.reversed().min_by(one => plan.pose(replay.manifest, one, :dock).y)
@@ -24,14 +24,14 @@ pub view Evidence(burial: Burial) {
           />
         }
       }
-      :wrong_lane(clear) if replay.is_at(burial.buried_step) => {
+      :wrong_lane(clear) if replay.is_at(burial.first.step) => {
         at = plan.in_trailer(clear)
         <Ring at={at}/>
         <text class="clear" x={at.x} y={at.y} text-anchor="middle">"Clear"</text>
       }
       :late_pick(_) if @is_deciding and @is_unpicked => {
         <Ring
-          at={motion.pallet_pose(replay.night, replay.step, replay.time, burial.blocker)}
+          at={motion.pallet_pose(replay.night, replay.step, replay.time, burial.first.blocker)}
           label={("Not", "picked yet")}
         />
       }
