@@ -1,9 +1,8 @@
 // Finds each moment when a pallet got buried, and shares out the extra moves by their causes.
 import ./blocking { ExtraMove, has_blocker, is_buried }
 import ./causes { Blame, Cause }
-import ./night { Night, entry_is_a_load, unpicked_until_scanned }
+import ./night { Night, unpicked_until_scanned }
 import ./pallets { Pallet }
-import ./floor { Lane }
 
 // One scan that put a blocker in a buried pallet's way. The step is the one just after it.
 pub data Blockage { key step: Int, blocker: Pallet, cause: Cause }
@@ -40,7 +39,7 @@ pub fn Burial.involves(self, night: Night, other: Pallet) -> Bool {
 }
 
 // A blockage is judged by how things stood before each of its two pallets went in.
-spec fn verdict(night: Night, step: Int, blocker: Pallet, buried: Pallet) -> Cause {
+pub spec fn verdict(night: Night, step: Int, blocker: Pallet, buried: Pallet) -> Cause {
   (first, second) = (night.entry_of(buried, step), night.entry_of(blocker, step))
   causes.judge(
     night.judged_from[first],
@@ -58,73 +57,6 @@ pub proof fn a_verdict_stands(night: Night, step: Int, blocker: Pallet, buried: 
   claim if blocking.blocks(night.floors[step + 1], blocker, buried)
       and blocking.blocks(night.floors[step], blocker, buried) {
     verdict(night, step + 1, blocker, buried) == verdict(night, step, blocker, buried)
-  }
-}
-
-// The loader is never told to have used a pallet that would have blocked more in the same spot. The
-// blocker itself is another matter, since it went into that lane anyway.
-pub proof fn a_better_choice_is_no_worse(night: Night, step: Int, blocker: Pallet, buried: Pallet) {
-  require 0 <= step <= night.scans.size and blocking.blocks(night.floors[step], blocker, buried)
-
-  spec entry = night.entry_of(buried, step)
-  claim if cause_at(night, step, blocker, buried) returns :passed_over(better) {
-    every choice in better {
-      if choice != blocker
-          and night.judged_from[entry].after(choice, night.scans[entry].move) returns some(
-            instead
-          ) {
-        every other: Pallet {
-          if blocking.blocks(instead, choice, other) {
-            blocking.blocks(night.floors[entry + 1], buried, other)
-          }
-        }
-      }
-    }
-  }
-
-  entry_is_a_load(night, buried, step)
-  if night.scans[entry].move is :load(lane) {
-    prove every other: Pallet {
-      other == buried
-        or night.judged_from[entry].places.get(other) == night.floors[entry].places.get(other)
-    }
-
-    prove night.judged_from[entry].next_spot(lane) == night.floors[entry].next_spot(lane)
-  }
-}
-
-// The loader is never told to have used a pallet that no scan ever puts aboard.
-pub proof fn a_better_choice_was_loaded(night: Night, step: Int, blocker: Pallet, buried: Pallet) {
-  require 0 <= step <= night.scans.size and blocking.blocks(night.floors[step], blocker, buried)
-  claim if cause_at(night, step, blocker, buried) returns :passed_over(better) {
-    every choice in better {
-      any scan in night.scans { scan.pallet == choice and scan.move is :load(_) }
-    }
-  }
-}
-
-// The pickers are only blamed if the blocker would have blocked something whenever and wherever it
-// went in, from the dock or at a move across. A lane that has filled up since doesn't count, as
-// other freight needed the room.
-pub proof fn a_late_pick_had_no_clear_lane(
-  night: Night,
-  step: Int,
-  blocker: Pallet,
-  buried: Pallet,
-) {
-  require 0 <= step <= night.scans.size and blocking.blocks(night.floors[step], blocker, buried)
-
-  spec entry = night.entry_of(blocker, step)
-  claim if cause_at(night, step, blocker, buried) returns cause and cause.blame() == :picking {
-    every sooner in 0..=entry {
-      every lane: Lane {
-        if night.judged_from[entry].after(blocker, :load(lane)) returns some(_)
-            and night.judged_from[sooner].is_on_dock(blocker)
-            and night.judged_from[sooner].after(blocker, :load(lane)) returns some(instead) {
-          any other: Pallet { blocking.blocks(instead, blocker, other) }
-        }
-      }
-    }
   }
 }
 
@@ -212,7 +144,7 @@ spec fn ends_when_uncovered(night: Night, burial: Burial) -> Bool {
     })
 }
 
-spec fn happened(night: Night, burial: Burial) -> Bool {
+pub spec fn happened(night: Night, burial: Burial) -> Bool {
   begins_with(night, burial.first.step - 1, burial) and ends_when_uncovered(night, burial)
 }
 
@@ -252,7 +184,7 @@ spec fn lists(found: [Burial], pallet: Pallet, step: Int) -> Bool {
   any burial in found { burial.pallet == pallet and burial.first.step == step }
 }
 
-spec fn lists_those_of(night: Night, index: Int, found: [Burial]) -> Bool {
+pub spec fn lists_those_of(night: Night, index: Int, found: [Burial]) -> Bool {
   every pallet: Pallet {
     if buries(night, index, pallet) { lists(found, pallet, index + 1) }
   }
@@ -324,77 +256,8 @@ pub fn under_way(found: [Burial], pallet: Pallet, step: Int) -> Burial? {
   found.first_where(burial => burial.pallet == pallet and burial.status(step) == :buried)
 }
 
-spec fn has_open(found: [Burial], pallet: Pallet, step: Int) -> Bool {
+pub spec fn has_open(found: [Burial], pallet: Pallet, step: Int) -> Bool {
   any burial in found { burial.pallet == pallet and burial.status(step) == :buried }
-}
-
-proof fn a_blocked_pallet_has_one_open(night: Night, found: [Burial], pallet: Pallet, step: Int) {
-  require every burial in found { happened(night, burial) }
-  require every index in 0..night.scans.size { lists_those_of(night, index, found) }
-  require 0 <= step <= night.scans.size and has_blocker(night.floors[step], pallet)
-  claim has_open(found, pallet, step)
-  decreases step
-
-  // Either the latest scan buried it, or it already had a burial open at the scan before.
-  if has_blocker(night.floors[step - 1], pallet) {
-    a_blocked_pallet_has_one_open(night, found, pallet, step - 1)
-  }
-}
-
-// Selecting a pallet finds a burial just when something is in its way. That burial has begun, and
-// the pallet has been blocked at every step since.
-pub proof fn selecting_finds_its_burial(night: Night, pallet: Pallet, step: Int) {
-  require 0 <= step <= night.scans.size
-  claim if find_all(night) returns found {
-    match under_way(found, pallet, step) {
-      none => not has_blocker(night.floors[step], pallet)
-      some(burial) => 0 < burial.first.step <= step
-        and every since in burial.first.step..=step { has_blocker(night.floors[since], pallet) }
-    }
-  }
-
-  if find_all(night) returns found and has_blocker(night.floors[step], pallet) {
-    a_blocked_pallet_has_one_open(night, found, pallet, step)
-  }
-}
-
-// The burial's file gives this verdict on this blocker, at its top or among its later blockers.
-spec fn tells(burial: Burial, later: [Blockage], blocker: Pallet, cause: Cause) -> Bool {
-  (burial.first.blocker == blocker and burial.first.cause == cause)
-    or any one in later { one.blocker == blocker and one.cause == cause }
-}
-
-// The extra moves are shared out by the verdicts on their blockages, and she can read each of
-// those.
-pub proof fn every_blockage_is_told(night: Night, step: Int, blocker: Pallet, buried: Pallet) {
-  require 0 <= step <= night.scans.size and blocking.blocks(night.floors[step], blocker, buried)
-  claim if find_all(night) returns found {
-    under_way(found, buried, step) is some(burial)
-      and if burial.later_blockages(night) returns later {
-        tells(burial, later, blocker, verdict(night, step, blocker, buried))
-      }
-  }
-
-  selecting_finds_its_burial(night, buried, step)
-  if find_all(night) returns found and under_way(found, buried, step) is some(burial) {
-    told_since_its_scan(night, burial, step, blocker)
-  }
-}
-
-proof fn told_since_its_scan(night: Night, burial: Burial, step: Int, blocker: Pallet) {
-  require happened(night, burial) and burial.status(step) == :buried and step <= night.scans.size
-  require blocking.blocks(night.floors[step], blocker, burial.pallet)
-  claim if burial.later_blockages(night) returns later {
-    tells(burial, later, blocker, verdict(night, step, blocker, burial.pallet))
-  }
-
-  decreases step
-
-  // Either the latest scan put the blocker there, or it was there before with the same verdict.
-  if blocker != night.scans[step - 1].pallet {
-    a_verdict_stands(night, step - 1, blocker, burial.pallet)
-    told_since_its_scan(night, burial, step - 1, blocker)
-  }
 }
 
 spec fn is_from_late_picking(night: Night, step: Int, move: ExtraMove) -> Bool {

@@ -1,8 +1,8 @@
 // Proves that the extra moves are those of a driver who unloads by hand. He knows nothing of the
 // blocking rule. Nothing in this file runs on the page.
-import ./blocking
-import ./floor { Floor, Lane, lane_length }
-import ./pallets { Pallet, Stop, stops }
+import ../blocking
+import ../floor { Floor, Lane, lane_length }
+import ../pallets { Pallet, Stop, stops }
 
 spec fn is_within(floor: Floor, pallet: Pallet, lane: Lane, from: Int, to: Int) -> Bool {
   floor.places.get(pallet) is some(:aboard(spot)) and spot.lane == lane and from <= spot.row < to

@@ -1,11 +1,11 @@
 // Proves that the blame is the same whether a pallet was moved across, or scanned off and straight
 // back in. Nothing in this file runs on the page.
-import ./blocking
-import ./burials { cause_at }
-import ./causes { was_better_choice, was_clear }
-import ./floor { Floor, Lane }
-import ./night { Night }
-import ./pallets { Pallet }
+import ../blocking
+import ../burials { cause_at }
+import ../causes { was_better_choice, was_clear }
+import ../floor { Floor, Lane }
+import ../night { Night }
+import ../pallets { Pallet }
 
 // The nights are the same, except that the long one has an off scan before the move across at `at`.
 spec fn spells_out(short: Night, long: Night, at: Int) -> Bool {
