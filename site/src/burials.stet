@@ -1,11 +1,8 @@
-// Finds each moment when a pallet got buried, and shares out the extra moves by their causes.
-import ./blocking { ExtraMove, has_blocker, is_buried }
-import ./causes { Blame, Cause }
+// Finds each time that a pallet got buried, and what was put in its way.
+import ./blockages { Blockage, cause_at, verdict }
+import ./blocking { has_blocker, is_buried }
 import ./night { Night, unpicked_until_scanned }
 import ./pallets { Pallet }
-
-// One scan that put a blocker in a buried pallet's way. The step is the one just after it.
-pub data Blockage { key step: Int, blocker: Pallet, cause: Cause }
 
 // A time that a pallet spent with something in its way.
 pub data Burial {
@@ -38,53 +35,6 @@ pub fn Burial.involves(self, night: Night, other: Pallet) -> Bool {
   }
 }
 
-// A blockage is judged by how things stood before each of its two pallets went in.
-pub spec fn verdict(night: Night, step: Int, blocker: Pallet, buried: Pallet) -> Cause {
-  (first, second) = (night.entry_of(buried, step), night.entry_of(blocker, step))
-  causes.judge(
-    night.judged_from[first],
-    night.scans[first],
-    night.judged_from[..second],
-    night.judged_from[second],
-    blocker,
-    night.ever_loaded,
-  )
-}
-
-// While a blockage lasts, it has the same verdict at every step of the night.
-pub proof fn a_verdict_stands(night: Night, step: Int, blocker: Pallet, buried: Pallet) {
-  require 0 <= step < night.scans.size
-  claim if blocking.blocks(night.floors[step + 1], blocker, buried)
-      and blocking.blocks(night.floors[step], blocker, buried) {
-    verdict(night, step + 1, blocker, buried) == verdict(night, step, blocker, buried)
-  }
-}
-
-pub fn cause_at(night: Night, step: Int, blocker: Pallet, buried: Pallet) -> Cause {
-  require 0 <= step <= night.scans.size
-  claim if blocking.blocks(night.floors[step], blocker, buried) {
-    result == verdict(night, step, blocker, buried)
-  }
-
-  (first, second) = (night.loaded_step(buried, step) - 1, night.loaded_step(blocker, step) - 1)
-  causes.judge(
-    night.judged_from[first],
-    night.scans[first],
-    night.judged_from[..second],
-    night.judged_from[second],
-    blocker,
-    night.ever_loaded,
-  )
-}
-
-// The burial was already under way, and the scan before this step left its pallet in the way too.
-spec fn adds_a_blocker(night: Night, burial: Burial, step: Int) -> Bool {
-  0 < step <= night.scans.size
-    and burial.first.step < step
-    and burial.status(step) == :buried
-    and blocking.blocks(night.floors[step], night.scans[step - 1].pallet, burial.pallet)
-}
-
 // A blocker that's put in the way twice has two. A log can have thousands of burials, so these are
 // only worked out for the one that's selected.
 pub fn Burial.later_blockages(self, night: Night) -> List<Blockage> {
@@ -112,92 +62,6 @@ pub fn Burial.later_blockages(self, night: Night) -> List<Blockage> {
   }
 
   later
-}
-
-// The pallet was within reach before this scan, and isn't after it.
-spec fn buries(night: Night, index: Int, pallet: Pallet) -> Bool {
-  0 <= index < night.scans.size
-    and not has_blocker(night.floors[index], pallet)
-    and has_blocker(night.floors[index + 1], pallet)
-}
-
-// The burial has this scan's step and pallet, and is judged by its own pallet's load and this one.
-spec fn begins_with(night: Night, index: Int, burial: Burial) -> Bool {
-  entry = night.entry_of(burial.pallet, index)
-  buries(night, index, burial.pallet)
-    and burial.first.step == index + 1
-    and burial.first.blocker == night.scans[index].pallet
-    and blocking.blocks(night.floors[index + 1], burial.first.blocker, burial.pallet)
-    and entry < index
-    and burial.loaded_step == entry + 1
-    and burial.first.cause == verdict(night, index + 1, burial.first.blocker, burial.pallet)
-}
-
-// It's freed at the first scan that leaves nothing in its way, or never if there's no such scan.
-spec fn ends_when_uncovered(night: Night, burial: Burial) -> Bool {
-  (every step, floor in night.floors {
-    if burial.status(step) == :buried { has_blocker(floor, burial.pallet) }
-  })
-    and (if burial.freed_step is some(step) {
-      0 <= burial.first.step < step <= night.scans.size
-        and not has_blocker(night.floors[step], burial.pallet)
-    })
-}
-
-pub spec fn happened(night: Night, burial: Burial) -> Bool {
-  begins_with(night, burial.first.step - 1, burial) and ends_when_uncovered(night, burial)
-}
-
-// The pickers can check this against the log. They aren't blamed if any scan shows that they'd
-// brought the blocker out by the time that the buried pallet went in.
-spec fn is_fair_to_pickers(night: Night, burial: Burial) -> Bool {
-  burial.first.cause.blame() == :loading or every index, scan in night.scans {
-    scan.pallet != burial.first.blocker or index >= burial.loaded_step
-  }
-}
-
-fn burial_by_scan(night: Night, index: Int, pallet: Pallet) -> Burial {
-  proved require buries(night, index, pallet)
-  claim result.pallet == pallet and result.first.step == index + 1
-  claim happened(night, result) and is_fair_to_pickers(night, result)
-
-  proof unpicked_until_scanned(night, night.scans[index].pallet, night.entry_of(pallet, index))
-  prove blocking.blocks(night.floors[index + 1], night.scans[index].pallet, pallet)
-  prove night.floors[index].spot_of(pallet) is not none
-  prove night.entry_of(pallet, index + 1) == night.entry_of(pallet, index)
-  prove night.entry_of(night.scans[index].pallet, index + 1) == index
-  scan = night.scans[index]
-  steps_buried = night.floors[index + 1..].find_where(later => not is_buried(later, pallet))
-  Burial {
-    pallet,
-    loaded_step: night.loaded_step(pallet, index),
-    first: Blockage {
-      step: index + 1,
-      blocker: scan.pallet,
-      cause: cause_at(night, index + 1, scan.pallet, pallet),
-    },
-    freed_step: steps_buried.map(steps => index + 1 + steps),
-  }
-}
-
-spec fn lists(found: [Burial], pallet: Pallet, step: Int) -> Bool {
-  any burial in found { burial.pallet == pallet and burial.first.step == step }
-}
-
-pub spec fn lists_those_of(night: Night, index: Int, found: [Burial]) -> Bool {
-  every pallet: Pallet {
-    if buries(night, index, pallet) { lists(found, pallet, index + 1) }
-  }
-}
-
-// This also rules out listing one twice.
-spec fn are_in_order(found: [Burial]) -> Bool {
-  every later, b in found {
-    every earlier in 0..later {
-      found[earlier].first.step < b.first.step
-        or (found[earlier].first.step == b.first.step and found[earlier].pallet != b.pallet)
-    }
-  }
 }
 
 // They're in the order that they happened. A pallet that's freed and buried again has two.
@@ -244,6 +108,30 @@ pub fn find_all(night: Night) -> List<Burial> {
   found
 }
 
+fn burial_by_scan(night: Night, index: Int, pallet: Pallet) -> Burial {
+  proved require buries(night, index, pallet)
+  claim result.pallet == pallet and result.first.step == index + 1
+  claim happened(night, result) and is_fair_to_pickers(night, result)
+
+  proof unpicked_until_scanned(night, night.scans[index].pallet, night.entry_of(pallet, index))
+  prove blocking.blocks(night.floors[index + 1], night.scans[index].pallet, pallet)
+  prove night.floors[index].spot_of(pallet) is not none
+  prove night.entry_of(pallet, index + 1) == night.entry_of(pallet, index)
+  prove night.entry_of(night.scans[index].pallet, index + 1) == index
+  scan = night.scans[index]
+  steps_buried = night.floors[index + 1..].find_where(later => not is_buried(later, pallet))
+  Burial {
+    pallet,
+    loaded_step: night.loaded_step(pallet, index),
+    first: Blockage {
+      step: index + 1,
+      blocker: scan.pallet,
+      cause: cause_at(night, index + 1, scan.pallet, pallet),
+    },
+    freed_step: steps_buried.map(steps => index + 1 + steps),
+  }
+}
+
 // The burial that this pallet is in at this time, and not one that's over or still to come.
 pub fn under_way(found: [Burial], pallet: Pallet, step: Int) -> Burial? {
   claim (result is not none) == has_open(found, pallet, step)
@@ -256,137 +144,78 @@ pub fn under_way(found: [Burial], pallet: Pallet, step: Int) -> Burial? {
   found.first_where(burial => burial.pallet == pallet and burial.status(step) == :buried)
 }
 
+// The rest of this file is for the proofs, and never runs.
+
+// The burial was already under way, and the scan before this step left its pallet in the way too.
+spec fn adds_a_blocker(night: Night, burial: Burial, step: Int) -> Bool {
+  0 < step <= night.scans.size
+    and burial.first.step < step
+    and burial.status(step) == :buried
+    and blocking.blocks(night.floors[step], night.scans[step - 1].pallet, burial.pallet)
+}
+
+// The pallet was within reach before this scan, and isn't after it.
+spec fn buries(night: Night, index: Int, pallet: Pallet) -> Bool {
+  0 <= index < night.scans.size
+    and not has_blocker(night.floors[index], pallet)
+    and has_blocker(night.floors[index + 1], pallet)
+}
+
+// The burial has this scan's step and pallet, and is judged by its own pallet's load and this one.
+spec fn begins_with(night: Night, index: Int, burial: Burial) -> Bool {
+  entry = night.entry_of(burial.pallet, index)
+  buries(night, index, burial.pallet)
+    and burial.first.step == index + 1
+    and burial.first.blocker == night.scans[index].pallet
+    and blocking.blocks(night.floors[index + 1], burial.first.blocker, burial.pallet)
+    and entry < index
+    and burial.loaded_step == entry + 1
+    and burial.first.cause == verdict(night, index + 1, burial.first.blocker, burial.pallet)
+}
+
+// It's freed at the first scan that leaves nothing in its way, or never if there's no such scan.
+spec fn ends_when_uncovered(night: Night, burial: Burial) -> Bool {
+  (every step, floor in night.floors {
+    if burial.status(step) == :buried { has_blocker(floor, burial.pallet) }
+  })
+    and (if burial.freed_step is some(step) {
+      0 <= burial.first.step < step <= night.scans.size
+        and not has_blocker(night.floors[step], burial.pallet)
+    })
+}
+
+pub spec fn happened(night: Night, burial: Burial) -> Bool {
+  begins_with(night, burial.first.step - 1, burial) and ends_when_uncovered(night, burial)
+}
+
+// The pickers can check this against the log. They aren't blamed if any scan shows that they'd
+// brought the blocker out by the time that the buried pallet went in.
+spec fn is_fair_to_pickers(night: Night, burial: Burial) -> Bool {
+  burial.first.cause.blame() == :loading or every index, scan in night.scans {
+    scan.pallet != burial.first.blocker or index >= burial.loaded_step
+  }
+}
+
+spec fn lists(found: [Burial], pallet: Pallet, step: Int) -> Bool {
+  any burial in found { burial.pallet == pallet and burial.first.step == step }
+}
+
+pub spec fn lists_those_of(night: Night, index: Int, found: [Burial]) -> Bool {
+  every pallet: Pallet {
+    if buries(night, index, pallet) { lists(found, pallet, index + 1) }
+  }
+}
+
+// This also rules out listing one twice.
+spec fn are_in_order(found: [Burial]) -> Bool {
+  every later, b in found {
+    every earlier in 0..later {
+      found[earlier].first.step < b.first.step
+        or (found[earlier].first.step == b.first.step and found[earlier].pallet != b.pallet)
+    }
+  }
+}
+
 pub spec fn has_open(found: [Burial], pallet: Pallet, step: Int) -> Bool {
   any burial in found { burial.pallet == pallet and burial.status(step) == :buried }
-}
-
-spec fn is_from_late_picking(night: Night, step: Int, move: ExtraMove) -> Bool {
-  0 <= step <= night.scans.size and any buried: Pallet {
-    buried.stop == move.stop
-      and blocking.blocks(night.floors[step], move.pallet, buried)
-      and verdict(night, step, move.pallet, buried) is :late_pick(_)
-  }
-}
-
-// One move can uncover several pallets. If late picking buried any of them, then better loading
-// of the others wouldn't have saved the move.
-fn blame_for(night: Night, step: Int, move: ExtraMove) -> Blame {
-  require 0 <= step <= night.scans.size
-  claim (result == :picking) == is_from_late_picking(night, step, move)
-
-  uncovered =
-    blocking.buried_by(night.floors[step], move.pallet).filter(one => one.stop == move.stop)
-  was_late = uncovered.any(buried => cause_at(night, step, move.pallet, buried) is :late_pick(_))
-  prove every buried: Pallet {
-    if buried.stop == move.stop and blocking.blocks(night.floors[step], move.pallet, buried) {
-      uncovered.has(buried)
-    }
-  }
-
-  if was_late { :picking } else { :loading }
-}
-
-pub data Tally { loading: Int, picking: Int }
-
-pub fn Tally.total(self) -> Int { @loading + @picking }
-
-pub fn tally(night: Night, step: Int) -> Tally {
-  require 0 <= step <= night.scans.size
-
-  // Each extra move is put down to exactly one side.
-  claim result.loading >= 0 and result.picking >= 0
-  claim result.loading + result.picking == blocking.extra_moves(night.floors[step]).size
-  claim result.total() == blocking.extra_moves(night.floors[step]).size
-  claim result.picking == blocking.extra_moves(night.floors[step])
-    .count(move => is_from_late_picking(night, step, move))
-
-  moves = blocking.extra_moves(night.floors[step])
-  picking = moves.count(move => blame_for(night, step, move) == :picking)
-  Tally { loading: moves.size - picking, picking }
-}
-
-pub spec fn is_tally(night: Night, step: Int, counted: Tally) -> Bool {
-  0 <= step <= night.scans.size
-    and counted.loading + counted.picking == blocking.extra_moves(night.floors[step]).size
-    and counted.picking == blocking.extra_moves(night.floors[step])
-      .count(move => is_from_late_picking(night, step, move))
-}
-
-proof fn other_moves_keep_their_blame(night: Night, index: Int, move: ExtraMove) {
-  require 0 <= index < night.scans.size
-  claim if move.pallet != night.scans[index].pallet {
-    is_from_late_picking(night, index + 1, move) == is_from_late_picking(night, index, move)
-  }
-
-  prove every buried: Pallet {
-    if move.pallet != night.scans[index].pallet {
-      blocking.blocks(night.floors[index + 1], move.pallet, buried)
-        == blocking.blocks(night.floors[index], move.pallet, buried)
-    }
-  }
-
-  prove every buried: Pallet {
-    if blocking.blocks(night.floors[index + 1], move.pallet, buried)
-        and blocking.blocks(night.floors[index], move.pallet, buried) {
-      verdict(night, index + 1, move.pallet, buried) == verdict(night, index, move.pallet, buried)
-    }
-  } by {
-    a_verdict_stands(night, index, move.pallet, buried)
-  }
-}
-
-spec fn are_late_moves(night: Night, step: Int, moves: [ExtraMove]) -> Bool {
-  every move: ExtraMove { moves.has(move) == is_from_late_picking(night, step, move) }
-}
-
-// The tally after a scan. This also brings the moves that are from late picking up to date.
-fn tally_after(night: Night, index: Int, edit late: List<ExtraMove>) -> Tally {
-  require 0 <= index < night.scans.size
-  proved require are_late_moves(night, index, late)
-  claim are_late_moves(night, index + 1, late) and is_tally(night, index + 1, result)
-
-  scanned = night.scans[index].pallet
-  prove every move: ExtraMove {
-    if move.pallet != scanned {
-      late.has(move) == is_from_late_picking(night, index + 1, move)
-    }
-  } by {
-    other_moves_keep_their_blame(night, index, move)
-  }
-
-  moves = blocking.extra_moves(night.floors[index + 1])
-  prove every move: ExtraMove {
-    if is_from_late_picking(night, index + 1, move) { moves.has(move) }
-  }
-
-  late = moves.filter(move => {
-    if move.pallet == scanned {
-      blame_for(night, index + 1, move) == :picking
-    } else {
-      late.has(move)
-    }
-  })
-
-  prove late.size == moves.count(move => is_from_late_picking(night, index + 1, move))
-  Tally { loading: moves.size - late.size, picking: late.size }
-}
-
-// The tally at every step. Judging a move means looking back through the night, so this only judges
-// those of the pallet that was just scanned.
-pub fn tallies(night: Night) -> List<Tally> {
-  claim result.size == night.floors.size
-  claim every step, counted in result { is_tally(night, step, counted) }
-
-  var counts: List<Tally> = [tally(night, 0)]
-  var late = List<ExtraMove>()
-  for index in 0..night.scans.size {
-    // The tallies so far are right, and `late` has the moves that the latest put down to picking.
-    invariant counts.size == index + 1
-    invariant every step, counted in counts { is_tally(night, step, counted) }
-    invariant are_late_moves(night, index, late)
-
-    counts.push(tally_after(night, index, edit late))
-  }
-
-  counts
 }

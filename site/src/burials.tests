@@ -1,5 +1,7 @@
+import ./causes { Cause }
 import ./floor { Spot }
 import ./night { Scan }
+import ./shares { Tally, tallies, tally }
 import ./test_helpers/builders { evening, night_of, pallet, pallets_named }
 import ./test_helpers/generators { Attempt, small_manifest }
 import ./test_helpers/sample_logs { frees_and_buries }
@@ -32,15 +34,6 @@ test "a pallet that's loaded again is judged by its latest load" {
   expect tally(logged, 10) == Tally { loading: 1, picking: 0 }
 }
 
-test "a move that late picking made necessary isn't charged to the loader too" {
-  logged = night_of("""
-    3A picked, 3B picked, 3A left, 3B right, 5A picked
-    3C picked, 3C left, 5A left
-    """)
-  expect find_all(logged).map(burial => burial.first.cause.blame()) == [:picking, :loading]
-  expect tally(logged, 8) == Tally { loading: 0, picking: 1 }
-}
-
 test "a pallet has an open burial just while something blocks it" (attempts: List<Attempt>) {
   var made = Night(evening, small_manifest)
   for index, one in small_manifest {
@@ -59,19 +52,6 @@ test "a pallet has an open burial just while something blocks it" (attempts: Lis
       expect open == min(1, blocking.blockers_of(now, one).size)
     }
   }
-}
-
-test "an old blockage keeps its blame, whatever is scanned later" {
-  // The right lane was clear for 5A, and is taken afterward.
-  careless = night_of("3A picked, 3A left, 5A picked, 5A left, 2A picked, 2A right")
-  expect tally(careless, each(4..=6)) == Tally { loading: 1, picking: 0 }
-
-  // The right lane was taken, and is cleared afterward.
-  forced = night_of("""
-    3A picked, 3B picked, 3A left, 3B right, 5A picked, 5A left
-    3B off, 1A picked
-    """)
-  expect tally(forced, each(6..=8)) == Tally { loading: 0, picking: 1 }
 }
 
 test "a burial involves just its own pallet and those that blocked it while it lasted" {

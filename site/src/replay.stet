@@ -2,6 +2,7 @@
 // the step, so they can't depend on how those were reached.
 import ./burials
 import ./clock { Time }
+import ./shares
 import ./shifts { Shift, Source }
 
 // At normal speed, this many seconds of the night pass in one of ours.
@@ -22,7 +23,7 @@ pub live night = @log.night
 pub live manifest = @night.manifest()
 pub live all_burials = burials.find_all(@night)
 pub live floor = @night.floors[@step]
-pub live tallies = burials.tallies(@night)
+pub live tallies = shares.tallies(@night)
 pub live tally = @tallies[@step]
 pub live is_over = @time == @night.end()
 
@@ -41,7 +42,7 @@ pub fn seek(to: Int) {
     and identical(@source, old @source)
     and not @is_playing
   claim @step == @night.step_at(@time) and identical(@floor, @night.floor_at(@time))
-  claim burials.is_tally(@night, @night.step_at(@time), @tally)
+  claim shares.is_tally(@night, @night.step_at(@time), @tally)
 
   @is_playing = false
   @time = to.clamp(0, @night.end())
@@ -120,7 +121,7 @@ fn advance(seconds: Time) {
   } else {
     @step == @night.step_at(reached)
       and identical(@floor, @night.floor_at(reached))
-      and burials.is_tally(@night, @night.step_at(reached), @tally)
+      and shares.is_tally(@night, @night.step_at(reached), @tally)
   }
 
   @time += min(seconds, @stop_time - @time)

@@ -1,7 +1,8 @@
 import ./blocking
-import ./burials { Tally }
+import ./burials
+import ./shares { Tally }
 
-fn final_tally(shift: Shift) -> Tally { burials.tally(shift.night(), shift.night().last_step()) }
+fn final_tally(shift: Shift) -> Tally { shares.tally(shift.night(), shift.night().last_step()) }
 
 test "each night ends with the extra moves that its story calls for" {
   expect final_tally(:complaint) == Tally { loading: 9, picking: 2 }

@@ -1,6 +1,7 @@
 // Tells the story of one burial, or of one pallet.
+import ./blockages { Blockage }
 import ./blocking
-import ./burials { Blockage, Burial }
+import ./burials { Burial }
 import ./causes { Cause }
 import ./clock
 import ./night { Night }

@@ -1,11 +1,13 @@
 // Compares the rules with a clerk who stands on the dock and writes down what happens. He follows
 // README.md with plain lists, never looks back, and calls none of the code that he checks.
 import random
-import ../burials { Blockage, Burial, Tally }
+import ../blockages { Blockage }
+import ../burials { Burial }
 import ../causes { Cause }
 import ../floor { Lane, Spot }
 import ../night { Night, Scan }
 import ../pallets { Pallet }
+import ../shares { Tally }
 import ../shifts { Shift }
 import ../test_helpers/builders { evening }
 import ../test_helpers/generators { Attempt, long_nights, night_of_attempts }
@@ -157,12 +159,12 @@ fn Clerk.tally(self) -> Tally {
 
 fn compare_with_clerk(logged: Night) -> List<Burial> {
   manifest = logged.manifest()
-  tallies = burials.tallies(logged)
+  tallies = shares.tallies(logged)
   never_loaded = manifest.filter(one => logged.floors.all(floor => floor.spot_of(one) is none))
   var clerk = Clerk { manifest, unpicked: manifest, never_loaded }
   for index, scan in logged.scans {
     clerk.see(scan)
-    expect burials.tally(logged, index + 1) == clerk.tally()
+    expect shares.tally(logged, index + 1) == clerk.tally()
     expect tallies[index + 1] == clerk.tally()
   }
 
@@ -218,8 +220,8 @@ test "an off scan before each move across changes no burial and no blame" {
       steps.push(spelled_out.scans.size)
     }
 
-    tallies = burials.tallies(spelled_out)
-    expect burials.tallies(moved) == steps.map(step => tallies[step])
+    tallies = shares.tallies(spelled_out)
+    expect shares.tallies(moved) == steps.map(step => tallies[step])
     expect burials.find_all(spelled_out) == burials.find_all(moved).map(burial => Burial {
       ..burial,
       loaded_step: steps[burial.loaded_step],
@@ -241,8 +243,8 @@ test "a pallet that's picked and never loaded changes no burial and no blame" {
 
     // These are the longer night's steps, for each of the shorter one's.
     steps = List.filled_by(logged.floors.size, step => if step > at { step + 1 } else { step })
-    tallies = burials.tallies(longer)
-    expect burials.tallies(logged) == steps.map(step => tallies[step])
+    tallies = shares.tallies(longer)
+    expect shares.tallies(logged) == steps.map(step => tallies[step])
     expect burials.find_all(longer) == burials.find_all(logged).map(burial => Burial {
       ..burial,
       loaded_step: steps[burial.loaded_step],

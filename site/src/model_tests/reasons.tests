@@ -1,6 +1,7 @@
 // Checks each reason that the page could give against the scans, as a picker or a loader would. It
 // goes by the words, and never looks at the cause that they came from.
-import ../burials { Blockage, Burial }
+import ../blockages { Blockage }
+import ../burials { Burial }
 import ../floor { Floor, Lane }
 import ../night { Night }
 import ../pallets { Pallet }

@@ -1,7 +1,7 @@
 // Proves that a verdict never asks the impossible of the loader, or blames the pickers for what he
 // could have avoided. Nothing in this file runs on the page.
+import ../blockages { cause_at }
 import ../blocking
-import ../burials { cause_at }
 import ../floor { Lane }
 import ../night { Night, entry_is_a_load }
 import ../pallets { Pallet }

@@ -1,7 +1,7 @@
 // Proves that the blame is the same whether a pallet was moved across, or scanned off and straight
 // back in. Nothing in this file runs on the page.
+import ../blockages { cause_at }
 import ../blocking
-import ../burials { cause_at }
 import ../causes { was_better_choice, was_clear }
 import ../floor { Floor, Lane }
 import ../night { Night }

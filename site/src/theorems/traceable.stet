@@ -1,10 +1,8 @@
 // Proves that she can get from any blocked pallet to its burial, and there read the verdict on each
 // of its blockers. Nothing in this file runs on the page.
+import ../blockages { Blockage, a_verdict_stands, verdict }
 import ../blocking { has_blocker }
-import ../burials {
-  Blockage, Burial, a_verdict_stands, find_all, happened, has_open, lists_those_of, under_way,
-  verdict,
-}
+import ../burials { Burial, find_all, happened, has_open, lists_those_of, under_way }
 import ../causes { Cause }
 import ../night { Night }
 import ../pallets { Pallet }
