@@ -7,7 +7,11 @@ import ./pallets { Pallet }
 
 pub data Tally { loading: Int, picking: Int }
 
-pub fn Tally.total(self) -> Int { @loading + @picking }
+pub fn Tally.total(self) -> Int {
+  claim result == @loading + @picking
+
+  @loading + @picking
+}
 
 // The tally at every step. Judging a move means looking back through the night, so this only judges
 // those of the pallet that was just scanned.
@@ -15,7 +19,7 @@ pub fn tallies(night: Night) -> List<Tally> {
   claim result.size == night.floors.size
   claim every step, counted in result { is_tally(night, step, counted) }
 
-  var counts: List<Tally> = [tally(night, 0)]
+  var counts: List<Tally> = [Tally { loading: 0, picking: 0 }]
   var late = List<ExtraMove>()
   for index in 0..night.scans.size {
     // The tallies so far are right, and `late` has the moves that the latest put down to picking.
@@ -61,15 +65,11 @@ fn tally_after(night: Night, index: Int, edit late: List<ExtraMove>) -> Tally {
   Tally { loading: moves.size - late.size, picking: late.size }
 }
 
+// The slow way to one step's tally, which judges every move afresh. The page only uses `tallies`,
+// and this is here for the tests.
 pub fn tally(night: Night, step: Int) -> Tally {
   require 0 <= step <= night.scans.size
-
-  // Each extra move is put down to exactly one side.
-  claim result.loading >= 0 and result.picking >= 0
-  claim result.loading + result.picking == blocking.extra_moves(night.floors[step]).size
-  claim result.total() == blocking.extra_moves(night.floors[step]).size
-  claim result.picking == blocking.extra_moves(night.floors[step])
-    .count(move => is_from_late_picking(night, step, move))
+  claim is_tally(night, step, result)
 
   moves = blocking.extra_moves(night.floors[step])
   picking = moves.count(move => blame_for(night, step, move) == :picking)
@@ -96,8 +96,11 @@ fn blame_for(night: Night, step: Int, move: ExtraMove) -> Blame {
 
 // The rest of this file is for the proofs, and never runs.
 
+// Each extra move is put down to exactly one side.
 pub spec fn is_tally(night: Night, step: Int, counted: Tally) -> Bool {
   0 <= step <= night.scans.size
+    and counted.loading >= 0
+    and counted.picking >= 0
     and counted.loading + counted.picking == blocking.extra_moves(night.floors[step]).size
     and counted.picking == blocking.extra_moves(night.floors[step])
       .count(move => is_from_late_picking(night, step, move))
