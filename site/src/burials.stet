@@ -68,39 +68,37 @@ pub fn Burial.later_blockages(self, night: Night) -> List<Blockage> {
 pub fn find_all(night: Night) -> List<Burial> {
   // None is made up, and none is missed.
   claim every burial in result { happened(night, burial) }
-  claim every index in 0..night.scans.size { lists_those_of(night, index, result) }
+  claim every step in 1..=night.scans.size { lists_those_of(night, step, result) }
   claim are_in_order(result)
   claim every burial in result { is_fair_to_pickers(night, burial) }
 
   var found = List<Burial>()
-  for index, scan in night.scans {
+  for step in 1..=night.last_step() {
     // The claims above hold for the scans so far.
     invariant every burial in found { happened(night, burial) }
-    invariant every earlier in 0..index { lists_those_of(night, earlier, found) }
-
+    invariant every earlier in 1..step { lists_those_of(night, earlier, found) }
     invariant are_in_order(found)
-    invariant every burial in found { burial.first.step <= index }
+    invariant every burial in found { burial.first.step < step }
 
-    covered = blocking.buried_by(night.floors[index + 1], scan.pallet)
+    covered = blocking.buried_by(night.floors[step], night.scan_of(step).pallet)
     prove every one: Pallet {
-      if buries(night, index, one) { covered.has(one) }
+      if buries(night, step, one) { covered.has(one) }
     }
 
     for at, pallet in covered {
       invariant are_in_order(found)
       invariant every burial in found {
-        burial.first.step <= index
-          or (burial.first.step == index + 1 and covered[..at].has(burial.pallet))
+        burial.first.step < step or (burial.first.step == step and covered[..at].has(burial.pallet))
       }
 
       invariant every burial in found { happened(night, burial) }
-      invariant every earlier in 0..index { lists_those_of(night, earlier, found) }
+      invariant every earlier in 1..step { lists_those_of(night, earlier, found) }
       invariant every one in covered[..at] {
-        if buries(night, index, one) { lists(found, one, index + 1) }
+        if buries(night, step, one) { lists(found, one, step) }
       }
 
-      if not is_buried(night.floors[index], pallet) {
-        found.push(burial_by_scan(night, index, pallet))
+      if not is_buried(night.floor_before(step), pallet) {
+        found.push(burial_from(night, step, pallet))
       }
     }
   }
@@ -108,27 +106,23 @@ pub fn find_all(night: Night) -> List<Burial> {
   found
 }
 
-fn burial_by_scan(night: Night, index: Int, pallet: Pallet) -> Burial {
-  proved require buries(night, index, pallet)
-  claim result.pallet == pallet and result.first.step == index + 1
+fn burial_from(night: Night, step: Int, pallet: Pallet) -> Burial {
+  proved require buries(night, step, pallet)
+  claim result.pallet == pallet and result.first.step == step
   claim happened(night, result) and is_fair_to_pickers(night, result)
 
-  proof unpicked_until_scanned(night, night.scans[index].pallet, night.entry_of(pallet, index))
-  prove blocking.blocks(night.floors[index + 1], night.scans[index].pallet, pallet)
-  prove night.floors[index].spot_of(pallet) is not none
-  prove night.entry_of(pallet, index + 1) == night.entry_of(pallet, index)
-  prove night.entry_of(night.scans[index].pallet, index + 1) == index
-  scan = night.scans[index]
-  steps_buried = night.floors[index + 1..].find_where(later => not is_buried(later, pallet))
+  blocker = night.scan_of(step).pallet
+  proof unpicked_until_scanned(night, blocker, night.entry_of(pallet, step - 1))
+  prove blocking.blocks(night.floors[step], blocker, pallet)
+  prove night.floors[step - 1].spot_of(pallet) is not none
+  prove night.entry_of(pallet, step) == night.entry_of(pallet, step - 1)
+  prove night.entry_of(blocker, step) == step - 1
+  steps_buried = night.floors[step..].find_where(later => not is_buried(later, pallet))
   Burial {
     pallet,
-    loaded_step: night.loaded_step(pallet, index),
-    first: Blockage {
-      step: index + 1,
-      blocker: scan.pallet,
-      cause: cause_at(night, index + 1, scan.pallet, pallet),
-    },
-    freed_step: steps_buried.map(steps => index + 1 + steps),
+    loaded_step: night.loaded_step(pallet, step),
+    first: Blockage { step, blocker, cause: cause_at(night, step, blocker, pallet) },
+    freed_step: steps_buried.map(steps => step + steps),
   }
 }
 
@@ -154,23 +148,24 @@ spec fn adds_a_blocker(night: Night, burial: Burial, step: Int) -> Bool {
     and blocking.blocks(night.floors[step], night.scans[step - 1].pallet, burial.pallet)
 }
 
-// The pallet was within reach before this scan, and isn't after it.
-spec fn buries(night: Night, index: Int, pallet: Pallet) -> Bool {
-  0 <= index < night.scans.size
-    and not has_blocker(night.floors[index], pallet)
-    and has_blocker(night.floors[index + 1], pallet)
+// The pallet was within reach at the step before, and isn't at this one.
+spec fn buries(night: Night, step: Int, pallet: Pallet) -> Bool {
+  0 < step <= night.scans.size
+    and not has_blocker(night.floors[step - 1], pallet)
+    and has_blocker(night.floors[step], pallet)
 }
 
-// The burial has this scan's step and pallet, and is judged by its own pallet's load and this one.
-spec fn begins_with(night: Night, index: Int, burial: Burial) -> Bool {
-  entry = night.entry_of(burial.pallet, index)
-  buries(night, index, burial.pallet)
-    and burial.first.step == index + 1
-    and burial.first.blocker == night.scans[index].pallet
-    and blocking.blocks(night.floors[index + 1], burial.first.blocker, burial.pallet)
-    and entry < index
+// Its first blockage is the scan that buried it, and is judged by its own pallet's load and that
+// one.
+spec fn begins_when_covered(night: Night, burial: Burial) -> Bool {
+  (step, blocker) = (burial.first.step, burial.first.blocker)
+  entry = night.entry_of(burial.pallet, step - 1)
+  buries(night, step, burial.pallet)
+    and blocker == night.scans[step - 1].pallet
+    and blocking.blocks(night.floors[step], blocker, burial.pallet)
+    and entry < step - 1
     and burial.loaded_step == entry + 1
-    and burial.first.cause == verdict(night, index + 1, burial.first.blocker, burial.pallet)
+    and burial.first.cause == verdict(night, step, blocker, burial.pallet)
 }
 
 // It's freed at the first scan that leaves nothing in its way, or never if there's no such scan.
@@ -185,7 +180,7 @@ spec fn ends_when_uncovered(night: Night, burial: Burial) -> Bool {
 }
 
 pub spec fn happened(night: Night, burial: Burial) -> Bool {
-  begins_with(night, burial.first.step - 1, burial) and ends_when_uncovered(night, burial)
+  begins_when_covered(night, burial) and ends_when_uncovered(night, burial)
 }
 
 // The pickers can check this against the log. They aren't blamed if any scan shows that they'd
@@ -200,9 +195,9 @@ spec fn lists(found: [Burial], pallet: Pallet, step: Int) -> Bool {
   any burial in found { burial.pallet == pallet and burial.first.step == step }
 }
 
-pub spec fn lists_those_of(night: Night, index: Int, found: [Burial]) -> Bool {
+pub spec fn lists_those_of(night: Night, step: Int, found: [Burial]) -> Bool {
   every pallet: Pallet {
-    if buries(night, index, pallet) { lists(found, pallet, index + 1) }
+    if buries(night, step, pallet) { lists(found, pallet, step) }
   }
 }
 

@@ -21,47 +21,41 @@ pub fn tallies(night: Night) -> List<Tally> {
 
   var counts: List<Tally> = [Tally { loading: 0, picking: 0 }]
   var late = List<ExtraMove>()
-  for index in 0..night.scans.size {
+  for step in 1..=night.last_step() {
     // The tallies so far are right, and `late` has the moves that the latest put down to picking.
-    invariant counts.size == index + 1
-    invariant every step, counted in counts { is_tally(night, step, counted) }
-    invariant are_late_moves(night, index, late)
+    invariant counts.size == step
+    invariant every earlier, counted in counts { is_tally(night, earlier, counted) }
+    invariant are_late_moves(night, step - 1, late)
 
-    counts.push(tally_after(night, index, edit late))
+    counts.push(next_tally(night, step, edit late))
   }
 
   counts
 }
 
-// The tally after a scan. This also brings the moves that are from late picking up to date.
-fn tally_after(night: Night, index: Int, edit late: List<ExtraMove>) -> Tally {
-  require 0 <= index < night.scans.size
-  proved require are_late_moves(night, index, late)
-  claim are_late_moves(night, index + 1, late) and is_tally(night, index + 1, result)
+// This also brings `late`, the moves that are from late picking, up to date.
+fn next_tally(night: Night, step: Int, edit late: List<ExtraMove>) -> Tally {
+  require 0 < step <= night.scans.size
+  proved require are_late_moves(night, step - 1, late)
+  claim are_late_moves(night, step, late) and is_tally(night, step, result)
 
-  scanned = night.scans[index].pallet
+  scanned = night.scan_of(step).pallet
   prove every move: ExtraMove {
-    if move.pallet != scanned {
-      late.has(move) == is_from_late_picking(night, index + 1, move)
-    }
+    if move.pallet != scanned { late.has(move) == is_from_late_picking(night, step, move) }
   } by {
-    other_moves_keep_their_blame(night, index, move)
+    other_moves_keep_their_blame(night, step, move)
   }
 
-  moves = blocking.extra_moves(night.floors[index + 1])
+  moves = blocking.extra_moves(night.floors[step])
   prove every move: ExtraMove {
-    if is_from_late_picking(night, index + 1, move) { moves.has(move) }
+    if is_from_late_picking(night, step, move) { moves.has(move) }
   }
 
   late = moves.filter(move => {
-    if move.pallet == scanned {
-      blame_for(night, index + 1, move) == :picking
-    } else {
-      late.has(move)
-    }
+    if move.pallet == scanned { blame_for(night, step, move) == :picking } else { late.has(move) }
   })
 
-  prove late.size == moves.count(move => is_from_late_picking(night, index + 1, move))
+  prove late.size == moves.count(move => is_from_late_picking(night, step, move))
   Tally { loading: moves.size - late.size, picking: late.size }
 }
 
@@ -118,25 +112,25 @@ spec fn are_late_moves(night: Night, step: Int, moves: [ExtraMove]) -> Bool {
   every move: ExtraMove { moves.has(move) == is_from_late_picking(night, step, move) }
 }
 
-proof fn other_moves_keep_their_blame(night: Night, index: Int, move: ExtraMove) {
-  require 0 <= index < night.scans.size
-  claim if move.pallet != night.scans[index].pallet {
-    is_from_late_picking(night, index + 1, move) == is_from_late_picking(night, index, move)
+proof fn other_moves_keep_their_blame(night: Night, step: Int, move: ExtraMove) {
+  require 0 < step <= night.scans.size
+  claim if move.pallet != night.scan_of(step).pallet {
+    is_from_late_picking(night, step, move) == is_from_late_picking(night, step - 1, move)
   }
 
   prove every buried: Pallet {
-    if move.pallet != night.scans[index].pallet {
-      blocking.blocks(night.floors[index + 1], move.pallet, buried)
-        == blocking.blocks(night.floors[index], move.pallet, buried)
+    if move.pallet != night.scan_of(step).pallet {
+      blocking.blocks(night.floors[step], move.pallet, buried)
+        == blocking.blocks(night.floors[step - 1], move.pallet, buried)
     }
   }
 
   prove every buried: Pallet {
-    if blocking.blocks(night.floors[index + 1], move.pallet, buried)
-        and blocking.blocks(night.floors[index], move.pallet, buried) {
-      verdict(night, index + 1, move.pallet, buried) == verdict(night, index, move.pallet, buried)
+    if blocking.blocks(night.floors[step], move.pallet, buried)
+        and blocking.blocks(night.floors[step - 1], move.pallet, buried) {
+      verdict(night, step, move.pallet, buried) == verdict(night, step - 1, move.pallet, buried)
     }
   } by {
-    a_verdict_stands(night, index, move.pallet, buried)
+    a_verdict_stands(night, step - 1, move.pallet, buried)
   }
 }

@@ -162,10 +162,11 @@ fn compare_with_clerk(logged: Night) -> List<Burial> {
   tallies = shares.tallies(logged)
   never_loaded = manifest.filter(one => logged.floors.all(floor => floor.spot_of(one) is none))
   var clerk = Clerk { manifest, unpicked: manifest, never_loaded }
-  for index, scan in logged.scans {
-    clerk.see(scan)
-    expect shares.tally(logged, index + 1) == clerk.tally()
-    expect tallies[index + 1] == clerk.tally()
+  expect tallies[0] == clerk.tally()
+  for step in 1..=logged.last_step() {
+    clerk.see(logged.scan_of(step))
+    expect shares.tally(logged, step) == clerk.tally()
+    expect tallies[step] == clerk.tally()
   }
 
   expect burials.find_all(logged) == clerk.noted

@@ -26,7 +26,7 @@ pub proof fn selecting_finds_its_burial(night: Night, pallet: Pallet, step: Int)
 
 proof fn a_blocked_pallet_has_one_open(night: Night, found: [Burial], pallet: Pallet, step: Int) {
   require every burial in found { happened(night, burial) }
-  require every index in 0..night.scans.size { lists_those_of(night, index, found) }
+  require every any_step in 1..=night.scans.size { lists_those_of(night, any_step, found) }
   require 0 <= step <= night.scans.size and has_blocker(night.floors[step], pallet)
   claim has_open(found, pallet, step)
   decreases step
