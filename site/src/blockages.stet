@@ -1,6 +1,6 @@
 // Judges one blockage of a night, by looking up when each of its two pallets went in.
 import ./blocking
-import ./causes { Cause }
+import ./causes { Cause, LaneChoice, PalletChoice }
 import ./night { Night }
 import ./pallets { Pallet }
 
@@ -13,14 +13,14 @@ pub fn cause_at(night: Night, step: Int, blocker: Pallet, buried: Pallet) -> Cau
     result == verdict(night, step, blocker, buried)
   }
 
-  (first, second) = (night.loaded_step(buried, step) - 1, night.loaded_step(blocker, step) - 1)
+  (first, second) = (night.loaded_step(buried, step), night.loaded_step(blocker, step))
   causes.judge(
-    night.judged_from[first],
-    night.scans[first],
-    night.judged_from[..second],
-    night.judged_from[second],
-    blocker,
-    night.ever_loaded,
+    PalletChoice {
+      load: night.scan_of(first),
+      floor: night.judged_floor(first),
+      ever_loaded: night.ever_loaded,
+    },
+    LaneChoice { blocker, floor: night.judged_floor(second), earlier: night.judged_before(second) },
   )
 }
 
@@ -29,14 +29,20 @@ pub fn cause_at(night: Night, step: Int, blocker: Pallet, buried: Pallet) -> Cau
 // A blockage is judged by how things stood before each of its two pallets went in.
 pub spec fn verdict(night: Night, step: Int, blocker: Pallet, buried: Pallet) -> Cause {
   (first, second) = (night.entry_of(buried, step), night.entry_of(blocker, step))
-  causes.judge(
-    night.judged_from[first],
-    night.scans[first],
-    night.judged_from[..second],
-    night.judged_from[second],
-    blocker,
-    night.ever_loaded,
-  )
+  causes.judge(pallet_choice(night, first), lane_choice(night, second, blocker))
+}
+
+// In these two, `entry` is the step just before a pallet went in.
+pub spec fn pallet_choice(night: Night, entry: Int) -> PalletChoice {
+  PalletChoice {
+    load: night.scans[entry],
+    floor: night.judged_from[entry],
+    ever_loaded: night.ever_loaded,
+  }
+}
+
+pub spec fn lane_choice(night: Night, entry: Int, blocker: Pallet) -> LaneChoice {
+  LaneChoice { blocker, floor: night.judged_from[entry], earlier: night.judged_from[..entry] }
 }
 
 // While a blockage lasts, it has the same verdict at every step of the night.

@@ -120,6 +120,21 @@ pub fn Night.floor_before(self, step: Int) -> read Floor {
   @floors[step - 1]
 }
 
+// The floor that this step's scan is judged from. A pallet that it moves across is on the dock
+// there.
+pub fn Night.judged_floor(self, step: Int) -> read Floor {
+  require 0 < step <= @scans.size
+
+  @judged_from[step - 1]
+}
+
+// The floors that the scans before this step's are judged from.
+pub fn Night.judged_before(self, step: Int) -> [Floor] {
+  require 0 < step <= @scans.size
+
+  @judged_from[..step - 1]
+}
+
 // When the night reached this step.
 pub fn Night.time_of(self, step: Int) -> Time {
   require 0 <= step <= @scans.size

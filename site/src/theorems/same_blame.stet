@@ -1,8 +1,8 @@
 // Proves that the blame is the same whether a pallet was moved across, or scanned off and straight
 // back in. Nothing in this file runs on the page.
-import ../blockages { cause_at }
+import ../blockages { cause_at, lane_choice, pallet_choice }
 import ../blocking
-import ../causes { was_better_choice, was_clear }
+import ../causes { was_better_choice, was_clear, was_clear_earlier }
 import ../floor { Floor, Lane }
 import ../night { Night }
 import ../pallets { Pallet }
@@ -67,14 +67,10 @@ proof fn taking_off_keeps_a_lane_clear(floor: Floor, taken: Pallet, waiting: Pal
   }
 }
 
-spec fn was_ever_clear(night: Night, step: Int, pallet: Pallet, lane: Lane) -> Bool {
-  any past in night.judged_from[..step] { was_clear(past, pallet, lane) }
-}
-
 proof fn same_clear_lanes(short: Night, long: Night, at: Int, step: Int, one: Pallet, lane: Lane) {
-  require spells_out(short, long, at) and 0 <= step <= short.scans.size
-  claim was_ever_clear(long, long_step(at, step), one, lane)
-    == was_ever_clear(short, step, one, lane)
+  require spells_out(short, long, at) and 0 <= step < short.scans.size
+  claim was_clear_earlier(lane_choice(long, long_step(at, step), one), lane)
+    == was_clear_earlier(lane_choice(short, step, one), lane)
   decreases step
 
   if step > 0 {
@@ -128,14 +124,8 @@ pub proof fn same_blame(
   same_clear_lanes(short, long, at, second, blocker, :left)
   same_clear_lanes(short, long, at, second, blocker, :right)
   prove every one: Pallet {
-    was_better_choice(short.judged_from[first], short.scans[first], one, blocker, short.ever_loaded)
-      == was_better_choice(
-        long.judged_from[long_index(at, first)],
-        long.scans[long_index(at, first)],
-        one,
-        blocker,
-        long.ever_loaded,
-      )
+    was_better_choice(pallet_choice(short, first), one, blocker)
+      == was_better_choice(pallet_choice(long, long_index(at, first)), one, blocker)
   } by {
     same_loads(short, long, at, one)
   }
