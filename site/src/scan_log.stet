@@ -1,8 +1,9 @@
 // Reads a scanner's log whole, or refuses it at its first bad line.
 import ./clock
+import ./floor { Floor, Move, Spot, lane_length }
 import ./log_line { Line, Written }
 import ./night { Night, Scan }
-import ./pallets { Names }
+import ./pallets { Names, Pallet }
 import ./words
 
 pub const most_pallets = 30
@@ -31,6 +32,30 @@ fn why_mistimed(night: Night, written: Written) -> Text {
   } else {
     "{shown} is 12 hours or more after the first scan, at {night.show_step(1)}."
   }
+}
+
+// This is for a move that the floor has refused.
+fn why_impossible(floor: Floor, pallet: Pallet, move: Move) -> Text {
+  name = pallet.name()
+  match (floor.places.get(pallet) else panic("the pallet is on the manifest"), move) {
+    (_, :pick) => "{name} has already been picked."
+    (:picking, _) => "{name} hasn't been picked yet."
+    (:dock, :take_off) => "{name} can't come off, because it's on the dock."
+    (:aboard(spot), :take_off) => "{name} can't come off, because {why_stuck(floor, spot)}."
+    (:aboard(spot), :load(lane)) if lane == spot.lane =>
+      "{name} is already in the {lane.name} lane."
+    (:aboard(spot), :load(_)) if not floor.is_last(spot) =>
+      "{name} can't move across, because {why_stuck(floor, spot)}."
+    (_, :load(lane)) => "The {lane.name} lane is already full, with {lane_length} pallets."
+  }
+}
+
+fn why_stuck(floor: Floor, spot: Spot) -> Text {
+  nearer = floor.places.keys().filter(one => {
+    floor.spot_of(one) is some(other) and other.lane == spot.lane and other.row > spot.row
+  })
+
+  "{words.names_with(nearer, "is", "are")} in its way"
 }
 
 // The scans on the first lines, in order, without any that's the same as the one before it.
@@ -88,7 +113,7 @@ fn add_scan(edit night: Night, written: Written) -> Text? {
   }
 
   if night.record(Scan { time, pallet: written.pallet, move: written.move }) { return none }
-  words.why_impossible(night.last_floor(), written.pallet, written.move)
+  why_impossible(night.last_floor(), written.pallet, written.move)
 }
 
 // The night's pallets are all those that the log scans.

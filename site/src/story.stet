@@ -3,7 +3,6 @@ import ./blockages { Blockage }
 import ./blocking
 import ./burials { Burial }
 import ./causes { Cause }
-import ./clock
 import ./night { Night }
 import ./pallets { Pallet }
 import ./words
@@ -18,13 +17,18 @@ pub table headline(cause: Cause) -> Str {
   :late_pick(_)   => "No better choice was waiting on the dock."
 }
 
+// The seconds from the buried pallet's going in until the blocker reached the dock.
+fn lateness(night: Night, burial: Burial, blocker: Pallet) -> Int {
+  night.time_of(night.picked_step(blocker)) - night.time_of(burial.loaded_step)
+}
+
 // The reason for the verdict on one of the burial's blockages.
 pub fn explanation(night: Night, burial: Burial, blockage: Blockage) -> Text {
   (buried, blocker) = (burial.pallet.name(), blockage.blocker.name())
   match blockage.cause {
     :passed_over(better) => {
-      verb = if better.size == 1 { "was" } else { "were" }
-      "{words.names(better)} {verb} ready when {buried} went in, and should have gone in first."
+      ready = words.names_with(better, "was ready", "were ready")
+      "{ready} when {buried} went in, and should have gone in first."
     }
     :wrong_lane(clear) => "{blocker} would have blocked nothing in the {clear.lane.name} lane."
     :reloaded if night.is_move_across(blockage.step) =>
@@ -33,14 +37,7 @@ pub fn explanation(night: Night, burial: Burial, blockage: Blockage) -> Text {
     :lost_lane(lane) =>
       "The {lane.name} lane was clear for {blocker}, until freight for an earlier stop went in."
     :late_pick(filled) => {
-      picked_at = night.time_of(night.picked_step(blockage.blocker))
-      minutes = (picked_at - night.time_of(burial.loaded_step)) / clock.minute
-      delay = if minutes == 0 {
-        "less than a minute"
-      } else {
-        minutes.with_noun("minute", "minutes")
-      }
-
+      delay = words.describe_delay(lateness(night, burial, blockage.blocker))
       lanes = match filled {
         some(lane) => "the {lane.name} lane was clear for it but filled up"
         none => "neither lane was clear for it"
@@ -54,11 +51,10 @@ pub fn explanation(night: Night, burial: Burial, blockage: Blockage) -> Text {
 // Says what was wrong with the waiting pallets that weren't better choices.
 pub fn why_no_better(night: Night, burial: Burial, waiting: [Pallet]) -> List<Text> {
   never_loaded = waiting.filter(pallet => not night.ever_loaded.has(pallet))
-  others = waiting.filter(
-    pallet => not burial.first.cause.prefers(pallet) and not never_loaded.has(pallet)
-  )
-  sooner = words.names(others.filter(pallet => pallet.stop < burial.first.blocker.stop))
-  later = words.names(others.filter(pallet => pallet.stop >= burial.first.blocker.stop))
+  (cause, blocker) = (burial.first.cause, burial.first.blocker)
+  others = waiting.filter(pallet => not cause.prefers(pallet) and not never_loaded.has(pallet))
+  sooner = words.names(others.filter(pallet => pallet.stop < blocker.stop))
+  later = words.names(others.filter(pallet => pallet.stop >= blocker.stop))
   var told = List<Text>()
   if not sooner.is_empty() {
     told.push("In that spot, {sooner} would have been buried too.")
@@ -69,13 +65,13 @@ pub fn why_no_better(night: Night, burial: Burial, waiting: [Pallet]) -> List<Te
   }
 
   if not never_loaded.is_empty() {
-    why = if never_loaded.size == 1 {
-      "was never loaded, so it doesn't count as a better choice"
-    } else {
-      "were never loaded, so they don't count as better choices"
-    }
-
-    told.push("{words.names(never_loaded)} {why}.")
+    told.push(
+      words.names_with(
+        never_loaded,
+        "was never loaded, so it doesn't count as a better choice.",
+        "were never loaded, so they don't count as better choices.",
+      )
+    )
   }
 
   told

@@ -1,6 +1,7 @@
 // What the page says about pallets and scans.
 import ./blocking
-import ./floor { Floor, Move, Place, Spot, lane_length }
+import ./clock
+import ./floor { Floor, Place }
 import ./night { Night }
 import ./pallets { Pallet, Stop }
 
@@ -10,6 +11,18 @@ pub fn names(listed: [Pallet]) -> Text {
   last = all.pop() else return ""
   if all.is_empty() { last } else { "{all.join(", ")} and {last}" }
 }
+
+// As in "5A was" or "5A and 5B were".
+pub fn names_with(listed: [Pallet], singular: Str, plural: Str) -> Text {
+  "{names(listed)} {if listed.size == 1 { singular } else { plural }}"
+}
+
+pub fn describe_delay(seconds: Int) -> Text {
+  minutes = seconds / clock.minute
+  if minutes == 0 { "less than a minute" } else { minutes.with_noun("minute", "minutes") }
+}
+
+expect [0, 60, 5340].map(describe_delay) == ["less than a minute", "1 minute", "89 minutes"]
 
 fn describe_place(place: Place) -> Text {
   match place {
@@ -56,29 +69,4 @@ pub fn describe_stop(floor: Floor, stop: Stop, stop_name: Str) -> Text {
   if in_the_way.is_empty() { return "Nothing is in the way at {stop_name}." }
   buried = floor.places.keys().filter(one => one.stop == stop and blocking.is_buried(floor, one))
   "At {stop_name}, the driver has to move {names(in_the_way)} to reach {names(buried)}."
-}
-
-fn why_stuck(floor: Floor, spot: Spot) -> Text {
-  nearer = floor.places.keys().filter(one => {
-    floor.spot_of(one) is some(other) and other.lane == spot.lane and other.row > spot.row
-  })
-
-  verb = if nearer.size == 1 { "is" } else { "are" }
-  "{names(nearer)} {verb} in its way"
-}
-
-// This is for a move that the floor has refused.
-pub fn why_impossible(floor: Floor, pallet: Pallet, move: Move) -> Text {
-  name = pallet.name()
-  match (floor.places.get(pallet) else panic("the pallet is on the manifest"), move) {
-    (_, :pick) => "{name} has already been picked."
-    (:picking, _) => "{name} hasn't been picked yet."
-    (:dock, :take_off) => "{name} can't come off, because it's on the dock."
-    (:aboard(spot), :take_off) => "{name} can't come off, because {why_stuck(floor, spot)}."
-    (:aboard(spot), :load(lane)) if lane == spot.lane =>
-      "{name} is already in the {lane.name} lane."
-    (:aboard(spot), :load(_)) if not floor.is_last(spot) =>
-      "{name} can't move across, because {why_stuck(floor, spot)}."
-    (_, :load(lane)) => "The {lane.name} lane is already full, with {lane_length} pallets."
-  }
 }
