@@ -9,6 +9,8 @@ import ./selection
 live saved =
   storage.slot<Text>("log", "", shows_notice: false, on.outside_change: follow_other_tab())
 
+// `has_failed` stays true from one failed save to the next. This count is what changes, and so
+// brings back a warning that she has dismissed.
 var saves_tried = 0
 
 pub live text = @saved.value

@@ -3,117 +3,112 @@ import icons { Icon }
 import uploads
 import extra/code_view
 import widgets/dialog
+import ../draft { Draft }
 import ../own_night
 
 const sample: Str = embed "../logs/sample.txt"
 
+// The draft is kept here, since it outlasts the dialog.
 pub view LogEditor() {
   var is_open = false
-  var text = own_night.text
-  var last_seen = own_night.text
-  var problem = ""
-  var mark: code_view.Mark? = none
+  var draft = Draft(own_night.text)
   live label = if own_night.log is none { "Open a log" } else { "Edit your log" }
 
-  fn forget_problem() {
-    @problem = ""
-    @mark = none
-  }
-
-  fn start_from(text: Str) {
-    @text = text
-    forget_problem()
-  }
-
-  // Text that she hasn't changed follows her night, whether or not the dialog is open.
   task follow_her_night {
     restart on own_night.text
 
-    if @text == @last_seen { start_from(own_night.text) }
-    @last_seen = own_night.text
+    @draft.follow(own_night.text)
   }
 
-  // Text that she has changed, and hasn't had accepted, is kept while the dialog is closed.
   fn close() {
-    read_file.stop()
-    if @text == own_night.text or @text.is_blank() { start_from(own_night.text) }
+    @draft.put_away()
     @is_open = false
   }
 
-  fn point_at(line: Int) {
-    lines = @text.lines()[..line]
-    @mark = code_view.Mark { line, start: 0, end: lines[line - 1].size }
-    Window.focus("log")
-    Window.place_caret("log", lines.join("\n"))
-    Window.scroll_into_view("bad-line")
+  <button class="opener" on.click={@is_open = true}><Icon name={icons.file_text}/>{@label}</button>
+  if @is_open { <EditorDialog draft={edit @draft} on.close={close()}/> }
+}
+
+view EditorDialog(edit draft: Draft, on.close) {
+  fn finish() {
+    @draft = Draft(own_night.text)
+    on.close()
   }
 
   fn submit() {
-    own_night.open(@text) catch refusal {
-      @problem = refusal.message()
-      if refusal is :bad_line(number, _) { point_at(number) }
+    own_night.open(@draft.text) catch refusal {
+      @draft.refuse(refusal)
+      if refusal is :bad_line(number, _) { go_to_line(@draft.text, number) }
       return
     }
 
-    close()
+    finish()
+  }
+
+  fn submit_file(contents: Str) {
+    @draft.replace(contents)
+    submit()
   }
 
   fn remove() {
     own_night.remove()
-    start_from("")
-    close()
+    finish()
   }
 
+  <dialog.Dialog class="editor" aria-label="Your own night" on.close={on.close()}>
+    <h2>"Replay a night of your own"</h2>
+    if own_night.log is not none {
+      <p class="muted">"Change this log, or paste or choose another to replace it."</p>
+    }
+    <div class="sides">
+      <div class="entry">
+        <div class="row">
+          <label id="log-label" for="log">"Paste the scanner's log"</label>
+          <FileChooser on.read={submit_file(value)} on.unreadable={@draft.refuse_file()}/>
+        </div>
+        <Field text={edit @draft.text} mark={@draft.problem?.mark} on.input={@draft.unmark()}/>
+        <p id="problem" class="danger" role="alert">{@draft.problem?.message else ""}</p>
+      </div>
+      <Sample on.use={@draft.replace(sample)} can_use={@draft.text.is_blank()}/>
+    </div>
+    <footer>
+      if own_night.log is not none {
+        <button class="remove" on.click={remove()}>"Remove your night"</button>
+        if @draft.is_changed() { <button on.click={@draft.undo()}>"Undo changes"</button> }
+      }
+      <button on.click={on.close()}>"Close"</button>
+      <button id="open-log" class="primary" on.click={submit()}>"Open this log"</button>
+    </footer>
+  </dialog.Dialog>
+}
+
+// If the dialog is closed during a read, nothing comes of it, since a view that has gone isn't
+// heard.
+view FileChooser(on.read: Text, on.unreadable) {
   action read_file(file: File) {
     restart if running
 
-    if await Files.read_text(file) is some(contents) {
-      // A field's line endings are always plain ones.
-      start_from(contents.replace("\r\n", "\n").replace("\r", "\n"))
-      submit()
-    } else {
-      forget_problem()
-      @problem = "That file couldn't be read as plain text. Open it, and paste its lines here."
-    }
+    contents = await Files.read_text(file) else return on.unreadable()
+
+    // A field's line endings are always plain ones.
+    on.read(contents.replace("\r\n", "\n").replace("\r", "\n"))
   }
 
-  <button class="opener" on.click={@is_open = true}><Icon name={icons.file_text}/>{@label}</button>
-  if @is_open {
-    <dialog.Dialog class="editor" aria-label="Your own night" on.close={close()}>
-      <h2>"Replay a night of your own"</h2>
-      if own_night.log is not none {
-        <p class="muted">"Change this log, or paste or choose another to replace it."</p>
-      }
-      <div class="sides">
-        <div class="entry">
-          <div class="row">
-            <label id="log-label" for="log">"Paste the scanner's log"</label>
-            <uploads.FileButton
-              id="choose-file"
-              class="small end"
-              multiple={false}
-              on.files={for file in value { read_file(file) }}
-            >
-              "Choose a file"
-            </uploads.FileButton>
-          </div>
-          <Field text={edit @text} mark={@mark} on.input={@mark = none}/>
-          <p id="problem" class="danger" role="alert">{@problem}</p>
-        </div>
-        <Sample on.use={start_from(sample)} can_use={@text.is_blank()}/>
-      </div>
-      <footer>
-        if own_night.log is not none {
-          <button class="remove" on.click={remove()}>"Remove your night"</button>
-          if @text != own_night.text {
-            <button on.click={start_from(own_night.text)}>"Undo changes"</button>
-          }
-        }
-        <button on.click={close()}>"Close"</button>
-        <button id="open-log" class="primary" on.click={submit()}>"Open this log"</button>
-      </footer>
-    </dialog.Dialog>
-  }
+  <uploads.FileButton
+    id="choose-file"
+    class="small end"
+    multiple={false}
+    on.files={for file in value { read_file(file) }}
+  >
+    "Choose a file"
+  </uploads.FileButton>
+}
+
+// Puts the caret at the end of the field's marked line, and brings that into view.
+fn go_to_line(text: Str, line: Int) {
+  Window.focus("log")
+  Window.place_caret("log", text.lines()[..line].join("\n"))
+  Window.scroll_into_view("bad-line")
 }
 
 view Field(edit text: Text, mark: code_view.Mark?, on.input) {
