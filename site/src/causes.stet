@@ -101,11 +101,8 @@ pub fn judge(first: PalletChoice, second: LaneChoice) -> Cause {
   if clear_spot(second.floor, blocker, :left) is some(spot) { return :wrong_lane(spot) }
   if clear_spot(second.floor, blocker, :right) is some(spot) { return :wrong_lane(spot) }
   if first.floor.places.get(blocker) != Place.picking { return :reloaded }
-  lost = second.lanes_clear_earlier()
-  match lost.first_where(lane => second.floor.after(blocker, :load(lane)) is not none) {
-    some(with_room) => :lost_lane(with_room)
-    none => :late_pick(lost.first())
-  }
+  if second.lane_clear_earlier(with_room: true) is some(lane) { return :lost_lane(lane) }
+  :late_pick(second.lane_clear_earlier(with_room: false))
 }
 
 // The pallets on the dock that should have had the spot. One that's never loaded may have been
@@ -139,10 +136,22 @@ fn would_block(floor: Floor, pallet: Pallet, move: Move) -> List<Pallet> {
   if floor.after(pallet, move) is some(loaded) { blocking.buried_by(loaded, pallet) } else { [] }
 }
 
-fn LaneChoice.lanes_clear_earlier(self) -> List<Lane> {
-  claim every lane: Lane { result.has(lane) == was_clear_earlier(self, lane) }
+// A lane that was once clear for the blocker, among those that still have room or those that don't.
+fn LaneChoice.lane_clear_earlier(self, with_room: Bool = true) -> Lane? {
+  claim if result is some(lane) {
+    was_clear_earlier(self, lane) and had_room(self, lane) == with_room
+  }
 
-  Lane.all.filter(lane => @earlier.any(past => clear_spot(past, @blocker, lane) is not none))
+  claim if result is none {
+    every lane: Lane {
+      not (was_clear_earlier(self, lane) and had_room(self, lane) == with_room)
+    }
+  }
+
+  Lane.all.first_where(lane => {
+    has_room = @floor.after(@blocker, :load(lane)) is not none
+    has_room == with_room and @earlier.any(past => clear_spot(past, @blocker, lane) is not none)
+  })
 }
 
 // The spot that a waiting pallet would take in this lane, if it would block nothing there. The
