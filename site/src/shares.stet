@@ -7,11 +7,7 @@ import ./pallets { Pallet }
 
 pub data Tally { loading: Int, picking: Int }
 
-pub fn Tally.total(self) -> Int {
-  claim result == @loading + @picking
-
-  @loading + @picking
-}
+pub fn Tally.total(self) -> Int { @loading + @picking }
 
 // The tally at every step. Judging a move means looking back through the night, so this only judges
 // those of the pallet that was just scanned.
@@ -92,12 +88,11 @@ fn blame_for(night: Night, step: Int, move: ExtraMove) -> Blame {
 
 // Each extra move is put down to exactly one side.
 pub spec fn is_tally(night: Night, step: Int, counted: Tally) -> Bool {
+  moves = blocking.extra_moves(night.floors[step])
   0 <= step <= night.scans.size
-    and counted.loading >= 0
-    and counted.picking >= 0
-    and counted.loading + counted.picking == blocking.extra_moves(night.floors[step]).size
-    and counted.picking == blocking.extra_moves(night.floors[step])
-      .count(move => is_from_late_picking(night, step, move))
+    and counted.total() == moves.size
+    and counted.picking == moves.count(move => is_from_late_picking(night, step, move))
+    and counted.loading == moves.count(move => not is_from_late_picking(night, step, move))
 }
 
 spec fn is_from_late_picking(night: Night, step: Int, move: ExtraMove) -> Bool {
