@@ -27,7 +27,8 @@ pub fn Cause.prefers(self, pallet: Pallet) -> Bool {
   self is :passed_over(better) and better.has(pallet)
 }
 
-// It takes two choices to make a blockage. First, the loader chose a pallet for a spot.
+// It takes two choices to make a blockage. In both, a pallet that's about to move across counts as
+// on the dock. First, the loader chose a pallet for a spot.
 pub data PalletChoice {
   load: Scan,                     // This put in the pallet that got buried.
   floor: read Floor,              // This is how things stood just before.
